@@ -1,0 +1,160 @@
+// The rules of a flight. Only `fire` spends fuel, and only `coast` passes time or awards a sample.
+import ./comets { Comet }
+import ./orbit { Body }
+import ./vector { Vector }
+
+// To dock, the probe has to be this near to a fragment, and this slow beside it.
+pub const docking_distance = 300.0
+pub const docking_speed = 0.05
+
+// A puff is one unit of fuel, and changes the probe's speed by this much.
+pub const puff_speed = 0.01
+
+// Contact is lost at this distance from the middle fragment.
+pub const radio_range = 30_000.0
+
+// A number of puffs along each axis. The negative directions are backward, and toward the planet.
+pub data Burn { ahead: Int = 0, up: Int = 0 }
+
+pub fn Burn.cost(self) -> Int { @ahead.abs() + @up.abs() }
+
+pub fn Burn.plus(self, other: Burn) -> Burn {
+  Burn { ahead: @ahead + other.ahead, up: @up + other.up }
+}
+
+pub fn Burn.push(self) -> Vector { Vector { x: F64(@ahead), y: F64(@up) } * puff_speed }
+
+// How the probe stands toward one fragment at one moment.
+pub data Approach { tick: Int, fragment: Int, probe: Body, rock: Body }
+
+pub fn Approach.offset(self) -> Vector { @probe.position - @rock.position }
+pub fn Approach.relative_velocity(self) -> Vector { @probe.velocity - @rock.velocity }
+pub fn Approach.distance(self) -> F64 { @offset().length() }
+pub fn Approach.speed(self) -> F64 { @relative_velocity().length() }
+pub fn Approach.is_near(self) -> Bool { @distance() <= docking_distance }
+pub fn Approach.is_slow(self) -> Bool { @speed() <= docking_speed }
+
+// The rule for docking, spelled out with its own figures so that a slip above can't change it.
+spec fn is_gentle(probe: Body, rock: Body) -> Bool {
+  (x, y) = (probe.position.x - rock.position.x, probe.position.y - rock.position.y)
+  (vx, vy) = (probe.velocity.x - rock.velocity.x, probe.velocity.y - rock.velocity.y)
+  (x * x + y * y).sqrt() <= 300.0 and (vx * vx + vy * vy).sqrt() <= 0.05
+}
+
+// A sample, with the approach that earned it and the fuel that was left then.
+pub data Sample { arrival: Approach, fuel: Int }
+
+pub type Ending = complete | out_of_time | out_of_range
+
+pub type Flight {
+  pub readonly comet: Comet,
+  pub readonly tick: Int,
+  pub readonly probe: Body,
+  pub readonly fragments: List<Body>,
+  pub readonly fuel: Int,
+  pub readonly samples: List<Sample>,
+}
+  claim 0 <= @fuel <= @comet.fuel
+  // Every sample came from a real fragment, by a gentle approach.
+  claim every sample in @samples { 0 <= sample.arrival.fragment < @fragments.size }
+  claim every sample in @samples { is_gentle(sample.arrival.probe, sample.arrival.rock) }
+  // No fragment gives two samples.
+  claim every later in 0..@samples.size {
+    every earlier in 0..later {
+      @samples[earlier].arrival.fragment != @samples[later].arrival.fragment
+    }
+  }
+
+pub fn Flight.new(comet: Comet) -> Flight {
+  claim result.fuel == comet.fuel and result.samples.is_empty()
+
+  Flight {
+    comet,
+    tick: 0,
+    probe: comet.launch_point(),
+    fragments: comet.fragments(),
+    fuel: comet.fuel,
+    samples: [],
+  }
+}
+
+pub fn Flight.has_sampled(self, fragment: Int) -> Bool {
+  @samples.any(sample => sample.arrival.fragment == fragment)
+}
+
+pub fn Flight.fuel_used(self) -> Int { @comet.fuel - @fuel }
+
+pub fn Flight.approach(self, fragment: Int) -> Approach {
+  Approach { tick: @tick, fragment, probe: @probe, rock: @fragments[fragment] }
+}
+
+// The fragment that the probe is riding on, if it hasn't fired since it docked.
+pub fn Flight.docked_at(self) -> Int? {
+  latest = try @samples.last()
+  if latest.fuel == @fuel { latest.arrival.fragment } else { none }
+}
+
+pub fn Flight.ending(self) -> Ending? {
+  if @samples.size == @fragments.size { return :complete }
+  if @tick >= @comet.last_tick() { return :out_of_time }
+  if @probe.position.length() > radio_range { return :out_of_range }
+  none
+}
+
+// Returns false, and changes nothing, if the tank doesn't hold enough.
+pub fn Flight.fire(edit self, burn: Burn) -> Bool {
+  claim result == (burn.ahead.abs() + burn.up.abs() <= old @fuel)
+  claim if result {
+    @fuel == old @fuel - burn.ahead.abs() - burn.up.abs()
+  } else {
+    identical(self, old self)
+  }
+
+  claim identical(self, Flight { ..old self, fuel: @fuel, probe: @probe })
+  claim identical(@probe.position, old @probe.position)
+
+  if burn.cost() > @fuel { return false }
+  @fuel -= burn.cost()
+  @probe.velocity += burn.push()
+  true
+}
+
+// Passes one tick with the engines off. If that brings the probe gently to a fragment that it
+// hasn't sampled, it takes a sample, and is reeled in to ride on that fragment.
+pub fn Flight.coast(edit self) {
+  spec drifted = old @probe.drifted()
+  spec can_dock = any i, rock in old @fragments {
+    not (old self).has_sampled(i) and is_gentle(drifted, rock.drifted())
+  }
+
+  claim @fuel == old @fuel
+  claim @tick == old @tick + 1 and @comet == old @comet
+  claim identical(@fragments, old @fragments.map(rock => rock.drifted()))
+  claim @samples.size == old @samples.size + (if can_dock { 1 } else { 0 })
+  claim identical(@samples[..old @samples.size], old @samples[..])
+  claim if can_dock {
+    arrival = @samples[old @samples.size].arrival
+    identical(arrival.probe, drifted)
+      and identical(arrival.rock, @fragments[arrival.fragment])
+      and identical(@probe, arrival.rock)
+  } else {
+    identical(@probe, drifted)
+  }
+
+  @tick += 1
+  @probe = @probe.drifted()
+  for edit rock in @fragments { rock = rock.drifted() }
+
+  arrival = @gentle_approach() else return
+  @samples.push(Sample { arrival, fuel: @fuel })
+  @probe = arrival.rock
+}
+
+fn Flight.gentle_approach(self) -> Approach? {
+  for fragment in 0..@fragments.size {
+    approach = @approach(fragment)
+    if approach.is_near() and approach.is_slow() and not @has_sampled(fragment) { return approach }
+  }
+
+  none
+}
