@@ -88,6 +88,16 @@ pub fn Flight.approach(self, fragment: Int) -> Approach {
   Approach { tick: @tick, fragment, probe: @probe, rock: @fragments[fragment] }
 }
 
+pub fn Flight.nearest_unsampled(self) -> Approach? {
+  var nearest: Int? = none, least = F64.infinity()
+  for fragment, rock in @fragments {
+    distance = (@probe.position - rock.position).length()
+    if distance < least and not @has_sampled(fragment) { (nearest, least) = (fragment, distance) }
+  }
+
+  @approach(try nearest)
+}
+
 // The fragment that the probe is riding on, if it hasn't fired since it docked.
 pub fn Flight.docked_at(self) -> Int? {
   latest = try @samples.last()

@@ -1,0 +1,79 @@
+// What will happen if the engines stay off. The forecast has no physics of its own: it flies a copy
+// of the real flight.
+import ./flight { Approach, Flight }
+import ./orbit
+import ./vector { Vector }
+
+pub const horizon: Int = orbit.ticks_per_orbit * 3 / 2
+
+pub data Forecast {
+  start_tick: Int,
+  // The probe's position now, and after each coming tick.
+  path: List<Vector>,
+  // The moment that matters most: the docking if there is one, or else the best chance of it.
+  pass: Approach?,
+  will_dock: Bool,
+}
+
+// The real flight, after some ticks with its engines off.
+spec fn coasted(flight: Flight, ticks: Int) -> Flight {
+  if ticks <= 0 { flight } else { one_tick_later(coasted(flight, ticks - 1)) }
+}
+
+// Only the claims use this, since a spec function can't call a method that edits.
+fn one_tick_later(flight: Flight) -> Flight {
+  var later = copy flight
+  later.coast()
+  later
+}
+
+// The forecast ends at the horizon, or sooner if the probe docks or the mission ends.
+pub fn Forecast.new(flight: Flight) -> Forecast {
+  spec ticks = result.path.size - 1
+  claim result.start_tick == flight.tick and 0 <= ticks <= horizon
+  claim every i, point in result.path { identical(point, coasted(flight, i).probe.position) }
+  claim result.will_dock == (coasted(flight, ticks).samples.size > flight.samples.size)
+  claim ticks == horizon or result.will_dock or coasted(flight, ticks).ending() is not none
+
+  var future = copy flight
+  var path: List<Vector> = [flight.probe.position]
+  var search = PassSearch { best: flight.nearest_unsampled() }
+  while path.size <= horizon
+      and future.samples.size == flight.samples.size
+      and future.ending() is none {
+    invariant 1 <= path.size <= horizon + 1 and identical(future, coasted(flight, path.size - 1))
+    invariant every i, point in path { identical(point, coasted(flight, i).probe.position) }
+
+    future.coast()
+    path.push(future.probe.position)
+    if future.nearest_unsampled() is some(approach) { search.consider(approach) }
+  }
+
+  docking = future.samples.get(flight.samples.size)?.arrival
+  Forecast {
+    start_tick: flight.tick,
+    path,
+    pass: if docking is none { search.best } else { docking },
+    will_dock: docking is not none,
+  }
+}
+
+// Looks for the best chance to dock. That's the slowest moment in the first ring that the probe
+// crosses, where braking costs least. If it crosses none, it's the nearest miss.
+type PassSearch { best: Approach?, is_settled: Bool = false }
+
+fn PassSearch.consider(edit self, next: Approach) {
+  if @is_settled { return }
+  best = @best else return
+
+  if not best.is_near() {
+    // A closed loop misses by the same distance each time round, and rounding mustn't choose
+    // between those. So a later miss has to be nearer by a meter.
+    margin = if next.tick == best.tick + 1 or next.is_near() { 0.0 } else { 1.0 }
+    if next.distance() < best.distance() - margin { @best = next }
+  } else if not next.is_near() {
+    @is_settled = true
+  } else if next.speed() < best.speed() {
+    @best = next
+  }
+}

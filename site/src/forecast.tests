@@ -1,0 +1,75 @@
+import ./comets { Comet }
+import ./flight { Burn }
+
+type Puffs = Int where -30 <= it <= 30
+type Ticks = Int where 0 <= it <= 1500
+
+fn launched(ahead: Int, up: Int, comet: Comet = :seed_pearls) -> Flight {
+  var flight = Flight(comet)
+  expect flight.fire(Burn { ahead, up })
+  flight
+}
+
+test "the probe flies just where it was forecast to" (
+  comet: Comet,
+  ahead: Puffs,
+  up: Puffs,
+  wait: Ticks,
+) {
+  var flight = launched(ahead, up, comet: comet)
+  for _ in 0..wait { flight.coast() }
+
+  for point in Forecast(flight).path {
+    expect flight.probe.position == point
+    flight.coast()
+  }
+}
+
+test "a gentle hop is forecast to dock, and does so at that tick" {
+  var flight = launched(-4, 0)
+  forecast = Forecast(flight)
+  pass = forecast.pass else panic("no pass")
+  expect forecast.will_dock and pass.fragment == 0 and forecast.path.size == pass.tick + 1
+
+  while flight.samples.is_empty() { flight.coast() }
+  expect flight.samples[0].arrival == pass
+}
+
+test "a fast crossing is marked at its slowest moment, and isn't a docking" {
+  // Eleven puffs backward gain 4,752 m in an orbit, and end at B as fast as they began. The path
+  // dips under A on the way.
+  forecast = Forecast(launched(-11, 0))
+  pass = forecast.pass else panic("no pass")
+  expect not forecast.will_dock and pass.fragment == 1 and pass.tick == 1440
+  expect pass.distance().is_near(2.0, 0.01) and pass.speed().is_near(0.11, 0.0001)
+}
+
+test "the first ring is the one marked, even if a later one is crossed more slowly" {
+  var search = PassSearch { best: Flight(:seed_pearls).nearest_unsampled() }
+  for (tick, x, speed) in [(1, 290.0, 0.3), (2, 0.0, 0.2), (3, -400.0, 0.1), (4, 0.0, 0.06)] {
+    probe = orbit.Body { position: Vector { x }, velocity: Vector { x: speed } }
+    search.consider(Approach { tick, fragment: 0, probe, rock: orbit.Body {} })
+  }
+
+  expect search.best?.tick == 2
+}
+
+test "a miss is marked at its nearest point" {
+  // Ten puffs inward make a loop that reaches 917 m of the 1,750 m to A.
+  pass = Forecast(launched(0, -10)).pass else panic("no pass")
+  expect pass.fragment == 0 and pass.tick == 720 and pass.distance().is_near(833.3, 0.1)
+}
+
+test "a fragment that has given its sample isn't marked again" {
+  var flight = launched(-4, 0)
+  while flight.samples.is_empty() { flight.coast() }
+  forecast = Forecast(flight)
+  expect not forecast.will_dock and forecast.pass?.fragment == 1
+}
+
+test "the forecast stops where the battery does" {
+  var flight = Flight(:seed_pearls)
+  expect Forecast(flight).path.size == 2161
+  for _ in 0..8 * 1440 - 100 { flight.coast() }
+  expect Forecast(flight).path.size == 101
+}
