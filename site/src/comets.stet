@@ -2,11 +2,12 @@
 import math { pi }
 import ./orbit { Body, swaying }
 
-// The tank holds `fuel` puffs, and the battery lasts for `orbits` trips round the planet.
-pub table Comet | title: Str     | fuel: Size | orbits: Size {
-  seed_pearls   | "Seed Pearls"  | 300        | 8
-  necklace      | "The Necklace" | 400        | 9
-  loose_strand  | "Loose Strand" | 500        | 11
+// The tank holds `fuel` puffs, and the battery lasts for `orbits` trips round the planet. A mission
+// that uses no more than `par` puffs wins gold.
+pub table Comet | title: Str     | fuel: Size | orbits: Size | par: Size {
+  seed_pearls   | "Seed Pearls"  | 120        | 8            | 22
+  necklace      | "The Necklace" | 200        | 9            | 40
+  loose_strand  | "Loose Strand" | 280        | 11           | 60
 }
 
 // The fragments as the mission begins, from the rearmost to the leader.

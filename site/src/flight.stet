@@ -111,6 +111,16 @@ pub fn Flight.ending(self) -> Ending? {
   none
 }
 
+// `ending` only counts the samples. That's enough, since no two come from the same fragment.
+pub proof fn complete_means_every_fragment(flight: Flight) {
+  claim flight.samples.size <= flight.fragments.size
+  claim if flight.ending() == :complete {
+    every fragment in 0..flight.fragments.size { flight.has_sampled(fragment) }
+  }
+
+  pigeonhole_in_range(flight.samples, sample => sample.arrival.fragment, 0, flight.fragments.size)
+}
+
 // Returns false, and changes nothing, if the tank doesn't hold enough.
 pub fn Flight.fire(edit self, burn: Burn) -> Bool {
   claim result == (burn.ahead.abs() + burn.up.abs() <= old @fuel)
@@ -158,6 +168,13 @@ pub fn Flight.coast(edit self) {
   arrival = @gentle_approach() else return
   @samples.push(Sample { arrival, fuel: @fuel })
   @probe = arrival.rock
+}
+
+// This is for claims, which can't call a method that edits.
+pub fn one_tick_later(flight: Flight) -> Flight {
+  var later = copy flight
+  later.coast()
+  later
 }
 
 fn Flight.gentle_approach(self) -> Approach? {

@@ -54,14 +54,14 @@ test "a docked probe rides on its fragment, and gets no second sample" {
 test "a burn costs a puff for each centimeter a second along each axis" {
   var flight = Flight(:seed_pearls)
   expect flight.fire(Burn { ahead: -3, up: 4 })
-  expect flight.fuel == 293 and flight.fuel_used() == 7
+  expect flight.fuel == 113 and flight.fuel_used() == 7
   expect flight.probe.velocity == Vector { x: -0.03, y: 0.04 }
 }
 
 test "the last puff can be fired, but no more" {
   var flight = Flight(:seed_pearls)
-  expect not flight.fire(Burn { up: 301 })
-  expect flight.fire(Burn { up: 300 })
+  expect not flight.fire(Burn { up: 121 })
+  expect flight.fire(Burn { up: 120 })
   expect not flight.fire(Burn { ahead: 1 })
 }
 
@@ -70,7 +70,7 @@ test "the battery runs out after eight orbits" {
   coast_for(edit flight, 8 * 1440 - 1)
   expect flight.ending() is none
   flight.coast()
-  expect flight.ending() == :out_of_time and flight.fuel == 300
+  expect flight.ending() == :out_of_time and flight.fuel == 120
 }
 
 test "contact is lost beyond 30 km" {

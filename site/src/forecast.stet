@@ -1,6 +1,6 @@
 // What will happen if the engines stay off. The forecast has no physics of its own: it flies a copy
 // of the real flight.
-import ./flight { Approach, Flight }
+import ./flight { Approach, Flight, one_tick_later }
 import ./orbit
 import ./vector { Vector }
 
@@ -18,13 +18,6 @@ pub data Forecast {
 // The real flight, after some ticks with its engines off.
 spec fn coasted(flight: Flight, ticks: Int) -> Flight {
   if ticks <= 0 { flight } else { one_tick_later(coasted(flight, ticks - 1)) }
-}
-
-// Only the claims use this, since a spec function can't call a method that edits.
-fn one_tick_later(flight: Flight) -> Flight {
-  var later = copy flight
-  later.coast()
-  later
 }
 
 // The forecast ends at the horizon, or sooner if the probe docks or the mission ends.
