@@ -9,3 +9,6 @@ pub fn Vector.length(self) -> F64 { (@x * @x + @y * @y).sqrt() }
 pub fn Vector.limited_to(self, limit: F64) -> Vector {
   if @length() <= limit { self } else { self * (limit / @length()) }
 }
+
+// The two numbers as SVG takes them, to a tenth of a pixel.
+pub fn Vector.coordinates(self) -> Text { "{@x.to_fixed(1)},{@y.to_fixed(1)}" }
