@@ -37,3 +37,11 @@ main { position: relative; isolation: isolate; overflow: clip; }
 
 /* The sky fills whatever room the rest of a screen leaves. */
 .stage { position: relative; flex: 1; min-height: 220px; }
+
+.panel {
+  min-width: 0;
+  padding: 12px;
+  border: 1px solid var(--line);
+  border-radius: 16px;
+  background: var(--glass);
+}

@@ -1,21 +1,11 @@
-import ./camera
-import ./mission { Mission }
+import ./cockpit { Cockpit }
+import ./controls
+import ./game
 import ./scenery { Scenery }
-import ./sky { Sky }
-import ./vector { Vector }
-
-var mission = Mission(:seed_pearls)
 
 view Page() {
-  <main>
-    <Scenery tick={@mission.flight.tick}/>
-    <div class="screen">
-      <div class="stage">
-        <Sky
-          mission={@mission}
-          camera={camera.whole_string(@mission.flight, Vector { x: 1280.0, y: 400.0 })}
-        ></Sky>
-      </div>
-    </div>
+  <main on.keydown={controls.key_down(event)} on.keyup={controls.key_up(event)}>
+    <Scenery tick={game.flight.tick}/>
+    <Cockpit/>
   </main>
 }

@@ -24,10 +24,11 @@ pub fn whole_string(flight: Flight, room: Vector) -> Camera {
   Camera { scale: scale_to_fit(reach, room) }
 }
 
-fn half_length(comet: Comet) -> F64 { comet.launch_point().position.x.abs() }
+// This leaves some room behind the launch point, so that the first wrong move can be seen.
+fn half_length(comet: Comet) -> F64 { comet.launch_point().position.x.abs() + 500.0 }
 
 // The largest scale that shows `reach` to each side of the center, with a margin.
 pub fn scale_to_fit(reach: Vector, room: Vector) -> F64 {
-  margin = 700.0
-  min(room.x / 2.0 / (reach.x + margin), room.y / 2.0 / (reach.y + margin))
+  margin = 24.0
+  min((room.x / 2.0 - margin) / reach.x, max(room.y / 2.0 - margin, margin) / max(reach.y, 600.0))
 }

@@ -1,0 +1,27 @@
+.pad {
+  display: grid;
+  grid-template: ". up ." 1fr "back down forward" 1fr / 1fr 1fr 1fr;
+  gap: 6px;
+  height: 100%;
+}
+
+button {
+  flex-direction: column;
+  gap: 0;
+  height: auto;
+  min-width: 0;
+  padding: 4px 0;
+  font-size: 12px;
+  touch-action: none;
+  user-select: none;
+  -webkit-user-select: none;
+}
+
+button :global(svg) { width: 22px; height: 22px; }
+
+.thruster-forward { grid-area: forward; }
+.thruster-back { grid-area: back; }
+.thruster-up { grid-area: up; }
+.thruster-down { grid-area: down; }
+
+button.held { background: var(--plan); color: var(--space); }

@@ -1,0 +1,73 @@
+// The keys and buttons that work the thrusters. A press is one puff, and holding it repeats.
+import icons { Icon }
+import ./game
+import ./thruster { Thruster }
+
+const repeat_delay = 300ms
+const repeat_interval = 100ms
+
+var held = Set<Thruster>()
+
+fn press(thruster: Thruster) {
+  if @held.has(thruster) { return }
+  @held.add(thruster)
+  game.nudge(thruster)
+}
+
+fn release(thruster: Thruster) { @held.swap_remove(thruster) }
+
+task repeat_held {
+  run while not @held.is_empty()
+  restart on @held
+
+  await sleep(repeat_delay)
+  loop {
+    for thruster in @held { game.nudge(thruster) }
+    await sleep(repeat_interval)
+  }
+}
+
+// A key that's let go in another window is never reported.
+task release_on_leaving {
+  loop {
+    await Window.wait_for(["blur"])
+    @held.clear()
+  }
+}
+
+pub fn key_down(event: KeyEvent) {
+  if event.ctrl or event.meta or event.alt { return }
+  pressed = thruster.for_key(event.code) else return
+  event.prevent_default()
+  if not event.repeat { press(pressed) }
+}
+
+pub fn key_up(event: KeyEvent) { release(thruster.for_key(event.code) else return) }
+
+table icon(thruster: Thruster) -> icons.Drawing {
+  :forward => icons.arrow_right
+  :back    => icons.arrow_left
+  :up      => icons.arrow_up
+  :down    => icons.arrow_down
+}
+
+pub view Pad() {
+  <div class="pad" role="group" aria-label="Thrusters">
+    for thruster in Thruster.all {
+      <button
+        class="thruster-{thruster.name}"
+        class.held={@held.has(thruster)}
+        on.pointerdown={if event.button == 0 { press(thruster) }}
+        on.pointerup={release(thruster)}
+        on.pointerleave={release(thruster)}
+        on.pointercancel={release(thruster)}
+        on.contextmenu.prevent={}
+        // A click that no pointer made comes from the keyboard or a screen reader.
+        on.click={if event.click_count == 0 { game.nudge(thruster) }}
+      >
+        <Icon name={icon(thruster)}/>
+        {thruster.label}
+      </button>
+    }
+  </div>
+}

@@ -1,0 +1,62 @@
+import test_tabs { css, wait }
+import ./player { begin, fuel, place_of }
+
+with test_tabs
+
+test "each thruster spends one puff, and pushes the way that it points" {
+  (key, label, x, y) = each(
+    ("right", "Forward", 1.0, 0.0),
+    ("a", "Back", -1.0, 0.0),
+    ("w", "Up", 0.0, -1.0),
+    ("down", "Down", 0.0, 1.0),
+  )
+  tab = begin()
+  start = place_of(tab, ".probe")
+  tab.press(key)
+  tab.click(label)
+  tab.press_in(label, "enter")
+  expect fuel(tab) == "117 puffs"
+
+  wait(1s)
+  moved = place_of(tab, ".probe") - start
+  expect moved.x * x + moved.y * y > 0.9 * moved.length() > 0.0
+}
+
+test "a held key repeats at its own pace until it's let go" {
+  tab = begin()
+  tab.key_down("up")
+  tab.key_repeat("up")
+  wait(250ms)
+  expect fuel(tab) == "119 puffs"
+  wait(500ms)
+  tab.key_up("up")
+  wait(1s)
+  expect fuel(tab) == "114 puffs"
+}
+
+test "a held button stops when the pointer slides off it" {
+  tab = begin()
+  tab.hover("Up")
+  tab.pointer_down()
+  wait(350ms)
+  tab.hover(css("h1"))
+  wait(1s)
+  expect fuel(tab) == "118 puffs"
+}
+
+test "a held key stops when the player leaves the window" {
+  tab = begin()
+  tab.key_down("up")
+  tab.hide()
+  wait(1s)
+  tab.show()
+  wait(1s)
+  expect fuel(tab) == "119 puffs"
+}
+
+test "the browser's own shortcuts fire nothing" {
+  tab = begin()
+  tab.press("ctrl+s")
+  tab.press("alt+left")
+  expect fuel(tab) == "120 puffs"
+}

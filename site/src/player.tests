@@ -1,0 +1,41 @@
+// What the page tests do and read, as a player would.
+import test_tabs { BrowserTab, css, open_tab }
+import ./vector { Vector }
+
+pub fn begin() -> BrowserTab {
+  tab = open_tab("/")
+  tab.set_frame_rate(10)
+  tab
+}
+
+pub fn tap_key(tab: BrowserTab, key: Str, times: Int) {
+  for _ in 0..times { tab.press(key) }
+}
+
+pub fn text_of(tab: BrowserTab, selector: Str) -> Text { tab.texts(css(selector)).join(" | ") }
+
+pub fn fuel(tab: BrowserTab) -> Text { text_of(tab, "[data-supply=Fuel] dd") }
+pub fn battery(tab: BrowserTab) -> Text { text_of(tab, "[data-supply=Battery] dd") }
+
+pub fn attribute_of(tab: BrowserTab, selector: Str, name: Str) -> Text {
+  tab.attribute(css(selector), name) else panic("{selector} has no {name}")
+}
+
+fn number(text: Str) -> F64 { text.to_float() else panic("{text} isn't a number") }
+
+pub fn point(coordinates: Str) -> Vector {
+  (x, some(y)) = coordinates.cut(',') else panic("{coordinates} isn't a point")
+  Vector { x: number(x), y: number(y) }
+}
+
+// Where an element is drawn, in pixels from the middle of its picture.
+pub fn place_of(tab: BrowserTab, selector: Str) -> Vector {
+  point(attribute_of(tab, selector, "transform").replace("translate(", "").replace(")", ""))
+}
+
+pub fn center_of(tab: BrowserTab, selector: Str) -> Vector {
+  Vector {
+    x: number(attribute_of(tab, selector, "cx")),
+    y: number(attribute_of(tab, selector, "cy")),
+  }
+}

@@ -1,0 +1,46 @@
+header {
+  position: relative;
+  z-index: 1;
+  display: flex;
+  align-items: center;
+  gap: 6px 24px;
+  padding: 14px 20px;
+}
+
+h1 { margin: 0; font-size: 22px; white-space: nowrap; }
+
+.samples { display: flex; gap: 6px; }
+
+.samples span {
+  display: grid;
+  place-content: center;
+  width: 26px;
+  height: 26px;
+  border: 1px dashed #ffffff59;
+  border-radius: 50%;
+  color: var(--faint);
+  font: 13px var(--font-heading);
+}
+
+.samples .collected {
+  border: none;
+  background: radial-gradient(circle at 35% 30%, #fff, #e4dcf5 45%, #8d96c8);
+  box-shadow: 0 0 12px #cfc4ff8c;
+  color: var(--space);
+}
+
+dl { display: flex; gap: 20px; margin: 0 0 0 auto; }
+
+.supply { --level: var(--forecast); width: 104px; }
+.supply.low { --level: var(--too-fast); }
+
+dt { margin: 0; color: var(--faint); font-size: 12px; }
+
+dd {
+  margin: 0;
+  padding-bottom: 5px;
+  background: linear-gradient(var(--level) 0 0), linear-gradient(var(--line) 0 0);
+  background-position: bottom left;
+  background-repeat: no-repeat;
+  font-weight: 600;
+}

@@ -1,0 +1,22 @@
+// Figures as the page prints them.
+import ./flight { docking_distance, docking_speed }
+import ./orbit
+
+// Rounding never makes a distance that's too far look near enough.
+pub fn distance(meters: F64) -> Text {
+  if meters >= 999.5 { return "{(meters / 1000.0).to_fixed(2)} km" }
+  shown = if meters > docking_distance { max(meters, docking_distance + 1.0) } else { meters }
+  "{shown.to_fixed(0)} m"
+}
+
+// Nor does it make a speed that's too fast look slow enough.
+pub fn speed(meters_a_second: F64) -> Text {
+  least = if meters_a_second > docking_speed { docking_speed + 0.001 } else { 0.0 }
+  "{(max(meters_a_second, least) * 100.0).to_fixed(1)} cm/s"
+}
+
+pub fn orbits(ticks: Int) -> Text {
+  "{(F64(ticks) / F64(orbit.ticks_per_orbit)).to_fixed(2)} orbits"
+}
+
+pub fn puffs(count: Int) -> Text { count.with_noun("puff", "puffs") }
