@@ -1,5 +1,5 @@
 import test_tabs { css, wait }
-import ./player { battery, begin, center_of, fuel, place_of, tap_key }
+import ./player { battery, begin, begin_coasting, center_of, fuel, place_of, tap_key }
 
 with test_tabs
 
@@ -8,7 +8,7 @@ test "the sky shows the comet's fragments" {
 }
 
 test "the probe flies along its dots, and spends no fuel on the way" {
-  tab = begin()
+  tab = begin_coasting()
   tap_key(tab, "down", 10)
   halfway = center_of(tab, ".forecast circle:nth-child(12)")
   expect (place_of(tab, ".probe") - halfway).length() > 50.0

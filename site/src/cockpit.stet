@@ -1,4 +1,5 @@
 // The screen on which a mission is flown.
+import ./clock_panel { ClockPanel }
 import ./controls { Pad }
 import ./dots { Dots }
 import ./game
@@ -11,11 +12,13 @@ pub view Cockpit() {
     <TopBar flight={game.flight}/>
     <div class="stage">
       <Sky mission={game.mission} camera={viewport.camera}>
-        <Dots forecast={game.forecast} camera={viewport.camera}/>
+        <Dots forecast={game.forecast} camera={viewport.camera} is_planned={game.has_plan}/>
       </Sky>
     </div>
-    <div class="console">
+    // A click leaves the focus alone, so that Space still works the clock and not that button.
+    <div class="console" on.mousedown.prevent={}>
       <div class="panel thrusters"><Pad/></div>
+      <div class="panel time"><ClockPanel/></div>
     </div>
   </div>
 }

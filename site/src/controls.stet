@@ -27,6 +27,13 @@ task repeat_held {
   }
 }
 
+// A key that's still held from braking mustn't go on to fill the next hop's plan.
+task release_on_docking {
+  restart on game.flight.samples.size, game.is_over
+
+  @held.clear()
+}
+
 // A key that's let go in another window is never reported.
 task release_on_leaving {
   loop {

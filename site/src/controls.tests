@@ -1,5 +1,5 @@
 import test_tabs { css, wait }
-import ./player { begin, fuel, place_of }
+import ./player { begin_coasting, fuel, place_of }
 
 with test_tabs
 
@@ -10,7 +10,7 @@ test "each thruster spends one puff, and pushes the way that it points" {
     ("w", "Up", 0.0, -1.0),
     ("down", "Down", 0.0, 1.0),
   )
-  tab = begin()
+  tab = begin_coasting()
   start = place_of(tab, ".probe")
   tab.press(key)
   tab.click(label)
@@ -23,7 +23,7 @@ test "each thruster spends one puff, and pushes the way that it points" {
 }
 
 test "a held key repeats at its own pace until it's let go" {
-  tab = begin()
+  tab = begin_coasting()
   tab.key_down("up")
   tab.key_repeat("up")
   wait(250ms)
@@ -35,7 +35,7 @@ test "a held key repeats at its own pace until it's let go" {
 }
 
 test "a held button stops when the pointer slides off it" {
-  tab = begin()
+  tab = begin_coasting()
   tab.hover("Up")
   tab.pointer_down()
   wait(350ms)
@@ -45,7 +45,7 @@ test "a held button stops when the pointer slides off it" {
 }
 
 test "a held key stops when the player leaves the window" {
-  tab = begin()
+  tab = begin_coasting()
   tab.key_down("up")
   tab.hide()
   wait(1s)
@@ -55,7 +55,7 @@ test "a held key stops when the player leaves the window" {
 }
 
 test "the browser's own shortcuts fire nothing" {
-  tab = begin()
+  tab = begin_coasting()
   tab.press("ctrl+s")
   tab.press("alt+left")
   expect fuel(tab) == "120 puffs"

@@ -1,1 +1,2 @@
 .forecast { fill: var(--forecast); }
+.forecast.planned { fill: var(--plan); }

@@ -24,8 +24,8 @@ fn dots(forecast: Forecast, camera: Camera) -> List<Dot> {
   found
 }
 
-pub view Dots(forecast: Forecast, camera: Camera) {
-  <g class="forecast">
+pub view Dots(forecast: Forecast, camera: Camera, is_planned: Bool = false) {
+  <g class="forecast" class.planned={is_planned}>
     for dot in dots(forecast, camera) {
       <circle
         cx={dot.place.x.to_fixed(1)}

@@ -139,6 +139,15 @@ pub fn Flight.fire(edit self, burn: Burn) -> Bool {
   true
 }
 
+// The flight as it would be just after a burn.
+pub fn Flight.after(self, burn: Burn) -> Flight {
+  claim if burn.cost() == 0 { identical(result, self) }
+
+  var fired = copy self
+  if burn.cost() > 0 { _ = fired.fire(burn) }
+  fired
+}
+
 // Passes one tick with the engines off. If that brings the probe gently to a fragment that it
 // hasn't sampled, it takes a sample, and is reeled in to ride on that fragment.
 pub fn Flight.coast(edit self) {

@@ -1,32 +1,99 @@
-// The mission that's being played, and its clock.
+// The mission that's being played, and its clock. While the clock is stopped, the thrusters only
+// add to a plan, which costs nothing until it's fired.
+import ./flight { Burn }
 import ./forecast { Forecast }
 import ./mission { Mission }
+import ./pace
 import ./thruster { Thruster }
-
-const tick_ms = 25.0
 
 // A stalled page gets no frames for a while, and the probe mustn't leap ahead when they come back.
 const longest_frame_ms = 250.0
 
 pub var mission = Mission(:seed_pearls)
+pub var plan = Burn {}
+pub var is_paused = true
+pub var is_fast = false
+
+// The mission as it stood at the latest docking, or at the launch.
+var checkpoint = Mission(:seed_pearls)
 
 pub live flight = @mission.flight
-pub live forecast = Forecast(@flight)
 pub live is_over = @flight.ending() is not none
+pub live has_plan = @plan.cost() > 0
+pub live can_retry = @flight != @checkpoint.flight
 
-pub fn nudge(thruster: Thruster) { _ = @mission.fire(thruster.puff()) }
+// The flight as it will be once the plan is fired. With no plan, that's the flight as it is.
+pub live planned_flight = @flight.after(@plan)
+pub live forecast = Forecast(@planned_flight)
+
+tested claim @plan.cost() <= @mission.flight.fuel and (@is_paused or @plan.cost() == 0)
+
+pub fn nudge(thruster: Thruster) {
+  if @is_paused {
+    set_plan(@plan.plus(thruster.puff()))
+  } else {
+    _ = @mission.fire(thruster.puff())
+  }
+}
+
+fn set_plan(burn: Burn) {
+  if burn.cost() <= @flight.fuel { @plan = burn }
+}
+
+pub fn clear_plan() { @plan = Burn {} }
+
+pub fn pause() { @is_paused = true }
+
+pub fn resume() {
+  _ = @mission.fire(@plan)
+  clear_plan()
+  @is_paused = false
+}
+
+pub fn toggle_pause() {
+  if @is_paused { resume() } else { pause() }
+}
+
+pub fn toggle_fast() { @is_fast = not @is_fast }
+
+pub fn retry_hop() {
+  @mission = @checkpoint
+  clear_plan()
+  pause()
+}
+
+// Passes one tick, and stops the clock if that ends the hop.
+fn step() {
+  samples = @flight.samples.size
+  @mission.coast()
+  if @is_over {
+    pause()
+  } else if @flight.samples.size > samples {
+    @checkpoint = @mission
+    pause()
+  }
+}
 
 task pass_time {
-  run while not @is_over
+  run while not @is_paused and not @is_over
 
   var last_frame = await Window.next_frame(), spare_ms = 0.0
   loop {
     now = await Window.next_frame()
     spare_ms += min(now - last_frame, longest_frame_ms)
     last_frame = now
-    while spare_ms >= tick_ms and not @is_over {
+    while not @is_paused {
+      tick_ms = pace.tick_ms(@flight, @is_fast)
+      if spare_ms < tick_ms { break }
       spare_ms -= tick_ms
-      @mission.coast()
+      step()
     }
+  }
+}
+
+task pause_on_leaving {
+  loop {
+    await Window.wait_for(["blur"])
+    pause()
   }
 }

@@ -28,6 +28,9 @@ pub fn Mission.fire(edit self, burn: Burn) -> Bool {
   claim result == (0 < burn.cost() <= old @flight.fuel)
   claim result or identical(self, old self)
 
+  // So the forecast of a plan is the forecast that the probe gets once the plan is fired.
+  claim identical(@flight, (old @flight).after(burn))
+
   here = @waypoint()
   if burn.cost() == 0 or not @flight.fire(burn) { return false }
   @firings.push(Firing { position: here.position, leg: here.leg, tick: @flight.tick, burn })

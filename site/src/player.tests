@@ -8,6 +8,13 @@ pub fn begin() -> BrowserTab {
   tab
 }
 
+// Begins a mission and starts the clock, so that each puff is fired at once.
+pub fn begin_coasting() -> BrowserTab {
+  tab = begin()
+  tab.click("Coast")
+  tab
+}
+
 pub fn tap_key(tab: BrowserTab, key: Str, times: Int) {
   for _ in 0..times { tab.press(key) }
 }

@@ -1,0 +1,84 @@
+import test_tabs { css, role, wait }
+import ./player { battery, begin, begin_coasting, center_of, fuel, place_of, tap_key, text_of }
+
+with test_tabs
+
+test "a plan is free until it's fired, and then the probe gets the forecast that was shown" {
+  tab = begin()
+  tap_key(tab, "left", 5)
+  tap_key(tab, "right", 2)
+  tap_key(tab, "up", 4)
+  wait(5s)
+  expect fuel(tab) == "120 puffs" and battery(tab) == "8.00 orbits"
+  planned = center_of(tab, ".forecast.planned circle:nth-child(40)")
+
+  tab.click("Fire 7 puffs")
+  expect fuel(tab) == "113 puffs"
+  expect center_of(tab, ".forecast:not(.planned) circle:nth-child(40)") == planned
+}
+
+test "a plan that's cleared is never fired" {
+  tab = begin()
+  tap_key(tab, "left", 3)
+  if each(true, false) { tab.press("escape") } else { tab.click("Clear") }
+  tab.press("space")
+  expect fuel(tab) == "120 puffs" and tab.is_visible("Pause and plan")
+}
+
+test "a plan can't be larger than the tank, and an empty tank fires nothing" {
+  tab = begin()
+  tab.key_down("up")
+  wait(15s)
+  tab.key_up("up")
+  tab.click("Fire 120 puffs")
+  tab.press("down")
+  expect fuel(tab) == "0 puffs"
+}
+
+test "Space works the clock once, even after a click on a thruster or when it's held" {
+  tab = begin()
+  tab.click("Back")
+  tab.key_down("space")
+  tab.key_repeat("space")
+  tab.key_up("space")
+  expect fuel(tab) == "119 puffs" and tab.is_visible("Pause and plan")
+}
+
+test "an orbit takes 36 seconds at any frame rate, or 9 at fast forward" {
+  tab = begin()
+  tab.set_frame_rate(each(5, 20))
+  tab.click("Coast")
+  wait(3600ms)
+  expect battery(tab) == "7.90 orbits"
+  tab.press("f")
+  wait(1800ms)
+  expect battery(tab) == "7.70 orbits"
+}
+
+test "leaving the window stops the clock" {
+  tab = begin_coasting()
+  tab.hide()
+  tab.show()
+  wait(5s)
+  expect battery(tab) == "8.00 orbits" and tab.is_visible("Coast")
+}
+
+test "docking takes a sample and stops the clock, and a retry goes back to there" {
+  tab = begin()
+  expect tab.is_disabled("Retry hop")
+  tap_key(tab, "left", 4)
+  tab.press("f")
+  tab.press("space")
+  wait(20s)
+  expect tab.is_visible(role(:img, "1 of 3 samples")) and text_of(tab, ".collected") == "A"
+  expect battery(tab) == "7.11 orbits" and tab.is_disabled("Retry hop")
+
+  tab.press("space")
+  tap_key(tab, "up", 9)
+  wait(3s)
+  expect fuel(tab) == "107 puffs"
+  tab.click("Retry hop")
+  expect fuel(tab) == "116 puffs" and battery(tab) == "7.11 orbits"
+  expect place_of(tab, ".probe") == place_of(tab, ".fragment.sampled")
+  expect tab.count(css(".collected")) == 1 and tab.is_visible("Coast")
+}

@@ -1,0 +1,21 @@
+// How fast the game's clock runs. This changes how long a flight takes to watch, and nothing else.
+import ./flight { Flight, docking_distance }
+import ./orbit
+
+const usual_tick_ms = 25.0
+const slowest_tick_ms = 150.0
+pub const fast_factor = 4
+
+// Near a fragment, the clock slows until the probe covers no more than this in each real second.
+const arrival_meters = 60.0
+
+// How many real milliseconds the next tick takes. An arrival is never hurried, so there's always
+// time to brake.
+pub fn tick_ms(flight: Flight, is_fast: Bool) -> F64 {
+  if flight.nearest_unsampled() is some(nearest) and nearest.distance() < 1.5 * docking_distance {
+    meters_a_tick = nearest.speed() * F64(orbit.tick_seconds)
+    return (1000.0 * meters_a_tick / arrival_meters).clamp(usual_tick_ms, slowest_tick_ms)
+  }
+
+  if is_fast { usual_tick_ms / F64(fast_factor) } else { usual_tick_ms }
+}
