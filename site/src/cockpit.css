@@ -9,3 +9,18 @@
 
 .thrusters { grid-area: thrusters; }
 .time { grid-area: time; }
+
+.radio {
+  position: relative;
+  align-self: center;
+  margin: 0 16px 10px;
+  padding: 8px 20px;
+  border: 1px solid var(--line);
+  border-radius: 22px;
+  background: var(--glass);
+  font-size: 16px;
+  text-align: center;
+}
+
+.radio.gentle { border-color: currentColor; color: var(--gentle); }
+.radio.urgent { border-color: currentColor; color: var(--too-fast); font-weight: 600; }

@@ -24,4 +24,6 @@ button :global(svg) { width: 22px; height: 22px; }
 .thruster-up { grid-area: up; }
 .thruster-down { grid-area: down; }
 
+button.advised { box-shadow: 0 0 0 2px var(--too-fast), 0 0 16px var(--too-fast); }
+
 button.held { background: var(--plan); color: var(--space); }

@@ -63,6 +63,7 @@ pub view Pad() {
     for thruster in Thruster.all {
       <button
         class="thruster-{thruster.name}"
+        class.advised={game.advice == :brake(thruster)}
         class.held={@held.has(thruster)}
         on.pointerdown={if event.button == 0 { press(thruster) }}
         on.pointerup={release(thruster)}

@@ -1,5 +1,6 @@
 // The mission that's being played, and its clock. While the clock is stopped, the thrusters only
 // add to a plan, which costs nothing until it's fired.
+import ./advice { advise }
 import ./flight { Burn }
 import ./forecast { Forecast }
 import ./mission { Mission }
@@ -25,6 +26,7 @@ pub live can_retry = @flight != @checkpoint.flight
 // The flight as it will be once the plan is fired. With no plan, that's the flight as it is.
 pub live planned_flight = @flight.after(@plan)
 pub live forecast = Forecast(@planned_flight)
+pub live advice = advise(@planned_flight, @forecast)
 
 tested claim @plan.cost() <= @mission.flight.fuel and (@is_paused or @plan.cost() == 0)
 

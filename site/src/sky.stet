@@ -44,6 +44,7 @@ view Fragment(flight: Flight, fragment: Int, camera: Camera) {
 
   <g
     class="fragment"
+    data-fragment={comets.letter(fragment)}
     class.sampled={flight.has_sampled(fragment)}
     transform={moved_to(camera.place(flight.fragments[fragment].position))}
   >

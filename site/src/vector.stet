@@ -5,6 +5,8 @@ pub Vector is vector
 
 pub fn Vector.length(self) -> F64 { (@x * @x + @y * @y).sqrt() }
 
+pub fn Vector.dot(self, other: Vector) -> F64 { @x * other.x + @y * other.y }
+
 // The same direction, cut short if it's longer than `limit`.
 pub fn Vector.limited_to(self, limit: F64) -> Vector {
   if @length() <= limit { self } else { self * (limit / @length()) }

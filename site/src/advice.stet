@@ -1,0 +1,74 @@
+// What mission control says, going by the forecast.
+import ./comets { letter }
+import ./flight { Approach, Flight }
+import ./forecast { Forecast }
+import ./orbit
+import ./thruster { Thruster }
+
+// It's only worth waiting to brake if the probe will lose at least this much speed by itself, and
+// isn't already leaving the ring from this far out.
+const worthwhile_saving = 0.005
+const last_call_distance = 180.0
+
+// A probe that's nearly slow enough may drift out of the ring, and dock when it next comes round.
+const long_wait: Int = orbit.ticks_per_orbit / 4
+
+pub type Advice =
+  | set_out(target: Int, is_ahead: Bool)
+  | missing(target: Int)
+  | on_course(target: Int)
+  | hold_on
+  | brake(Thruster)
+  | docking(target: Int)
+  | docking_later(Thruster)
+  | stranded
+
+pub fn advise(flight: Flight, forecast: Forecast) -> Advice? {
+  pass = try forecast.pass
+  now = flight.approach(pass.fragment)
+  if forecast.will_dock {
+    can_hurry = now.is_near() and flight.fuel > 0 and pass.tick - now.tick > long_wait
+    return if can_hurry { :docking_later(best_brake(now)) } else { :docking(pass.fragment) }
+  }
+
+  if flight.fuel == 0 { return :stranded }
+  if flight.fuel_used() == 0 or flight.docked_at() is not none {
+    return :set_out(target: pass.fragment, is_ahead: now.offset().x < 0.0)
+  }
+
+  if not pass.is_near() { return :missing(pass.fragment) }
+  if not now.is_near() { return :on_course(pass.fragment) }
+  if pays_to_wait(now, pass) { :hold_on } else { :brake(best_brake(now)) }
+}
+
+fn pays_to_wait(now: Approach, slowest: Approach) -> Bool {
+  is_leaving =
+    now.offset().dot(now.relative_velocity()) > 0.0 and now.distance() > last_call_distance
+  slowest.speed() < now.speed() - worthwhile_saving and not is_leaving
+}
+
+// The thruster whose next puff takes off the most relative speed.
+fn best_brake(now: Approach) -> Thruster {
+  Thruster.all.min_by(thruster => thruster.puff().push().dot(now.relative_velocity()))
+    else panic("no thrusters")
+}
+
+pub fn Advice.words(self, has_plan: Bool) -> Text {
+  match self {
+    :set_out(target, true) =>
+      "{letter(target)} lies ahead. To get ahead, slow down: tap Back ← and watch the dots."
+    :set_out(target, false) =>
+      "{letter(target)} lies behind. To fall behind, speed up: tap Forward → and watch the dots."
+    :missing(target) => "The dots miss {letter(target)}. Nudge them into its ring."
+    :on_course(target) =>
+      "On course for {letter(target)}, but too fast to dock. Brake once you're in its ring."
+    :hold_on => "Hold on. The probe is still slowing by itself, and that's free."
+    :brake(thruster) => "Brake now: tap {thruster.label} {thruster.arrow}"
+    :docking(target) if has_plan => "That will dock with {letter(target)}. Press Space or Fire."
+    :docking(target) => "Hands off. The probe will coast in and dock with {letter(target)}."
+    :docking_later(thruster) =>
+      "It will dock next time round. To dock now, tap {thruster.label} {thruster.arrow}"
+    :stranded if has_plan => "That would empty the tank without docking."
+    :stranded => "The tank is empty. Retry the hop, or end the mission."
+  }
+}

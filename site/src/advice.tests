@@ -1,0 +1,56 @@
+import ./flight { Burn }
+import ./pilots { fly }
+
+fn advice_for(flight: Flight) -> Advice? { advise(flight, Forecast(flight)) }
+
+fn advice_after(burn: Burn, ticks: Int) -> Advice? {
+  var flight = Flight(:seed_pearls).after(burn)
+  for _ in 0..ticks { flight.coast() }
+  advice_for(flight)
+}
+
+expect advice_after(Burn {}, 0) == :set_out(target: 0, is_ahead: true)
+expect advice_after(Burn { ahead: 4 }, 0) == :missing(0)
+expect advice_after(Burn { ahead: -4 }, 0) == :docking(0)
+expect advice_after(Burn { up: 120 }, 0) == :stranded
+
+test "on a hop that's too fast, it says to wait for the top of the loop and then brake" {
+  hop = Burn { ahead: -11 }
+  expect advice_after(hop, 1000) == :on_course(1)
+  expect advice_after(hop, 1340) == :hold_on
+
+  // The probe ends an orbit moving backward, as it began.
+  expect advice_after(hop, 1440) == :brake(:forward)
+}
+
+test "it points back to a fragment that was skipped" {
+  flight = fly(:seed_pearls, [(0, -11, 0), (1440, 11, 0)]).flight
+  var at_c = flight.after(Burn { ahead: -5 })
+  for _ in 0..1303 { at_c.coast() }
+  at_c = at_c.after(Burn { up: -2 })
+  at_c.coast()
+  expect at_c.docked_at() == 2 and advice_for(at_c) == :set_out(target: 0, is_ahead: false)
+}
+
+test "a pilot who brakes when told to docks" {
+  burn = each(
+    Burn { ahead: -11 },
+    Burn { up: -19 },
+    Burn { ahead: -4, up: 25 },
+    Burn { ahead: -16, up: -5 },
+  )
+  var flight = Flight(:seed_pearls).after(burn)
+  expect advice_for(flight) is some(:on_course(_))
+
+  // This pilot manages a tap in every six ticks.
+  while flight.samples.is_empty() and flight.tick < 1800 {
+    if flight.tick % 6 == 0
+        and advice_for(flight) is some(:brake(thruster) | :docking_later(thruster)) {
+      expect flight.fire(thruster.puff())
+    }
+
+    flight.coast()
+  }
+
+  expect flight.samples.size == 1
+}

@@ -1,0 +1,28 @@
+import test_tabs { css, wait }
+import ./player { begin, place_of, tap_key, text_of }
+
+with test_tabs
+
+test "the caption and the radio tell a miss, a fast crossing and a docking apart" {
+  tab = begin()
+  expect tab.count(css(".pass")) == 0
+  expect text_of(tab, ".radio")
+    == "A lies ahead. To get ahead, slow down: tap Back ← and watch the dots."
+
+  tap_key(tab, "down", 10)
+  expect text_of(tab, ".pass text") == "Misses by 833 m | in 0.50 orbits"
+  expect text_of(tab, ".radio") == "The dots miss A. Nudge them into its ring."
+
+  tab.press("escape")
+  tap_key(tab, "left", 11)
+  expect text_of(tab, ".pass text") == "Too fast: 11.0 cm/s | in 1.00 orbits"
+  expect (place_of(tab, ".marker") - place_of(tab, "[data-fragment=B]")).length() < 1.0
+
+  tap_key(tab, "right", 7)
+  expect text_of(tab, ".pass text") == "Will dock | in 0.89 orbits"
+  expect text_of(tab, ".radio") == "That will dock with A. Press Space or Fire."
+  tab.press("space")
+  wait(3600ms)
+  expect text_of(tab, ".pass text") == "Will dock | in 0.79 orbits"
+  expect text_of(tab, ".radio") == "Hands off. The probe will coast in and dock with A."
+}
