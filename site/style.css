@@ -14,6 +14,7 @@
   --gentle: #7cf0b4;
   --too-fast: #ff9283;
   --pearl: #f6ecff;
+  --secondary: #232a47;
   --radius: 12px;
   --font-heading: "Iowan Old Style", "Palatino Linotype", Palatino, Georgia, serif;
 }

@@ -1,12 +1,15 @@
 .console {
+  --dial: 120px;
   position: relative;
   display: grid;
-  grid-template: "orbit approach thrusters time" 148px / 260px 340px 240px 240px;
+  grid-template: "orbit approach thrusters time" 148px / 290px 300px 240px 240px;
   justify-content: center;
   gap: 10px;
   padding: 0 16px 16px;
 }
 
+.orbit { grid-area: orbit; }
+.approach { grid-area: approach; }
 .thrusters { grid-area: thrusters; }
 .time { grid-area: time; }
 

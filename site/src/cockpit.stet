@@ -1,8 +1,10 @@
 // The screen on which a mission is flown.
+import ./approach_panel { ApproachPanel }
 import ./clock_panel { ClockPanel }
 import ./controls { Pad }
 import ./dots { Dots }
 import ./game
+import ./orbit_panel { OrbitPanel }
 import ./pass { Pass }
 import ./sky { Sky }
 import ./top_bar { TopBar }
@@ -27,6 +29,16 @@ pub view Cockpit() {
     <Radio/>
     // A click leaves the focus alone, so that Space still works the clock and not that button.
     <div class="console" on.mousedown.prevent={}>
+      <div class="panel orbit">
+        <OrbitPanel
+          probe={game.planned_flight.probe}
+          forecast={game.forecast}
+          is_planned={game.has_plan}
+        />
+      </div>
+      <div class="panel approach">
+        if game.target is some(approach) { <ApproachPanel approach={approach}/> }
+      </div>
       <div class="panel thrusters"><Pad/></div>
       <div class="panel time"><ClockPanel/></div>
     </div>

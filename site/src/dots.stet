@@ -13,7 +13,7 @@ fn dots(forecast: Forecast, camera: Camera) -> List<Dot> {
   first = ticks_per_dot - forecast.start_tick % ticks_per_dot
   var found = List<Dot>()
   for ahead in first..forecast.path.size by ticks_per_dot {
-    opacity = 1.0 - 0.7 * F64(ahead) / F64(horizon)
+    opacity = 1.0 - 0.55 * F64(ahead) / F64(horizon)
     found.push(Dot {
       tick: forecast.start_tick + ahead,
       place: camera.place(forecast.path[ahead]),
@@ -30,7 +30,7 @@ pub view Dots(forecast: Forecast, camera: Camera, is_planned: Bool = false) {
       <circle
         cx={dot.place.x.to_fixed(1)}
         cy={dot.place.y.to_fixed(1)}
-        r="1.9"
+        r="2"
         opacity={dot.opacity.to_fixed(1)}
       />
     }

@@ -26,6 +26,7 @@ pub live can_retry = @flight != @checkpoint.flight
 // The flight as it will be once the plan is fired. With no plan, that's the flight as it is.
 pub live planned_flight = @flight.after(@plan)
 pub live forecast = Forecast(@planned_flight)
+pub live target = @forecast.pass.map(pass => @flight.approach(pass.fragment))
 pub live advice = advise(@planned_flight, @forecast)
 
 tested claim @plan.cost() <= @mission.flight.fuel and (@is_paused or @plan.cost() == 0)
