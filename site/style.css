@@ -14,7 +14,8 @@
   --gentle: #7cf0b4;
   --too-fast: #ff9283;
   --pearl: #f6ecff;
-  --secondary: #232a47;
+  --secondary: light-dark(#e8ebf5, #232a47);
+  --popover: light-dark(#fff, #111733);
   --radius: 12px;
   --font-heading: "Iowan Old Style", "Palatino Linotype", Palatino, Georgia, serif;
 }
@@ -46,3 +47,17 @@ main { position: relative; isolation: isolate; overflow: clip; }
   border-radius: 16px;
   background: var(--glass);
 }
+
+.medal {
+  display: inline-block;
+  flex: none;
+  width: 1.1em;
+  height: 1.1em;
+  border-radius: 50%;
+  background: radial-gradient(circle at 35% 30%, #fff, var(--metal) 45%, #0006 140%);
+  box-shadow: 0 0 10px var(--metal);
+}
+
+.medal-gold { --metal: #ffc23d; }
+.medal-silver { --metal: #c3cce0; }
+.medal-bronze { --metal: #c77f4b; }

@@ -1,18 +1,22 @@
 import ./cockpit { Cockpit }
 import ./commands
 import ./controls
+import ./debrief { Debrief }
 import ./game
 import ./scenery { Scenery }
 
+fn key_down(event: KeyEvent) {
+  if game.phase != :flying { return }
+  controls.key_down(event)
+  commands.key_down(event)
+}
+
 view Page() {
-  <main
-    on.keydown={
-      controls.key_down(event)
-      commands.key_down(event)
-    }
-    on.keyup={controls.key_up(event)}
-  >
+  <main on.keydown={key_down(event)} on.keyup={controls.key_up(event)}>
     <Scenery tick={game.flight.tick}/>
-    <Cockpit/>
+    match game.phase {
+      :flying => <Cockpit/>
+      :ended => <Debrief/>
+    }
   </main>
 }

@@ -24,11 +24,23 @@ pub fn whole_string(flight: Flight, room: Vector) -> Camera {
   Camera { scale: scale_to_fit(reach, room) }
 }
 
+// Shows every one of the positions, with `border` meters to spare all round.
+pub fn around(positions: [Vector], border: F64, room: Vector) -> Camera {
+  var low = positions[0], high = positions[0]
+  for position in positions {
+    low = Vector { x: min(low.x, position.x), y: min(low.y, position.y) }
+    high = Vector { x: max(high.x, position.x), y: max(high.y, position.y) }
+  }
+
+  reach = (high - low) / 2.0 + Vector { x: border, y: border }
+  Camera { center: (low + high) / 2.0, scale: scale_to_fit(reach, room) }
+}
+
 // This leaves some room behind the launch point, so that the first wrong move can be seen.
 fn half_length(comet: Comet) -> F64 { comet.launch_point().position.x.abs() + 500.0 }
 
 // The largest scale that shows `reach` to each side of the center, with a margin.
-pub fn scale_to_fit(reach: Vector, room: Vector) -> F64 {
+fn scale_to_fit(reach: Vector, room: Vector) -> F64 {
   margin = 24.0
   min((room.x / 2.0 - margin) / reach.x, max(room.y / 2.0 - margin, margin) / max(reach.y, 600.0))
 }

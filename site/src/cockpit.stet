@@ -1,4 +1,5 @@
 // The screen on which a mission is flown.
+import icons { Icon }
 import ./approach_panel { ApproachPanel }
 import ./clock_panel { ClockPanel }
 import ./controls { Pad }
@@ -12,7 +13,11 @@ import ./viewport
 
 pub view Cockpit() {
   <div class="screen">
-    <TopBar flight={game.flight}/>
+    <TopBar flight={game.flight}>
+      <button class="ghost" on.click={game.end_mission()}>
+        <Icon name={icons.flag}/>"End mission"
+      </button>
+    </TopBar>
     <div class="stage">
       <Sky mission={game.mission} camera={viewport.camera}>
         <Dots forecast={game.forecast} camera={viewport.camera} is_planned={game.has_plan}/>

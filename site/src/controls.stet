@@ -29,7 +29,7 @@ task repeat_held {
 
 // A key that's still held from braking mustn't go on to fill the next hop's plan.
 task release_on_docking {
-  restart on game.flight.samples.size, game.is_over
+  restart on game.flight.samples.size, game.phase
 
   @held.clear()
 }

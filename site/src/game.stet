@@ -1,6 +1,7 @@
 // The mission that's being played, and its clock. While the clock is stopped, the thrusters only
 // add to a plan, which costs nothing until it's fired.
 import ./advice { advise }
+import ./comets { Comet }
 import ./flight { Burn }
 import ./forecast { Forecast }
 import ./mission { Mission }
@@ -10,6 +11,9 @@ import ./thruster { Thruster }
 // A stalled page gets no frames for a while, and the probe mustn't leap ahead when they come back.
 const longest_frame_ms = 250.0
 
+pub type Phase = flying | ended
+
+pub var phase = Phase.flying
 pub var mission = Mission(:seed_pearls)
 pub var plan = Burn {}
 pub var is_paused = true
@@ -19,7 +23,6 @@ pub var is_fast = false
 var checkpoint = Mission(:seed_pearls)
 
 pub live flight = @mission.flight
-pub live is_over = @flight.ending() is not none
 pub live has_plan = @plan.cost() > 0
 pub live can_retry = @flight != @checkpoint.flight
 
@@ -59,8 +62,21 @@ pub fn toggle_pause() {
 
 pub fn toggle_fast() { @is_fast = not @is_fast }
 
+pub fn launch(comet: Comet) {
+  @checkpoint = Mission(comet)
+  @is_fast = false
+  retry_hop()
+}
+
 pub fn retry_hop() {
   @mission = @checkpoint
+  @phase = :flying
+  clear_plan()
+  pause()
+}
+
+pub fn end_mission() {
+  @phase = :ended
   clear_plan()
   pause()
 }
@@ -69,8 +85,8 @@ pub fn retry_hop() {
 fn step() {
   samples = @flight.samples.size
   @mission.coast()
-  if @is_over {
-    pause()
+  if @flight.ending() is not none {
+    end_mission()
   } else if @flight.samples.size > samples {
     @checkpoint = @mission
     pause()
@@ -78,7 +94,7 @@ fn step() {
 }
 
 task pass_time {
-  run while not @is_paused and not @is_over
+  run while not @is_paused
 
   var last_frame = await Window.next_frame(), spare_ms = 0.0
   loop {

@@ -3,7 +3,7 @@ import math { tau }
 import random
 import ./vector { Vector }
 
-// The gradients that the pieces are painted with. A page draws this once.
+// The gradients that the pieces are painted with. Each screen draws this once.
 pub view Paints() {
   <defs>
     <radialGradient id="ice" cx="0.35" cy="0.3" r="0.8">

@@ -1,5 +1,5 @@
 // What the page tests do and read, as a player would.
-import test_tabs { BrowserTab, css, open_tab }
+import test_tabs { BrowserTab, css, open_tab, wait }
 import ./vector { Vector }
 
 pub fn begin() -> BrowserTab {
@@ -17,6 +17,26 @@ pub fn begin_coasting() -> BrowserTab {
 
 pub fn tap_key(tab: BrowserTab, key: Str, times: Int) {
   for _ in 0..times { tab.press(key) }
+}
+
+// Fires some puffs backward, and brakes when told to, until the hop is over.
+pub fn fly_hop(tab: BrowserTab, puffs_back: Int) {
+  tap_key(tab, "left", puffs_back)
+  tab.press("space")
+  while tab.is_visible("Pause and plan") {
+    radio = text_of(tab, ".radio")
+    for (arrow, key) in [("←", "left"), ("→", "right"), ("↑", "up"), ("↓", "down")] {
+      if radio.ends_with(arrow) { tab.press(key) }
+    }
+
+    wait(200ms)
+  }
+}
+
+// Visits A, B and C in turn.
+pub fn fly_seed_pearls(tab: BrowserTab) {
+  tab.press("f")
+  for puffs_back in [4, 7, 5] { fly_hop(tab, puffs_back) }
 }
 
 pub fn text_of(tab: BrowserTab, selector: Str) -> Text { tab.texts(css(selector)).join(" | ") }

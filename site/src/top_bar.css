@@ -44,3 +44,5 @@ dd {
   background-repeat: no-repeat;
   font-weight: 600;
 }
+
+.tools { display: flex; gap: 2px; }

@@ -3,7 +3,7 @@ import ./comets
 import ./flight { Flight }
 import ./words
 
-pub view TopBar(flight: Flight) {
+pub view TopBar(flight: Flight, children: view()) {
   live ticks_left = flight.comet.last_tick() - flight.tick
 
   <header>
@@ -23,6 +23,7 @@ pub view TopBar(flight: Flight) {
         amount={words.orbits(@ticks_left)}
       />
     </dl>
+    <div class="tools">children()</div>
   </header>
 }
 

@@ -1,0 +1,57 @@
+// The screen that ends a mission, with its score and its route.
+import icons { Icon }
+import extra/zoomable { Zoomable }
+import ./chart { Chart }
+import ./flight { Ending, Flight }
+import ./game
+import ./log_table { LogTable }
+import ./score
+import ./words
+
+table headline(ending: Ending?) -> Str {
+  some(:complete)     => "Every pearl visited"
+  some(:out_of_time)  => "The battery ran out"
+  some(:out_of_range) => "The probe drifted out of radio range"
+  none                => "Mission ended early"
+}
+
+fn working(flight: Flight) -> Text {
+  left = "{flight.fuel} of {words.puffs(flight.comet.fuel)} left"
+  if flight.ending() == :complete { return left }
+  "{left}, times {flight.samples.size} of {flight.fragments.size} samples"
+}
+
+pub view Debrief() {
+  <div class="screen debrief">
+    // The focus goes here and not to a button, since the player may still be pressing keys.
+    <h1 tabindex="-1" autofocus>{headline(game.flight.ending())}</h1>
+    <Zoomable label="The route"><Chart mission={game.mission}/></Zoomable>
+    <div class="results">
+      <div class="panel"><Score flight={game.flight}/> <Choices/></div>
+      <div class="panel log"><LogTable flight={game.flight}/></div>
+    </div>
+  </div>
+}
+
+view Score(flight: Flight) {
+  <dl class="score">
+    <dt>"Fuel score"</dt>
+    <dd class="points">{score.fuel_score(flight)}</dd>
+    <dd class="working">{working(flight)}</dd>
+    <dd class="award">
+      if score.medal(flight) is some(medal) {
+        <strong><span class="medal medal-{medal.name}"></span>{medal.title}</strong>
+      }
+      "Gold takes every sample for {words.puffs(flight.comet.par)} or fewer."
+    </dd>
+  </dl>
+}
+
+view Choices() {
+  <div class="choices">
+    <button on.click={game.launch(game.flight.comet)}>
+      <Icon name={icons.rotate_ccw}/>"Fly again"
+    </button>
+    <button on.click={game.retry_hop()}><Icon name={icons.undo_2}/>"Retry last hop"</button>
+  </div>
+}

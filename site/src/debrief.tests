@@ -1,0 +1,76 @@
+import test_tabs { css, wait }
+import ./player {
+  attribute_of, battery, begin, fly_hop, fly_seed_pearls, fuel, place_of, point, tap_key, text_of,
+}
+
+with test_tabs
+
+test "a player who follows the advice visits every pearl, and gets a score and a route" {
+  set_time_limit(120s)
+  tab = begin()
+  fly_seed_pearls(tab)
+  expect text_of(tab, "h1") == "Every pearl visited"
+  expect text_of(tab, ".points, .working, .award strong")
+    == "100 | 100 of 120 puffs left | Gold pearl"
+  expect text_of(tab, "tbody td:nth-child(1)") == "Launch to A | A to B | B to C"
+  expect text_of(tab, "tbody td:nth-child(2)") == "4 puffs | 10 puffs | 6 puffs"
+
+  // Each leg of the drawing dips below the line, and ends on the fragment that it docked with.
+  for number in 1..=3 {
+    leg = attribute_of(tab, ".leg:nth-child({number})", "points").split(' ').list().map(point)
+    fragment = place_of(tab, ".landmark:nth-of-type({number})")
+    expect leg.last() == fragment and leg.any(place => place.y > fragment.y + 30.0)
+  }
+
+  // B is 3 km from A.
+  span = place_of(tab, ".landmark:nth-of-type(2)").x - place_of(tab, ".landmark:nth-of-type(1)").x
+  expect attribute_of(tab, ".ruler", "d") == "M 22 298 h {(span / 3.0).to_fixed(1)}"
+
+  tab.click("Fly again")
+  expect fuel(tab) == "120 puffs" and battery(tab) == "8.00 orbits" and tab.is_disabled("Retry hop")
+}
+
+test "a mission that's ended early scores for its share of the samples, and not for an unfired plan" {
+  tab = begin()
+  tab.press("f")
+  fly_hop(tab, 4)
+  tap_key(tab, "up", 5)
+  tab.press("space")
+  tab.press("space")
+  tap_key(tab, "up", 30)
+  tab.click("End mission")
+  expect text_of(tab, "h1") == "Mission ended early"
+  expect text_of(tab, ".points, .working, .award strong")
+    == "37 | 111 of 120 puffs left, times 1 of 3 samples"
+  expect tab.texts(css("tbody td")) == [
+    "Launch to A", "4 puffs", "0.89 orbits", "A to open space", "5 puffs",
+    "0.00 orbits",
+  ]
+  expect tab.count(css(".exhaust")) == 2
+
+  // The keys fly nothing now.
+  tab.press("up")
+  tab.press("space")
+  expect text_of(tab, ".points") == "37"
+
+  tab.click("Retry last hop")
+  expect fuel(tab) == "116 puffs" and text_of(tab, ".collected") == "A"
+}
+
+test "ending before the launch scores nothing" {
+  tab = begin()
+  tab.click("End mission")
+  expect text_of(tab, ".points") == "0" and tab.is_visible("The probe never set out.")
+}
+
+test "a mission ends by itself when the probe is lost, or the battery runs out" {
+  set_time_limit(120s)
+  (puffs, headline) = each((40, "The probe drifted out of radio range"), (1, "The battery ran out"))
+  tab = begin()
+  tab.set_frame_rate(4)
+  tap_key(tab, "right", puffs)
+  tab.press("f")
+  tab.press("space")
+  wait(75s)
+  expect text_of(tab, "h1") == headline and text_of(tab, ".points") == "0"
+}
