@@ -3,7 +3,7 @@ import ./commands
 import ./controls
 import ./debrief { Debrief }
 import ./game
-import ./scenery { Scenery }
+import ./title { Title }
 
 fn key_down(event: KeyEvent) {
   if game.phase != :flying { return }
@@ -13,8 +13,8 @@ fn key_down(event: KeyEvent) {
 
 view Page() {
   <main on.keydown={key_down(event)} on.keyup={controls.key_up(event)}>
-    <Scenery tick={game.flight.tick}/>
     match game.phase {
+      :choosing => <Title/>
       :flying => <Cockpit/>
       :ended => <Debrief/>
     }

@@ -1,11 +1,7 @@
-import test_tabs { css, wait }
-import ./player { battery, begin, begin_coasting, center_of, fuel, place_of, tap_key }
+import test_tabs { wait }
+import ./player { battery, begin_coasting, center_of, fuel, place_of, tap_key }
 
 with test_tabs
-
-test "the sky shows the comet's fragments" {
-  expect begin().texts(css(".fragment text")) == ["A", "B", "C"]
-}
 
 test "the probe flies along its dots, and spends no fuel on the way" {
   tab = begin_coasting()

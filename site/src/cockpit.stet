@@ -7,11 +7,13 @@ import ./dots { Dots }
 import ./game
 import ./orbit_panel { OrbitPanel }
 import ./pass { Pass }
+import ./scenery { Scenery }
 import ./sky { Sky }
 import ./top_bar { TopBar }
 import ./viewport
 
 pub view Cockpit() {
+  <Scenery tick={game.flight.tick}/>
   <div class="screen">
     <TopBar flight={game.flight}>
       <button class="ghost" on.click={game.end_mission()}>

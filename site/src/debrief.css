@@ -34,6 +34,7 @@ strong { display: flex; align-items: center; gap: 8px; color: var(--ink); font-s
 
 .choices { display: flex; flex-wrap: wrap; gap: 8px; }
 .choices button { flex: 1 1 30%; white-space: nowrap; }
+.choices .primary { flex-basis: 100%; }
 
 @media (prefers-reduced-motion: no-preference) {
   .debrief { animation: appear 0.7s ease-out; }

@@ -2,9 +2,11 @@
 import icons { Icon }
 import extra/zoomable { Zoomable }
 import ./chart { Chart }
+import ./comets { Comet }
 import ./flight { Ending, Flight }
 import ./game
 import ./log_table { LogTable }
+import ./scenery { Scenery }
 import ./score
 import ./words
 
@@ -22,6 +24,7 @@ fn working(flight: Flight) -> Text {
 }
 
 pub view Debrief() {
+  <Scenery tick={0}/>
   <div class="screen debrief">
     // The focus goes here and not to a button, since the player may still be pressing keys.
     <h1 tabindex="-1" autofocus>{headline(game.flight.ending())}</h1>
@@ -35,7 +38,9 @@ pub view Debrief() {
 
 view Score(flight: Flight) {
   <dl class="score">
-    <dt>"Fuel score"</dt>
+    <dt>
+      "Fuel score " if game.is_new_best { <span class="badge success">"New best"</span> }
+    </dt>
     <dd class="points">{score.fuel_score(flight)}</dd>
     <dd class="working">{working(flight)}</dd>
     <dd class="award">
@@ -48,10 +53,18 @@ view Score(flight: Flight) {
 }
 
 view Choices() {
+  live next = Comet.all.get(Int(game.flight.comet) + 1)
+
   <div class="choices">
+    if game.flight.ending() == :complete and @next is some(comet) {
+      <button class="primary" on.click={game.launch(comet)}>
+        "On to {comet.title}"<Icon name={icons.arrow_right}/>
+      </button>
+    }
     <button on.click={game.launch(game.flight.comet)}>
       <Icon name={icons.rotate_ccw}/>"Fly again"
     </button>
     <button on.click={game.retry_hop()}><Icon name={icons.undo_2}/>"Retry last hop"</button>
+    <button on.click={game.choose_comet()}><Icon name={icons.orbit}/>"All comets"</button>
   </div>
 }

@@ -26,8 +26,8 @@ test "a player who follows the advice visits every pearl, and gets a score and a
   span = place_of(tab, ".landmark:nth-of-type(2)").x - place_of(tab, ".landmark:nth-of-type(1)").x
   expect attribute_of(tab, ".ruler", "d") == "M 22 298 h {(span / 3.0).to_fixed(1)}"
 
-  tab.click("Fly again")
-  expect fuel(tab) == "120 puffs" and battery(tab) == "8.00 orbits" and tab.is_disabled("Retry hop")
+  tab.click("On to The Necklace")
+  expect fuel(tab) == "200 puffs" and battery(tab) == "9.00 orbits" and tab.is_disabled("Retry hop")
 }
 
 test "a mission that's ended early scores for its share of the samples, and not for an unfired plan" {

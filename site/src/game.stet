@@ -1,6 +1,8 @@
 // The mission that's being played, and its clock. While the clock is stopped, the thrusters only
 // add to a plan, which costs nothing until it's fired.
+import storage
 import ./advice { advise }
+import ./bests { Bests }
 import ./comets { Comet }
 import ./flight { Burn }
 import ./forecast { Forecast }
@@ -11,16 +13,20 @@ import ./thruster { Thruster }
 // A stalled page gets no frames for a while, and the probe mustn't leap ahead when they come back.
 const longest_frame_ms = 250.0
 
-pub type Phase = flying | ended
+pub type Phase = choosing | flying | ended
 
-pub var phase = Phase.flying
+pub var phase = Phase.choosing
 pub var mission = Mission(:seed_pearls)
 pub var plan = Burn {}
 pub var is_paused = true
 pub var is_fast = false
+pub var is_new_best = false
 
 // The mission as it stood at the latest docking, or at the launch.
 var checkpoint = Mission(:seed_pearls)
+
+live saved_bests = storage.slot("string-of-pearls.bests", Bests {})
+pub live bests = @saved_bests.value
 
 pub live flight = @mission.flight
 pub live has_plan = @plan.cost() > 0
@@ -79,7 +85,11 @@ pub fn end_mission() {
   @phase = :ended
   clear_plan()
   pause()
+  finished = @flight
+  @is_new_best = @saved_bests.change(it => it.enter(finished))
 }
+
+pub fn choose_comet() { @phase = :choosing }
 
 // Passes one tick, and stops the clock if that ends the hop.
 fn step() {

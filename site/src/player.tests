@@ -5,6 +5,7 @@ import ./vector { Vector }
 pub fn begin() -> BrowserTab {
   tab = open_tab("/")
   tab.set_frame_rate(10)
+  tab.click("Fly to Seed Pearls")
   tab
 }
 

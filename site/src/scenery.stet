@@ -50,7 +50,7 @@ pub view Scenery(tick: Int) {
 }
 
 view Planet(tick: Int) {
-  live night = (0.36 - 0.42 * sun_angle(tick).sin()).clamp(0.0, 0.72)
+  live night = (0.25 - 0.3 * sun_angle(tick).sin()).clamp(0.0, 0.55)
 
   <svg class="planet" viewBox="-800 -50 1600 350" preserveAspectRatio="xMidYMin slice">
     <radialGradient id="haze">

@@ -1,0 +1,51 @@
+import test_tabs { css, open_blank_tab, open_tab, wait }
+import ./player { battery, begin, fly_seed_pearls, fuel, place_of, text_of }
+
+with test_tabs
+
+test "each comet begins with its own fragments, fuel and battery" {
+  (title, letters, tank, orbits) = each(
+    ("Seed Pearls", "A | B | C", "120 puffs", "8.00 orbits"),
+    ("The Necklace", "A | B | C | D | E", "200 puffs", "9.00 orbits"),
+    ("Loose Strand", "A | B | C | D | E | F | G", "280 puffs", "11.00 orbits"),
+  )
+  tab = open_tab("/")
+  tab.press("left")
+  tab.click("Fly to {title}")
+  expect text_of(tab, "h1") == title and text_of(tab, ".fragment text") == letters
+  expect fuel(tab) == tank and battery(tab) == orbits and tab.is_visible("Coast")
+}
+
+test "the tour moves, unless the visitor has asked for less motion" {
+  is_reduced = each(false, true)
+  tab = open_blank_tab()
+  tab.set_reduced_motion(is_reduced)
+  tab.set_frame_rate(4)
+  tab.visit("/")
+  before = place_of(tab, ".probe")
+  wait(2s)
+  expect (place_of(tab, ".probe") == before) == is_reduced
+}
+
+test "a best score is kept after a reload, and an unfinished mission doesn't replace it" {
+  set_time_limit(120s)
+  tab = begin()
+  fly_seed_pearls(tab)
+  expect tab.is_visible("New best")
+  tab.click("Fly again")
+  expect fuel(tab) == "120 puffs" and tab.count(css(".collected")) == 0
+  tab.click("End mission")
+  expect not tab.is_visible("New best")
+  tab.click("All comets")
+  tab.reload()
+  expect tab.texts(css(".best"))
+    == ["Gold pearl · best score 100", "Visit 5 fragments →", "Visit 7 fragments →"]
+}
+
+test "saved scores that can't be read are ignored" {
+  tab = open_blank_tab()
+  tab.visit("/")
+  tab.store(:local, "string-of-pearls.bests", "\{oops")
+  tab.reload()
+  expect text_of(tab, "nav button:first-child .best") == "Visit 3 fragments →"
+}
