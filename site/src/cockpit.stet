@@ -1,24 +1,25 @@
 // The screen on which a mission is flown.
-import icons { Icon }
+import icons
 import ./approach_panel { ApproachPanel }
 import ./clock_panel { ClockPanel }
+import ./commands
 import ./controls { Pad }
 import ./dots { Dots }
 import ./game
+import ./help { Help }
 import ./orbit_panel { OrbitPanel }
 import ./pass { Pass }
 import ./scenery { Scenery }
 import ./sky { Sky }
-import ./top_bar { TopBar }
+import ./top_bar { Tool, TopBar }
 import ./viewport
 
 pub view Cockpit() {
   <Scenery tick={game.flight.tick}/>
   <div class="screen">
     <TopBar flight={game.flight}>
-      <button class="ghost" on.click={game.end_mission()}>
-        <Icon name={icons.flag}/>"End mission"
-      </button>
+      <Tool label="How to fly" icon={icons.circle_question_mark} on.click={commands.open_help()}/>
+      <Tool label="End mission" icon={icons.flag} on.click={game.end_mission()}/>
     </TopBar>
     <div class="stage">
       <Sky mission={game.mission} camera={viewport.camera}>
@@ -50,6 +51,7 @@ pub view Cockpit() {
       <div class="panel time"><ClockPanel/></div>
     </div>
   </div>
+  if commands.is_help_open { <Help on.close={commands.close_help()}/> }
 }
 
 view Radio() {

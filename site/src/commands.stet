@@ -3,16 +3,26 @@ import widgets/shortcuts { Command }
 import ./game
 import ./pace
 
-pub type Order = toggle_pause | clear_plan | toggle_fast | retry_hop
+pub type Order = toggle_pause | clear_plan | toggle_fast | retry_hop | open_help
 
 pub const commands: List<Command<Order>> = [
   Command { id: :toggle_pause, label: "Pause to plan, or fire and go", keys: "space" },
   Command { id: :clear_plan, label: "Clear the plan", keys: "escape" },
   Command { id: :toggle_fast, label: "Run {pace.fast_factor} times as fast", keys: "f" },
   Command { id: :retry_hop, label: "Retry this hop", keys: "r" },
+  Command { id: :open_help, label: "How to fly", keys: "?" },
 ]
 
 var listener = shortcuts.Listener()
+
+pub var is_help_open = false
+
+pub fn open_help() {
+  game.pause()
+  @is_help_open = true
+}
+
+pub fn close_help() { @is_help_open = false }
 
 pub fn key_down(event: KeyEvent) {
   order = @listener.press(event, commands) else return
@@ -23,5 +33,6 @@ pub fn key_down(event: KeyEvent) {
     :clear_plan => game.clear_plan()
     :toggle_fast => game.toggle_fast()
     :retry_hop => game.retry_hop()
+    :open_help => open_help()
   }
 }

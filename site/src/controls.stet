@@ -27,9 +27,10 @@ task repeat_held {
   }
 }
 
-// A key that's still held from braking mustn't go on to fill the next hop's plan.
-task release_on_docking {
-  restart on game.flight.samples.size, game.phase
+// A key that's still held when the clock stops, as it does on docking, mustn't go on to fill a
+// plan.
+task release_on_stopping {
+  restart on game.is_paused, game.phase
 
   @held.clear()
 }

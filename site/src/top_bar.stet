@@ -1,4 +1,5 @@
 // The mission's progress and supplies, along the top of the screen.
+import icons { Icon }
 import ./comets
 import ./flight { Flight }
 import ./words
@@ -23,8 +24,13 @@ pub view TopBar(flight: Flight, children: view()) {
         amount={words.orbits(@ticks_left)}
       />
     </dl>
-    <div class="tools">children()</div>
+    <div class="tools" on.mousedown.prevent={}>children()</div>
   </header>
+}
+
+// A button for the end of the bar. Its label is only shown where there's room.
+pub view Tool(label: Str, icon: icons.Drawing, ...button) {
+  <button class="ghost" aria-label={label} ...><Icon name={icon}/><span>{label}</span></button>
 }
 
 view Samples(flight: Flight) {

@@ -1,0 +1,66 @@
+// How to fly, with a picture of what each thruster does.
+import widgets/dialog
+import widgets/shortcuts
+import ./camera
+import ./commands
+import ./flight { docking_distance, docking_speed }
+import ./orbit { Body }
+import ./pieces { Probe }
+import ./sky { moved_to }
+import ./thruster { Thruster }
+import ./vector { Vector }
+import ./words
+
+table effect(thruster: Thruster) -> Str {
+  :forward => "climbs to a slower orbit, and falls behind."
+  :back    => "drops to a faster orbit, and pulls ahead."
+  :up      => "loops out behind, and comes home."
+  :down    => "loops out ahead, and comes home."
+}
+
+// One orbit after a puff from rest, worked out by the game's own law of motion.
+fn path_after(thruster: Thruster) -> List<Vector> {
+  var body = Body { velocity: thruster.puff().push() * 10.0 }
+  var path = List<Vector>()
+  for tick in 0..=orbit.ticks_per_orbit {
+    if tick % 20 == 0 { path.push(body.position) }
+    body = body.drifted()
+  }
+
+  path
+}
+
+pub view Help(on.close) {
+  <dialog.Dialog class="help" aria-label="How to fly" on.close={on.close()}>
+    <h2 tabindex="-1" autofocus>"How to fly"</h2>
+    <p>
+      "You're watching from the comet's middle fragment, with the planet below. To take a sample, get within "
+      <b>{words.distance(docking_distance)}</b>
+      " of a fragment, at no more than "
+      <b>{words.speed(docking_speed)}</b>
+      " beside it. Coasting is free, and the fuel that you keep is your score."
+    </p>
+    <div class="effects">
+      for thruster in Thruster.all { <Effect thruster={thruster}/> }
+    </div>
+    <p>
+      "The arrow keys, or W, A, S and D, each fire one puff. The dots show where you'll coast. While the clock is stopped, puffs only go into a plan, which costs nothing until you fire it."
+    </p>
+    <shortcuts.Sheet commands={commands.commands}/>
+    <button class="primary" on.click={on.close()}>"Got it"</button>
+  </dialog.Dialog>
+}
+
+view Effect(thruster: Thruster) {
+  live path = path_after(thruster)
+  live camera = camera.around(@path, 0.0, Vector { x: 290.0, y: 120.0 })
+
+  <figure>
+    <svg viewBox="-140 -42 280 84" aria-hidden="true">
+      <path class="level" d="M -140 {@camera.place(Vector {}).y} h 280"/>
+      <polyline class="path-{thruster.name}" points={@camera.points(@path)}/>
+      <g transform={moved_to(@camera.place(Vector {}))}><Probe/></g>
+    </svg>
+    <figcaption><b>"{thruster.label} {thruster.arrow}"</b>" {effect(thruster)}"</figcaption>
+  </figure>
+}

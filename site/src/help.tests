@@ -1,0 +1,30 @@
+import test_tabs { css, wait }
+import ./player { attribute_of, battery, begin, begin_coasting, fuel, point }
+
+with test_tabs
+
+test "each picture goes the way that its caption says" {
+  tab = begin()
+  tab.click("How to fly")
+  (name, lead, rise, comes_home) = each(
+    ("forward", -1.0, 1.0, false),
+    ("back", 1.0, -1.0, false),
+    ("up", -1.0, 1.0, true),
+    ("down", 1.0, -1.0, true),
+  )
+  path = attribute_of(tab, ".path-{name}", "points").split(' ').list().map(point)
+  expect (path[0].y - path[18].y) * rise > 0.0 and (path[36].x - path[0].x) * lead > 0.0
+  expect ((path[72] - path[0]).length() < 0.2) == comes_home
+}
+
+test "the help stops the clock, and takes the keys until it's closed" {
+  tab = begin_coasting()
+  tab.key_down("up")
+  tab.press("?")
+  tab.press("left")
+  wait(2s)
+  tab.key_up("up")
+  tab.press("escape")
+  expect tab.count(css("dialog")) == 0
+  expect fuel(tab) == "119 puffs" and battery(tab) == "8.00 orbits" and tab.is_visible("Coast")
+}
