@@ -1,11 +1,10 @@
 // A close-up of the fragment that the probe is making for, with the two figures that decide a
 // docking.
 import icons { Icon }
-import ./camera { Camera }
+import ./camera { Camera, moved_to }
 import ./comets { letter }
 import ./flight { Approach, docking_distance, docking_speed }
 import ./pieces { Rock }
-import ./sky { moved_to }
 import ./words
 
 const scope = Camera { scale: 0.12 }

@@ -16,6 +16,15 @@ pub fn Camera.points(self, path: [Vector]) -> Text {
   path.map(position => @place(position).coordinates()).join(" ")
 }
 
+// An SVG transform that moves a piece to a place in the picture.
+pub fn moved_to(place: Vector) -> Text { "translate({place.coordinates()})" }
+
+// An SVG transform that turns a piece that points right, so that it points along a direction in
+// space.
+pub fn turned_to(direction: Vector) -> Text {
+  "rotate({(-direction.y.atan2(direction.x).to_degrees()).to_fixed(0)})"
+}
+
 // Keeps the middle fragment in the middle, and shows the whole comet and the probe. `room` is the
 // size of the picture.
 pub fn whole_string(flight: Flight, room: Vector) -> Camera {

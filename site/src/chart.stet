@@ -1,11 +1,10 @@
 // The drawing of a whole route. It's painted by attributes and not by a style sheet, so that it
 // looks the same when it's saved as a file.
-import ./camera { Camera }
+import ./camera { Camera, moved_to, turned_to }
 import ./comets { letter }
 import ./flight { Flight, docking_distance }
 import ./mission { Firing, Mission }
 import ./pieces { Probe, Rock }
-import ./sky { moved_to }
 import ./vector { Vector }
 import ./words
 
@@ -88,14 +87,13 @@ view Landmark(fragment: Int, place: Vector, ring: F64, is_sampled: Bool) {
 
 // A burn is drawn as its exhaust, which points away from the push and is longer for more fuel.
 view Exhaust(firing: Firing, camera: Camera) {
-  live push = firing.burn.push()
   live length = 4.0 + 3.0 * F64(firing.burn.cost()).sqrt()
 
   <path
     class="exhaust"
     d="M 0 -2.4 L {-@length} 0 L 0 2.4 A 2.4 2.4 0 0 0 0 -2.4"
     fill="#ffc861"
-    transform="{moved_to(camera.place(firing.position))} rotate({-@push.y.atan2(@push.x).to_degrees()})"
+    transform="{moved_to(camera.place(firing.position))} {turned_to(firing.burn.push())}"
   />
 }
 

@@ -27,3 +27,15 @@
 
 .radio.gentle { border-color: currentColor; color: var(--gentle); }
 .radio.urgent { border-color: currentColor; color: var(--too-fast); font-weight: 600; }
+.radio b { color: var(--gentle); }
+
+.stopped {
+  position: absolute;
+  inset: 8px 0 auto;
+  margin: 0;
+  color: var(--plan);
+  font-size: 12px;
+  letter-spacing: 0.14em;
+  text-align: center;
+  text-transform: uppercase;
+}

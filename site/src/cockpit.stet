@@ -2,6 +2,7 @@
 import icons
 import ./approach_panel { ApproachPanel }
 import ./clock_panel { ClockPanel }
+import ./comets { letter }
 import ./commands
 import ./controls { Pad }
 import ./dots { Dots }
@@ -11,6 +12,7 @@ import ./orbit_panel { OrbitPanel }
 import ./pass { Pass }
 import ./scenery { Scenery }
 import ./sky { Sky }
+import ./sound
 import ./top_bar { Tool, TopBar }
 import ./viewport
 
@@ -18,6 +20,12 @@ pub view Cockpit() {
   <Scenery tick={game.flight.tick}/>
   <div class="screen">
     <TopBar flight={game.flight}>
+      <Tool
+        label="Sound"
+        icon={if sound.is_on { icons.volume_2 } else { icons.volume_x }}
+        aria-pressed={sound.is_on}
+        on.click={sound.toggle()}
+      />
       <Tool label="How to fly" icon={icons.circle_question_mark} on.click={commands.open_help()}/>
       <Tool label="End mission" icon={icons.flag} on.click={game.end_mission()}/>
     </TopBar>
@@ -33,6 +41,7 @@ pub view Cockpit() {
           />
         }
       </Sky>
+      if game.is_paused { <p class="stopped">"Clock stopped · planning is free"</p> }
     </div>
     <Radio/>
     // A click leaves the focus alone, so that Space still works the clock and not that button.
@@ -61,6 +70,9 @@ view Radio() {
     class.gentle={game.advice is some(:docking(_) | :docking_later(_))}
     class.urgent={game.advice is some(:brake(_) | :stranded)}
   >
+    if game.planned_flight.docked_at() is some(fragment) {
+      <b>"Sample {letter(fragment)} is aboard. "</b>
+    }
     if game.advice is some(advice) { {advice.words(game.has_plan)} }
   </p>
 }

@@ -6,6 +6,7 @@
 }
 
 button {
+  position: relative;
   flex-direction: column;
   gap: 0;
   height: auto;
@@ -23,6 +24,19 @@ button :global(svg) { width: 22px; height: 22px; }
 .thruster-back { grid-area: back; }
 .thruster-up { grid-area: up; }
 .thruster-down { grid-area: down; }
+
+.count {
+  position: absolute;
+  top: -5px;
+  right: -3px;
+  min-width: 22px;
+  padding: 1px 5px;
+  border-radius: 11px;
+  background: var(--plan);
+  color: var(--space);
+  font-size: 13px;
+  line-height: 20px;
+}
 
 button.advised { box-shadow: 0 0 0 2px var(--too-fast), 0 0 16px var(--too-fast); }
 

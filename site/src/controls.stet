@@ -64,6 +64,7 @@ pub view Pad() {
     for thruster in Thruster.all {
       <button
         class="thruster-{thruster.name}"
+        aria-label={thruster.label}
         class.advised={game.advice == :brake(thruster)}
         class.held={@held.has(thruster)}
         on.pointerdown={if event.button == 0 { press(thruster) }}
@@ -76,6 +77,7 @@ pub view Pad() {
       >
         <Icon name={icon(thruster)}/>
         {thruster.label}
+        if thruster.share_of(game.plan) > 0 { <b class="count">{thruster.share_of(game.plan)}</b> }
       </button>
     }
   </div>

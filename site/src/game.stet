@@ -8,6 +8,7 @@ import ./flight { Burn }
 import ./forecast { Forecast }
 import ./mission { Mission }
 import ./pace
+import ./sound
 import ./thruster { Thruster }
 
 // A stalled page gets no frames for a while, and the probe mustn't leap ahead when they come back.
@@ -41,11 +42,11 @@ pub live advice = advise(@planned_flight, @forecast)
 tested claim @plan.cost() <= @mission.flight.fuel and (@is_paused or @plan.cost() == 0)
 
 pub fn nudge(thruster: Thruster) {
-  if @is_paused {
-    set_plan(@plan.plus(thruster.puff()))
-  } else {
-    _ = @mission.fire(thruster.puff())
-  }
+  if @is_paused { set_plan(@plan.plus(thruster.puff())) } else { fire(thruster.puff()) }
+}
+
+fn fire(burn: Burn) {
+  if @mission.fire(burn) { sound.puff() }
 }
 
 fn set_plan(burn: Burn) {
@@ -57,7 +58,7 @@ pub fn clear_plan() { @plan = Burn {} }
 pub fn pause() { @is_paused = true }
 
 pub fn resume() {
-  _ = @mission.fire(@plan)
+  fire(@plan)
   clear_plan()
   @is_paused = false
 }
@@ -95,9 +96,12 @@ pub fn choose_comet() { @phase = :choosing }
 fn step() {
   samples = @flight.samples.size
   @mission.coast()
+  has_docked = @flight.samples.size > samples
+  if has_docked { sound.chime(samples) }
+
   if @flight.ending() is not none {
     end_mission()
-  } else if @flight.samples.size > samples {
+  } else if has_docked {
     @checkpoint = @mission
     pause()
   }

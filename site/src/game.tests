@@ -10,10 +10,14 @@ test "a plan is free until it's fired, and then the probe gets the forecast that
   tap_key(tab, "up", 4)
   wait(5s)
   expect fuel(tab) == "120 puffs" and battery(tab) == "8.00 orbits"
+  expect text_of(tab, ".thruster-back .count, .thruster-up .count") == "3 | 4"
+    and tab.count(css(".count")) == 2
+  expect tab.count(css(".stopped")) == 1 and tab.count(css(".flame")) == 0
   planned = center_of(tab, ".forecast.planned circle:nth-child(40)")
 
   tab.click("Fire 7 puffs")
-  expect fuel(tab) == "113 puffs"
+  expect fuel(tab) == "113 puffs" and tab.count(css(".count, .stopped")) == 0
+  expect tab.attribute(css(".flame"), "transform") == "rotate(-127)"
   expect center_of(tab, ".forecast:not(.planned) circle:nth-child(40)") == planned
 }
 
@@ -72,6 +76,7 @@ test "docking takes a sample and stops the clock, and a retry goes back to there
   wait(20s)
   expect tab.is_visible(role(:img, "1 of 3 samples")) and text_of(tab, ".collected") == "A"
   expect battery(tab) == "7.11 orbits" and tab.is_disabled("Retry hop")
+  expect text_of(tab, ".radio").starts_with("Sample A is aboard. B lies ahead.")
 
   tab.press("space")
   tap_key(tab, "up", 9)

@@ -1,12 +1,11 @@
 // How to fly, with a picture of what each thruster does.
 import widgets/dialog
 import widgets/shortcuts
-import ./camera
+import ./camera { moved_to }
 import ./commands
 import ./flight { docking_distance, docking_speed }
 import ./orbit { Body }
 import ./pieces { Probe }
-import ./sky { moved_to }
 import ./thruster { Thruster }
 import ./vector { Vector }
 import ./words

@@ -1,7 +1,6 @@
 // Marks the forecast's best chance of docking, and says how it would go.
-import ./camera { Camera }
+import ./camera { Camera, moved_to }
 import ./flight { Approach, Flight, docking_distance }
-import ./sky { moved_to }
 import ./vector { Vector }
 import ./viewport
 import ./words

@@ -6,6 +6,9 @@ pub fn begin() -> BrowserTab {
   tab = open_tab("/")
   tab.set_frame_rate(10)
   tab.click("Fly to Seed Pearls")
+
+  // Only a real browser has sound, and the simulated one is several times as quick.
+  tab.click("Sound")
   tab
 }
 

@@ -1,13 +1,12 @@
 // The main picture: the comet, the probe, where it has been and where it's going.
-import ./camera { Camera }
+import ./camera { Camera, moved_to }
 import ./comets
+import ./craft { Craft }
 import ./flight { Flight, docking_distance }
 import ./mission { Mission }
-import ./pieces { Probe, Rock, Tail }
+import ./pieces { Rock, Tail }
 import ./scenery
 import ./vector { Vector }
-
-pub fn moved_to(place: Vector) -> Text { "translate({place.coordinates()})" }
 
 // The children are drawn over the fragments and under the probe, with the origin in the middle.
 pub view Sky(mission: Mission, camera: Camera, children: view()) {
@@ -33,7 +32,7 @@ pub view Sky(mission: Mission, camera: Camera, children: view()) {
         <Fragment flight={@flight} fragment={fragment} camera={camera}/>
       }
       children()
-      <g class="probe" transform={moved_to(camera.place(@flight.probe.position))}><Probe/></g>
+      <Craft mission={mission} camera={camera}/>
     </svg>
   </svg>
 }

@@ -11,6 +11,9 @@ pub table Thruster | label: Str | arrow: Str | x: Int | y: Int | arrow_key: Str 
 
 pub fn Thruster.puff(self) -> Burn { Burn { ahead: @x, up: @y } }
 
+// How many of a burn's puffs come from this thruster.
+pub fn Thruster.share_of(self, burn: Burn) -> Int { max(@x * burn.ahead + @y * burn.up, 0) }
+
 pub fn for_key(code: Str) -> Thruster? {
   Thruster.all.first_where(thruster => code == thruster.arrow_key or code == thruster.letter_key)
 }

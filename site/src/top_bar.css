@@ -46,3 +46,4 @@ dd {
 }
 
 .tools { display: flex; gap: 2px; }
+.tools [aria-pressed] { background: none; }
