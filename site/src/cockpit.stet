@@ -1,5 +1,6 @@
 // The screen on which a mission is flown.
 import icons
+import ./aiming { AimingArea, PlanArrow }
 import ./approach_panel { ApproachPanel }
 import ./clock_panel { ClockPanel }
 import ./comets { letter }
@@ -40,8 +41,12 @@ pub view Cockpit() {
             camera={viewport.camera}
           />
         }
+        if game.has_plan {
+          <PlanArrow plan={game.plan} from={viewport.camera.place(game.flight.probe.position)}/>
+        }
       </Sky>
       if game.is_paused { <p class="stopped">"Clock stopped · planning is free"</p> }
+      <AimingArea/>
     </div>
     <Radio/>
     // A click leaves the focus alone, so that Space still works the clock and not that button.

@@ -42,15 +42,17 @@ pub live advice = advise(@planned_flight, @forecast)
 tested claim @plan.cost() <= @mission.flight.fuel and (@is_paused or @plan.cost() == 0)
 
 pub fn nudge(thruster: Thruster) {
-  if @is_paused { set_plan(@plan.plus(thruster.puff())) } else { fire(thruster.puff()) }
+  if @is_paused { add_to_plan(thruster.puff()) } else { fire(thruster.puff()) }
 }
 
 fn fire(burn: Burn) {
   if @mission.fire(burn) { sound.puff() }
 }
 
-fn set_plan(burn: Burn) {
-  if burn.cost() <= @flight.fuel { @plan = burn }
+pub fn add_to_plan(burn: Burn) {
+  pause()
+  larger = @plan.plus(burn)
+  if larger.cost() <= @flight.fuel { @plan = larger }
 }
 
 pub fn clear_plan() { @plan = Burn {} }

@@ -43,7 +43,7 @@ pub view Help(on.close) {
       for thruster in Thruster.all { <Effect thruster={thruster}/> }
     </div>
     <p>
-      "The arrow keys, or W, A, S and D, each fire one puff. The dots show where you'll coast. While the clock is stopped, puffs only go into a plan, which costs nothing until you fire it."
+      "The arrow keys, or W, A, S and D, each fire one puff. The dots show where you'll coast. While the clock is stopped, puffs only go into a plan, which costs nothing until you fire it. You can also drag across the sky to plan."
     </p>
     <shortcuts.Sheet commands={commands.commands}/>
     <button class="primary" on.click={on.close()}>"Got it"</button>
