@@ -38,7 +38,7 @@ main { position: relative; isolation: isolate; overflow: clip; }
 }
 
 /* The sky fills whatever room the rest of a screen leaves. */
-.stage { position: relative; flex: 1; min-height: 220px; }
+.stage { position: relative; flex: 1; min-height: 120px; }
 
 .panel {
   min-width: 0;

@@ -29,3 +29,14 @@ dt, .limit { color: var(--faint); font-size: 12px; font-weight: 400; }
 .reading { display: flex; align-items: center; gap: 4px; font-size: 20px; font-weight: 600; }
 .reading :global(svg) { width: 18px; height: 18px; }
 .met .reading { color: var(--gentle); }
+
+@media (max-width: 760px) and (orientation: portrait) {
+  .approach { gap: 12px; }
+  dl { flex: 1; grid-template-columns: 1fr 1fr; }
+}
+
+@media (max-width: 760px), (max-height: 520px) {
+  dl { gap: 2px; }
+  dt, .limit { font-size: 11px; }
+  .reading { font-size: 16px; }
+}

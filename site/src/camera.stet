@@ -1,6 +1,6 @@
 // Which part of the sky is on the screen.
 import ./comets { Comet }
-import ./flight { Flight }
+import ./flight { Approach, Flight }
 import ./vector { Vector }
 
 // `center` is in meters, and `scale` is in pixels to a meter.
@@ -9,6 +9,18 @@ pub data Camera { center: Vector = Vector {}, scale: F64 }
 // Where a position is drawn, in pixels from the middle of the picture. On a screen, y points down.
 pub fn Camera.place(self, position: Vector) -> Vector {
   Vector { x: position.x - @center.x, y: @center.y - position.y } * @scale
+}
+
+// Moves a share of the way to another camera, or all of it once the difference can't be seen.
+pub fn Camera.toward(self, goal: Camera, share: F64) -> Camera {
+  if @place(goal.center).length() < 0.2 and (goal.scale / @scale).is_near(1.0, 0.0005) {
+    return goal
+  }
+
+  Camera {
+    center: @center + (goal.center - @center) * share,
+    scale: @scale + (goal.scale - @scale) * share,
+  }
 }
 
 // The `points` of an SVG polyline.
@@ -31,6 +43,12 @@ pub fn whole_string(flight: Flight, room: Vector) -> Camera {
   probe = flight.probe.position
   reach = Vector { x: max(half_length(flight.comet), probe.x.abs()), y: probe.y.abs() }
   Camera { scale: scale_to_fit(reach, room) }
+}
+
+// Shows just the probe, and the fragment that it's making for.
+pub fn close_up(flight: Flight, pass: Approach?, room: Vector) -> Camera {
+  target = pass.map(approach => flight.fragments[approach.fragment].position) else Vector {}
+  around([flight.probe.position, target], 900.0, room)
 }
 
 // Shows every one of the positions, with `border` meters to spare all round.

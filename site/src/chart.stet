@@ -8,10 +8,8 @@ import ./pieces { Probe, Rock }
 import ./vector { Vector }
 import ./words
 
-const size = Vector { x: 1000.0, y: 320.0 }
-
-// This leaves a band along the top and the bottom for words.
-const room = Vector { x: 940.0, y: 230.0 }
+// The room that's kept round the route, mostly for the words along the top and the bottom.
+const margins = Vector { x: 30.0, y: 90.0 }
 
 const leg_colors: List<Literal> = [
   "#7fdcf7", "#ff9ecb", "#7cf0b4", "#b9a2ff", "#ffa978", "#8fb0ff", "#e4f08a",
@@ -29,14 +27,14 @@ fn fragment_positions(flight: Flight) -> List<Vector> {
   positions
 }
 
-fn framing(mission: Mission) -> Camera {
+fn framing(mission: Mission, size: Vector) -> Camera {
   route = mission.route.map(point => point.position) + [mission.flight.probe.position]
-  camera.around(route + fragment_positions(mission.flight), docking_distance, room)
+  camera.around(route + fragment_positions(mission.flight), docking_distance, size - margins)
 }
 
-pub view Chart(mission: Mission) {
+pub view Chart(mission: Mission, size: Vector) {
   live flight = mission.flight
-  live camera = framing(mission)
+  live camera = framing(mission, size)
 
   <svg
     id="chart"
@@ -48,7 +46,11 @@ pub view Chart(mission: Mission) {
     <pieces.Paints/>
     <rect width={size.x} height={size.y} rx="16" fill="#0b1028"/>
     <g transform={moved_to(size / 2.0)}>
-      <path d="M -480 {@camera.place(Vector {}).y} h 960" stroke="#ffffff" opacity="0.12"/>
+      <path
+        d="M {-size.x / 2.0} {@camera.place(Vector {}).y} h {size.x}"
+        stroke="#ffffff"
+        opacity="0.12"
+      />
       for fragment, position in fragment_positions(@flight) key fragment {
         <Landmark
           fragment={fragment}
@@ -71,7 +73,7 @@ pub view Chart(mission: Mission) {
         <Probe/>
       </g>
     </g>
-    <Captions flight={@flight} scale={@camera.scale}/>
+    <Captions flight={@flight} scale={@camera.scale} size={size}/>
   </svg>
 }
 
@@ -97,19 +99,19 @@ view Exhaust(firing: Firing, camera: Camera) {
   />
 }
 
-view Captions(flight: Flight, scale: F64) {
+view Captions(flight: Flight, scale: F64, size: Vector) {
   <g fill="#a5aecb" font-size="14">
     <text x="22" y="32" fill="#eef1fb" font-size="18">{flight.comet.title}</text>
-    <text x="978" y="32" text-anchor="end">
+    <text x={size.x - 22.0} y="32" text-anchor="end">
       "{flight.samples.size} of {flight.fragments.size} samples · {words.puffs(flight.fuel_used())} · {words.orbits(flight.tick)}"
     </text>
     <path
       class="ruler"
-      d="M 22 298 h {(1000.0 * scale).to_fixed(1)}"
+      d="M 22 {size.y - 22.0} h {(1000.0 * scale).to_fixed(1)}"
       stroke="#a5aecb"
       stroke-width="2"
     />
-    <text x={30.0 + 1000.0 * scale} y="303">"1 km"</text>
-    <text x="500" y="303" text-anchor="middle">"↓ planet · ahead →"</text>
+    <text x={30.0 + 1000.0 * scale} y={size.y - 17.0}>"1 km"</text>
+    <text x={size.x / 2.0} y={size.y - 17.0} text-anchor="middle">"↓ planet · ahead →"</text>
   </g>
 }

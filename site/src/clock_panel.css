@@ -14,3 +14,8 @@ button:not(.go) { flex-direction: column; gap: 3px; padding: 4px 0; font-size: 1
 .go.planned { border-color: transparent; background: var(--plan); color: var(--space); }
 
 [aria-pressed="true"] { background: #7fdcf733; color: var(--forecast); }
+
+@media (max-width: 760px) {
+  .clock { grid-template-columns: auto auto auto; gap: 6px 4px; }
+  button:not(.go) { font-size: 11px; }
+}

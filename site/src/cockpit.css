@@ -39,3 +39,37 @@
   text-align: center;
   text-transform: uppercase;
 }
+
+@media (max-width: 1140px) {
+  .console { grid-template: "approach thrusters time" 148px / minmax(0, 300px) 1fr 1fr; }
+  .orbit { display: none; }
+}
+
+@media (max-width: 760px) and (orientation: portrait) {
+  .console {
+    --dial: 76px;
+    grid-template: "approach approach" auto "thrusters time" 124px / 1fr 1fr;
+    gap: 6px;
+    padding: 0 8px 8px;
+  }
+
+  .panel { padding: 8px; }
+
+  /* There's always room for two lines, so that the sky doesn't jump when the advice changes. */
+  .radio {
+    align-self: stretch;
+    align-content: center;
+    min-height: 54px;
+    margin: 0 8px 6px;
+    padding: 4px 10px;
+    border-radius: 16px;
+    font-size: 14px;
+  }
+}
+
+@media (max-height: 520px) {
+  .console { --dial: 84px; grid-template-rows: 108px; gap: 6px; padding: 0 8px 6px; }
+  .panel { padding: 6px; }
+  .radio { margin-bottom: 4px; padding: 3px 14px; font-size: 13px; }
+  .stopped { inset: 0 10px auto; font-size: 10px; text-align: left; }
+}

@@ -22,6 +22,12 @@ pub view Cockpit() {
   <div class="screen">
     <TopBar flight={game.flight}>
       <Tool
+        label="Close-up"
+        icon={if viewport.is_close_up { icons.zoom_out } else { icons.zoom_in }}
+        aria-pressed={viewport.is_close_up}
+        on.click={viewport.toggle_close_up()}
+      />
+      <Tool
         label="Sound"
         icon={if sound.is_on { icons.volume_2 } else { icons.volume_x }}
         aria-pressed={sound.is_on}

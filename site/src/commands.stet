@@ -2,14 +2,16 @@
 import widgets/shortcuts { Command }
 import ./game
 import ./pace
+import ./viewport
 
-pub type Order = toggle_pause | clear_plan | toggle_fast | retry_hop | open_help
+pub type Order = toggle_pause | clear_plan | toggle_fast | retry_hop | toggle_close_up | open_help
 
 pub const commands: List<Command<Order>> = [
   Command { id: :toggle_pause, label: "Pause to plan, or fire and go", keys: "space" },
   Command { id: :clear_plan, label: "Clear the plan", keys: "escape" },
   Command { id: :toggle_fast, label: "Run {pace.fast_factor} times as fast", keys: "f" },
   Command { id: :retry_hop, label: "Retry this hop", keys: "r" },
+  Command { id: :toggle_close_up, label: "Close-up, or the whole string", keys: "z" },
   Command { id: :open_help, label: "How to fly", keys: "?" },
 ]
 
@@ -33,6 +35,7 @@ pub fn key_down(event: KeyEvent) {
     :clear_plan => game.clear_plan()
     :toggle_fast => game.toggle_fast()
     :retry_hop => game.retry_hop()
+    :toggle_close_up => viewport.toggle_close_up()
     :open_help => open_help()
   }
 }

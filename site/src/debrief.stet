@@ -8,6 +8,8 @@ import ./game
 import ./log_table { LogTable }
 import ./scenery { Scenery }
 import ./score
+import ./vector { Vector }
+import ./viewport
 import ./words
 
 table headline(ending: Ending?) -> Str {
@@ -24,11 +26,13 @@ fn working(flight: Flight) -> Text {
 }
 
 pub view Debrief() {
+  live chart_size = Vector { x: if viewport.is_narrow { 520.0 } else { 1000.0 }, y: 320.0 }
+
   <Scenery tick={0}/>
   <div class="screen debrief">
     // The focus goes here and not to a button, since the player may still be pressing keys.
     <h1 tabindex="-1" autofocus>{headline(game.flight.ending())}</h1>
-    <Zoomable label="The route"><Chart mission={game.mission}/></Zoomable>
+    <Zoomable label="The route"><Chart mission={game.mission} size={@chart_size}/></Zoomable>
     <div class="results">
       <div class="panel"><Score flight={game.flight}/> <Choices/></div>
       <div class="panel log"><LogTable flight={game.flight}/></div>

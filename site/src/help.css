@@ -25,3 +25,4 @@ polyline {
 }
 
 .help :global(dl.shortcuts) { font-size: 13px; }
+.help :global(dl.shortcuts > div) { padding-block: 3px; }

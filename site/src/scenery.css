@@ -16,3 +16,11 @@ svg { position: absolute; width: 100%; max-width: none; }
 .planet { bottom: 0; height: 310px; overflow: visible; will-change: transform; }
 
 .streaks { fill: none; stroke-linecap: round; opacity: 0.55; }
+
+@media (max-width: 760px) {
+  .planet { height: 390px; }
+}
+
+@media (max-height: 520px) {
+  .planet { height: 170px; }
+}

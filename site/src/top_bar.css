@@ -47,3 +47,23 @@ dd {
 
 .tools { display: flex; gap: 2px; }
 .tools [aria-pressed] { background: none; }
+
+@media (max-width: 1240px) {
+  .tools span { display: none; }
+}
+
+@media (max-width: 900px) {
+  header { gap: 4px 14px; padding: 6px 10px; }
+  h1 { font-size: 18px; }
+  .samples { gap: 3px; }
+  .samples span { width: 20px; height: 20px; font-size: 11px; }
+  dl { gap: 10px; font-size: 13px; }
+  .supply { width: 80px; }
+}
+
+@media (max-width: 760px) {
+  header { flex-wrap: wrap; justify-content: space-between; column-gap: 6px; }
+  h1 { flex: 1 0 40%; }
+  .samples { order: 1; }
+  dl { order: 2; }
+}

@@ -1,9 +1,33 @@
-// The size of the window, and the camera that suits it.
-import ./camera
+// The size of the window, and the camera that the mission is seen through.
+import ./camera { Camera }
 import ./game
 import ./vector { Vector }
 
+// On a window that's narrower than this, the whole string is too small to steer by.
+const narrow_width = 760
+
+// How long the camera takes to cover most of the way to a new view.
+const glide_ms = 220.0
+
 var window_size = Window.size()
+pub var is_close_up = Window.size().0 < narrow_width
+
+// The sky has the window's whole width, and the height that the bars above and below it leave.
+pub live room = Vector { x: F64(@window_size.0), y: max(F64(@window_size.1) - 400.0, 180.0) }
+pub live is_narrow = @window_size.0 < narrow_width
+
+live wanted = if @is_close_up {
+  camera.close_up(game.flight, game.forecast.pass, @room)
+} else {
+  camera.whole_string(game.flight, @room)
+}
+
+// This trails behind `wanted`. It's none off the cockpit, so that a mission doesn't open with a
+// glide.
+var gliding: Camera? = none
+pub live camera = @gliding else @wanted
+
+pub fn toggle_close_up() { @is_close_up = not @is_close_up }
 
 task follow_window {
   loop {
@@ -12,7 +36,19 @@ task follow_window {
   }
 }
 
-// The sky has the window's whole width, and about half of its height.
-pub live room = Vector { x: F64(@window_size.0), y: F64(@window_size.1) / 2.0 }
+task cut {
+  restart on game.phase
 
-pub live camera = camera.whole_string(game.flight, @room)
+  @gliding = if game.phase == :flying { @wanted } else { none }
+}
+
+task glide {
+  run while @camera != @wanted
+
+  var last_frame = await Window.next_frame()
+  loop {
+    now = await Window.next_frame()
+    @gliding = @camera.toward(@wanted, 1.0 - ((last_frame - now) / glide_ms).exp())
+    last_frame = now
+  }
+}
