@@ -34,7 +34,7 @@ dt { grid-area: label; }
 strong { display: flex; align-items: center; gap: 8px; color: var(--ink); font-size: 18px; }
 
 .choices { display: flex; flex-wrap: wrap; gap: 8px; }
-.choices button { flex: 1 1 30%; white-space: nowrap; }
+.choices button { flex: 1 1 40%; white-space: nowrap; }
 .choices .primary { flex-basis: 100%; }
 
 @media (prefers-reduced-motion: no-preference) {

@@ -1,4 +1,5 @@
 // The screen that ends a mission, with its score and its route.
+import browser
 import icons { Icon }
 import extra/zoomable { Zoomable }
 import ./chart { Chart }
@@ -23,6 +24,12 @@ fn working(flight: Flight) -> Text {
   left = "{flight.fuel} of {words.puffs(flight.comet.fuel)} left"
   if flight.ending() == :complete { return left }
   "{left}, times {flight.samples.size} of {flight.fragments.size} samples"
+}
+
+fn save_chart() {
+  chart = document.query_selector("#chart") else return
+  drawing = XMLSerializer().serialize_to_string(chart)
+  Files.download(File([drawing], "{game.flight.comet.name}_route.svg"))
 }
 
 pub view Debrief() {
@@ -69,6 +76,7 @@ view Choices() {
       <Icon name={icons.rotate_ccw}/>"Fly again"
     </button>
     <button on.click={game.retry_hop()}><Icon name={icons.undo_2}/>"Retry last hop"</button>
+    <button on.click={save_chart()}><Icon name={icons.download}/>"Save the drawing"</button>
     <button on.click={game.choose_comet()}><Icon name={icons.orbit}/>"All comets"</button>
   </div>
 }

@@ -74,3 +74,20 @@ test "a mission ends by itself when the probe is lost, or the battery runs out" 
   wait(75s)
   expect text_of(tab, "h1") == headline and text_of(tab, ".points") == "0"
 }
+
+test "the drawing can be saved as a file that stands by itself" {
+  tab = begin()
+  tap_key(tab, "up", 20)
+  tab.press("space")
+  wait(2s)
+  tab.click("End mission")
+  tab.click("Save the drawing")
+
+  [file] = tab.downloads() else panic("there isn't just one download")
+  expect file.name == "seed_pearls_route.svg"
+  for part in [`xmlns="http://www.w3.org/2000/svg"`, `id="ice"`, "0 of 3 samples · 20 puffs"] {
+    expect file.text().contains(part)
+  }
+
+  expect file.text().contains(attribute_of(tab, ".leg", "points"))
+}
