@@ -8,7 +8,7 @@
   --ink: #eef1fb;
   --faint: #a5aecb;
   --line: #ffffff1f;
-  --glass: #0a0e20e0;
+  --glass: #0a0e20ed;
   --forecast: #7fdcf7;
   --plan: #ffc861;
   --gentle: #7cf0b4;

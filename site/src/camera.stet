@@ -3,12 +3,13 @@ import ./comets { Comet }
 import ./flight { Approach, Flight }
 import ./vector { Vector }
 
-// `center` is in meters, and `scale` is in pixels to a meter.
-pub data Camera { center: Vector = Vector {}, scale: F64 }
+// `center` is in meters, and `scale` is in pixels to a meter. Heights are drawn `stretch` times as
+// large.
+pub data Camera { center: Vector = Vector {}, scale: F64, stretch: F64 = 1.0 }
 
 // Where a position is drawn, in pixels from the middle of the picture. On a screen, y points down.
 pub fn Camera.place(self, position: Vector) -> Vector {
-  Vector { x: position.x - @center.x, y: @center.y - position.y } * @scale
+  Vector { x: position.x - @center.x, y: (@center.y - position.y) * @stretch } * @scale
 }
 
 // Moves a share of the way to another camera, or all of it once the difference can't be seen.

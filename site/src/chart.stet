@@ -2,14 +2,15 @@
 // looks the same when it's saved as a file.
 import ./camera { Camera, moved_to, turned_to }
 import ./comets { letter }
-import ./flight { Flight, docking_distance }
+import ./flight { Flight }
 import ./mission { Firing, Mission }
 import ./pieces { Probe, Rock }
 import ./vector { Vector }
 import ./words
 
 // The room that's kept round the route, mostly for the words along the top and the bottom.
-const margins = Vector { x: 30.0, y: 90.0 }
+const margins = Vector { x: 30.0, y: 130.0 }
+const most_stretch = 4.0
 
 const leg_colors: List<Literal> = [
   "#7fdcf7", "#ff9ecb", "#7cf0b4", "#b9a2ff", "#ffa978", "#8fb0ff", "#e4f08a",
@@ -27,9 +28,14 @@ fn fragment_positions(flight: Flight) -> List<Vector> {
   positions
 }
 
+// Most routes are long and flat, so their heights are stretched as far as there's room for.
 fn framing(mission: Mission, size: Vector) -> Camera {
   route = mission.route.map(point => point.position) + [mission.flight.probe.position]
-  camera.around(route + fragment_positions(mission.flight), docking_distance, size - margins)
+  positions = route + fragment_positions(mission.flight)
+  room = size - margins
+  fitted = camera.around(positions, 150.0, room)
+  height = positions.map(position => fitted.place(position).y.abs()).max() else 0.0
+  Camera { ..fitted, stretch: (room.y / 2.0 / max(height, 1.0)).floor().clamp(1.0, most_stretch) }
 }
 
 pub view Chart(mission: Mission, size: Vector) {
@@ -55,7 +61,6 @@ pub view Chart(mission: Mission, size: Vector) {
         <Landmark
           fragment={fragment}
           place={@camera.place(position)}
-          ring={docking_distance * @camera.scale}
           is_sampled={@flight.has_sampled(fragment)}
         />
       }
@@ -73,33 +78,32 @@ pub view Chart(mission: Mission, size: Vector) {
         <Probe/>
       </g>
     </g>
-    <Captions flight={@flight} scale={@camera.scale} size={size}/>
+    <Captions flight={@flight} camera={@camera} size={size}/>
   </svg>
 }
 
-view Landmark(fragment: Int, place: Vector, ring: F64, is_sampled: Bool) {
+view Landmark(fragment: Int, place: Vector, is_sampled: Bool) {
   <g class="landmark" transform={moved_to(place)} opacity={if is_sampled { 1.0 } else { 0.45 }}>
-    <Rock fragment={fragment} radius={(ring * 0.4).clamp(4.0, 12.0)}/>
-    <circle r={ring} fill="none" stroke="#dfe6ff" stroke-dasharray="3 4" opacity="0.4"/>
-    <text y={-ring - 8.0} fill="#eef1fb" font-size="15" text-anchor="middle">
-      {letter(fragment)}
-    </text>
+    <Rock fragment={fragment} radius={10.0}/>
+    <text y="-20" fill="#eef1fb" font-size="16" text-anchor="middle">{letter(fragment)}</text>
   </g>
 }
 
 // A burn is drawn as its exhaust, which points away from the push and is longer for more fuel.
 view Exhaust(firing: Firing, camera: Camera) {
-  live length = 4.0 + 3.0 * F64(firing.burn.cost()).sqrt()
+  live length = 2.0 + 4.0 * F64(firing.burn.cost()).sqrt()
 
   <path
     class="exhaust"
-    d="M 0 -2.4 L {-@length} 0 L 0 2.4 A 2.4 2.4 0 0 0 0 -2.4"
+    d="M 0 -1.3 L {-@length} 0 L 0 1.3 Z"
     fill="#ffc861"
     transform="{moved_to(camera.place(firing.position))} {turned_to(firing.burn.push())}"
   />
 }
 
-view Captions(flight: Flight, scale: F64, size: Vector) {
+view Captions(flight: Flight, camera: Camera, size: Vector) {
+  live kilometer = 1000.0 * camera.scale
+
   <g fill="#a5aecb" font-size="14">
     <text x="22" y="32" fill="#eef1fb" font-size="18">{flight.comet.title}</text>
     <text x={size.x - 22.0} y="32" text-anchor="end">
@@ -107,11 +111,14 @@ view Captions(flight: Flight, scale: F64, size: Vector) {
     </text>
     <path
       class="ruler"
-      d="M 22 {size.y - 22.0} h {(1000.0 * scale).to_fixed(1)}"
+      d="M 22 {size.y - 22.0} h {@kilometer.to_fixed(1)}"
       stroke="#a5aecb"
       stroke-width="2"
     />
-    <text x={30.0 + 1000.0 * scale} y={size.y - 17.0}>"1 km"</text>
-    <text x={size.x / 2.0} y={size.y - 17.0} text-anchor="middle">"↓ planet · ahead →"</text>
+    <text x={30.0 + @kilometer} y={size.y - 17.0}>"1 km"</text>
+    <text x={size.x / 2.0} y={size.y - 17.0} text-anchor="middle">
+      if camera.stretch > 1.0 { "heights ×{camera.stretch.to_fixed(0)} · " }
+      "planet ↓"
+    </text>
   </g>
 }

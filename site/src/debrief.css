@@ -13,7 +13,7 @@ h1 { margin: 0; outline: none; font-size: clamp(26px, 4vw, 40px); text-align: ce
 .results { display: grid; grid-template-columns: 1fr 1fr; gap: 14px; }
 
 .panel { display: grid; align-content: space-between; gap: 16px; padding: 18px; }
-.log { padding: 8px 18px; }
+.log { align-self: start; padding: 8px 18px; }
 .log :global(:is(div, table, thead, tr, th, td)) { background: none; }
 .log :global(td) { height: auto; padding-block: 4px; }
 

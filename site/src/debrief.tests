@@ -22,9 +22,12 @@ test "a player who follows the advice visits every pearl, and gets a score and a
     expect leg.last() == fragment and leg.any(place => place.y > fragment.y + 30.0)
   }
 
-  // B is 3 km from A.
+  // B is 3 km from A, and the first hop dips by 367 m.
   span = place_of(tab, ".landmark:nth-of-type(2)").x - place_of(tab, ".landmark:nth-of-type(1)").x
   expect attribute_of(tab, ".ruler", "d") == "M 22 298 h {(span / 3.0).to_fixed(1)}"
+  first_leg = attribute_of(tab, ".leg:first-child", "points").split(' ').list().map(point)
+  dip = (first_leg.map(place => place.y).max() else 0.0) - first_leg[0].y
+  expect tab.is_visible("heights ×2 · planet ↓") and dip.is_near(2.0 * span * 366.7 / 3000.0, 0.2)
 
   tab.click("On to The Necklace")
   expect fuel(tab) == "200 puffs" and battery(tab) == "9.00 orbits" and tab.is_disabled("Retry hop")

@@ -4,15 +4,17 @@ import ./camera { Camera }
 import ./forecast { Forecast, horizon }
 import ./vector { Vector }
 
-const ticks_per_dot = 30
-
 data Dot { key tick: Int, place: Vector, opacity: F64 }
+
+// A smaller picture gets fewer dots, or they would run together into a line.
+fn ticks_per_dot(camera: Camera) -> Int { if camera.scale >= 0.05 { 40 } else { 80 } }
 
 // Each dot belongs to a fixed tick, so it stays still while the probe flies up to it.
 fn dots(forecast: Forecast, camera: Camera) -> List<Dot> {
-  first = ticks_per_dot - forecast.start_tick % ticks_per_dot
+  stride = ticks_per_dot(camera)
+  first = stride - forecast.start_tick % stride
   var found = List<Dot>()
-  for ahead in first..forecast.path.size by ticks_per_dot {
+  for ahead in first..forecast.path.size by stride {
     opacity = 1.0 - 0.55 * F64(ahead) / F64(horizon)
     found.push(Dot {
       tick: forecast.start_tick + ahead,
@@ -30,7 +32,7 @@ pub view Dots(forecast: Forecast, camera: Camera, is_planned: Bool = false) {
       <circle
         cx={dot.place.x.to_fixed(1)}
         cy={dot.place.y.to_fixed(1)}
-        r="2"
+        r="1.8"
         opacity={dot.opacity.to_fixed(1)}
       />
     }

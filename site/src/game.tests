@@ -87,3 +87,10 @@ test "docking takes a sample and stops the clock, and a retry goes back to there
   expect place_of(tab, ".probe") == place_of(tab, ".fragment.sampled")
   expect tab.count(css(".collected")) == 1 and tab.is_visible("Coast")
 }
+
+test "Space does just one thing while a thruster's button has the focus" {
+  tab = begin()
+  tab.focus("Back")
+  tab.press("space")
+  expect fuel(tab) == "120 puffs" and tab.is_visible("Pause and plan")
+}
