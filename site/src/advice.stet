@@ -13,9 +13,13 @@ const last_call_distance = 180.0
 // A probe that's nearly slow enough may drift out of the ring, and dock when it next comes round.
 const long_wait: Int = orbit.ticks_per_orbit / 4
 
+// A probe that loses this many meters in each orbit is plainly going the wrong way.
+const noticeable_drift = 200.0
+
 pub type Advice =
   | set_out(target: Int, is_ahead: Bool)
   | missing(target: Int)
+  | receding(target: Int, is_ahead: Bool)
   | on_course(target: Int)
   | hold_on
   | brake(Thruster)
@@ -36,9 +40,19 @@ pub fn advise(flight: Flight, forecast: Forecast) -> Advice? {
     return :set_out(target: pass.fragment, is_ahead: now.offset().x < 0.0)
   }
 
-  if not pass.is_near() { return :missing(pass.fragment) }
+  if not pass.is_near() { return advise_on_miss(now) }
   if not now.is_near() { return :on_course(pass.fragment) }
   if pays_to_wait(now, pass) { :hold_on } else { :brake(best_brake(now)) }
+}
+
+fn advise_on_miss(now: Approach) -> Advice {
+  is_ahead = now.offset().x < 0.0
+  progress = if is_ahead { now.probe.gain_per_orbit() } else { -now.probe.gain_per_orbit() }
+  if progress < -noticeable_drift {
+    :receding(target: now.fragment, is_ahead)
+  } else {
+    :missing(now.fragment)
+  }
 }
 
 fn pays_to_wait(now: Approach, slowest: Approach) -> Bool {
@@ -60,6 +74,8 @@ pub fn Advice.words(self, has_plan: Bool) -> Text {
     :set_out(target, false) =>
       "{letter(target)} lies behind. To fall behind, speed up: tap Forward → and watch the dots."
     :missing(target) => "The dots miss {letter(target)}. Nudge them into its ring."
+    :receding(target, true) => "This orbit is higher and slower, so you'd fall away from {letter(target)}. Try Back ← instead."
+    :receding(target, false) => "This orbit is lower and faster, so you'd run away from {letter(target)}. Try Forward → instead."
     :on_course(target) =>
       "On course for {letter(target)}, but too fast to dock. Brake once you're in its ring."
     :hold_on => "Hold on. The probe is still slowing by itself, and that's free."

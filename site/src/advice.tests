@@ -10,7 +10,9 @@ fn advice_after(burn: Burn, ticks: Int) -> Advice? {
 }
 
 expect advice_after(Burn {}, 0) == :set_out(target: 0, is_ahead: true)
-expect advice_after(Burn { ahead: 4 }, 0) == :missing(0)
+expect advice_after(Burn { ahead: 1 }, 0) == :receding(target: 0, is_ahead: true)
+expect advice_after(Burn { ahead: -1 }, 0) == :missing(0)
+expect advice_after(Burn { up: 4 }, 0) == :missing(0)
 expect advice_after(Burn { ahead: -4 }, 0) == :docking(0)
 expect advice_after(Burn { up: 120 }, 0) == :stranded
 
@@ -30,6 +32,7 @@ test "it points back to a fragment that was skipped" {
   at_c = at_c.after(Burn { up: -2 })
   at_c.coast()
   expect at_c.docked_at() == 2 and advice_for(at_c) == :set_out(target: 0, is_ahead: false)
+  expect advice_for(at_c.after(Burn { ahead: -1 })) == :receding(target: 0, is_ahead: false)
 }
 
 test "a pilot who brakes when told to docks" {

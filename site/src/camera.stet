@@ -38,12 +38,13 @@ pub fn turned_to(direction: Vector) -> Text {
   "rotate({(-direction.y.atan2(direction.x).to_degrees()).to_fixed(0)})"
 }
 
-// Keeps the middle fragment in the middle, and shows the whole comet and the probe. `room` is the
-// size of the picture.
-pub fn whole_string(flight: Flight, room: Vector) -> Camera {
+// Keeps the middle fragment in the middle, and shows the whole comet and the probe. If the forecast
+// `path` falls behind the comet, it shows some of that too. `room` is the size of the picture.
+pub fn whole_string(flight: Flight, room: Vector, path: [Vector] = []) -> Camera {
   probe = flight.probe.position
-  reach = Vector { x: max(half_length(flight.comet), probe.x.abs()), y: probe.y.abs() }
-  Camera { scale: scale_to_fit(reach, room) }
+  length = half_length(flight.comet)
+  behind = (path.map(point => -point.x).max() else 0.0).clamp(length, 1.7 * length)
+  Camera { scale: scale_to_fit(Vector { x: max(behind, probe.x.abs()), y: probe.y.abs() }, room) }
 }
 
 // Shows just the probe, and the fragment that it's making for.

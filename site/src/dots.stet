@@ -7,7 +7,9 @@ import ./vector { Vector }
 data Dot { key tick: Int, place: Vector, opacity: F64 }
 
 // A smaller picture gets fewer dots, or they would run together into a line.
-fn ticks_per_dot(camera: Camera) -> Int { if camera.scale >= 0.05 { 40 } else { 80 } }
+fn ticks_per_dot(camera: Camera) -> Int {
+  if camera.scale >= 0.05 { 40 } else { 80 }
+}
 
 // Each dot belongs to a fixed tick, so it stays still while the probe flies up to it.
 fn dots(forecast: Forecast, camera: Camera) -> List<Dot> {

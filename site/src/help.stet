@@ -37,7 +37,7 @@ pub view Help(on.close) {
       <b>{words.distance(docking_distance)}</b>
       " of a fragment, at no more than "
       <b>{words.speed(docking_speed)}</b>
-      " beside it. Coasting is free, and the fuel that you keep is your score."
+      " beside it. Coasting is free, and the fuel that you keep is your score. A slow hop costs less than a quick one, but the battery won't last for ever."
     </p>
     <div class="effects">
       for thruster in Thruster.all { <Effect thruster={thruster}/> }

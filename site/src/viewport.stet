@@ -19,7 +19,7 @@ pub live is_narrow = @window_size.0 < narrow_width
 live wanted = if @is_close_up {
   camera.close_up(game.flight, game.forecast.pass, @room)
 } else {
-  camera.whole_string(game.flight, @room)
+  camera.whole_string(game.flight, @room, path: game.forecast.path)
 }
 
 // This trails behind `wanted`. It's none off the cockpit, so that a mission doesn't open with a

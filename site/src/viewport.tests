@@ -1,5 +1,5 @@
 import test_tabs { css, open_blank_tab, wait }
-import ./player { begin, place_of, tap_key }
+import ./player { begin, center_of, place_of, tap_key, text_of }
 
 with test_tabs
 
@@ -15,6 +15,15 @@ test "the close-up is centered between the probe and its target, and goes back t
   tab.click("Close-up")
   wait(3s)
   expect place_of(tab, "[data-fragment=B]").length() == 0.0
+}
+
+test "a first push forward is seen to fall behind, and the radio says why" {
+  tab = begin()
+  tap_key(tab, "right", 4)
+  wait(3s)
+  end = center_of(tab, ".forecast circle:last-child")
+  expect -640.0 < end.x < place_of(tab, ".probe").x - 150.0
+  expect text_of(tab, ".radio").starts_with("This orbit is higher and slower")
 }
 
 test "every screen fits the window, and no control needs scrolling to" {
