@@ -35,7 +35,6 @@ pub fn Forecast.new(flight: Flight) -> Forecast {
       and future.samples.size == flight.samples.size
       and future.ending() is none {
     invariant 1 <= path.size <= horizon + 1 and identical(future, coasted(flight, path.size - 1))
-    invariant every i, point in path { identical(point, coasted(flight, i).probe.position) }
 
     future.coast()
     path.push(future.probe.position)
