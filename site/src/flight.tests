@@ -1,3 +1,5 @@
+import ./words
+
 // A flight whose probe is this far from fragment B, the middle one, and moving this fast.
 fn beside_middle(position: Vector, velocity: Vector) -> Flight {
   Flight { ..Flight(:seed_pearls), probe: Body { position, velocity } }
@@ -17,6 +19,14 @@ test "a sample takes both a small distance and a small speed" {
   expect docks(Vector { x: 299.0 }, Vector { x: -0.049 })
   expect not docks(Vector { x: 301.0 }, Vector {})
   expect not docks(Vector {}, Vector { x: 0.051 })
+}
+
+test "a probe that rests at 300 m docks, and one that's a millimeter farther doesn't" {
+  expect docks(Vector { x: -300.0 }, Vector {})
+  expect not docks(Vector { x: -300.001 }, Vector {})
+
+  outside = beside_middle(Vector { x: -300.001 }, Vector {}).approach(1)
+  expect words.distance(outside.distance()) == "301 m" and not outside.is_near()
 }
 
 test "the limits are circles, and not squares" {

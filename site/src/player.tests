@@ -2,10 +2,10 @@
 import test_tabs { BrowserTab, css, open_tab, wait }
 import ./vector { Vector }
 
-pub fn begin() -> BrowserTab {
+pub fn begin(comet: Str = "Seed Pearls") -> BrowserTab {
   tab = open_tab("/")
   tab.set_frame_rate(10)
-  tab.click("Fly to Seed Pearls")
+  tab.click("Fly to {comet}")
 
   // Only a real browser has sound, and the simulated one is several times as quick.
   tab.click("Sound")
