@@ -1,4 +1,9 @@
+import math { tau }
+import ./advice { advise }
+import ./forecast { Forecast }
 import ./words
+
+type Degrees = Int where 0 <= it < 360
 
 // A flight whose probe is this far from fragment B, the middle one, and moving this fast.
 fn beside_middle(position: Vector, velocity: Vector) -> Flight {
@@ -86,4 +91,98 @@ test "the battery runs out after eight orbits" {
 test "contact is lost beyond 30 km" {
   expect beside_middle(Vector { x: -29_999.0 }, Vector {}).ending() is none
   expect beside_middle(Vector { x: -30_001.0 }, Vector {}).ending() == :out_of_range
+}
+
+// The law of motion, for any number of ticks forward or back. It takes them in one step, so its
+// rounding doesn't build up as the game's does.
+fn by_law(body: Body, ticks: Int) -> Body {
+  (x, y, vx, vy) = (body.position.x, body.position.y, body.velocity.x, body.velocity.y)
+  (rate, angle) = (tau / 14_400.0, tau * F64(ticks) / 1440.0)
+  (sin, cos) = (angle.sin(), angle.cos())
+
+  Body {
+    position: Vector {
+      x: x
+        + 6.0 * (sin - angle) * y
+        + ((4.0 * sin - 3.0 * angle) * vx + 2.0 * (cos - 1.0) * vy) / rate,
+      y: (4.0 - 3.0 * cos) * y + (2.0 * (1.0 - cos) * vx + sin * vy) / rate,
+    },
+    velocity: Vector {
+      x: 6.0 * rate * (cos - 1.0) * y + (4.0 * cos - 3.0) * vx - 2.0 * sin * vy,
+      y: 3.0 * rate * sin * y + 2.0 * sin * vx + cos * vy,
+    },
+  }
+}
+
+fn toward(degrees: Degrees) -> Vector {
+  Vector { x: F64(degrees).to_radians().cos(), y: F64(degrees).to_radians().sin() }
+}
+
+// A flight that's one tick short of `goal`, where the law of motion has the probe at `tick`. The
+// probe has drifted there by the game's own steps, since the launch or from far out in radio range.
+fn about_to_reach(goal: Body, comet: Comet, tick: Int) -> Flight {
+  var ticks = tick
+  while by_law(goal, -ticks).position.length() > radio_range { ticks = ticks * 9 / 10 }
+
+  var probe = by_law(goal, -ticks), fragments = comet.fragments()
+  for _ in 1..ticks { probe = probe.drifted() }
+  for edit rock in fragments {
+    for _ in 1..tick { rock = rock.drifted() }
+  }
+
+  Flight { ..Flight(comet), tick: tick - 1, probe, fragments }
+}
+
+// Arrives well within each limit, exactly at it, and over it by just more than a millionth.
+fn try_the_limits(comet: Comet, fragment: Int, tick: Int, bearing: Degrees, heading: Degrees) {
+  rock = by_law(comet.fragments()[fragment], tick)
+  for (meters, distance_shown, is_near) in [
+    (200.0, "200 m", true), (300.0, "300 m", true), (300.000_001_01, "301 m", false),
+  ] {
+    for (centimeters, speed_shown, is_slow) in [
+      (3.0, "3.0 cm/s", true), (5.0, "5.0 cm/s", true), (5.000_001_01, "5.1 cm/s", false),
+    ] {
+      goal = Body {
+        position: rock.position + toward(bearing) * meters,
+        velocity: rock.velocity + toward(heading) * (centimeters / 100.0),
+      }
+
+      before = about_to_reach(goal, comet, tick)
+      after = one_tick_later(before)
+      expect after.has_sampled(fragment) == (is_near and is_slow)
+
+      arrival = after.samples.first()?.arrival else after.approach(fragment)
+      expect arrival.is_near() == is_near and words.distance(arrival.distance()) == distance_shown
+      expect arrival.is_slow() == is_slow and words.speed(arrival.speed()) == speed_shown
+
+      forecast = Forecast(before)
+      expect (forecast.will_dock and forecast.pass?.tick == tick) == (is_near and is_slow)
+      if is_near and is_slow { expect advise(before, forecast) == :docking(fragment) }
+    }
+  }
+}
+
+test "any arrival is judged and shown as the law of motion has it, right up to the limits" (
+  comet: Comet,
+  fragment: u8,
+  tick: u16,
+  bearing: Degrees,
+  heading: Degrees,
+) {
+  try_the_limits(
+    comet,
+    Int(fragment) % comet.fragments().size,
+    1 + Int(tick) % comet.last_tick(),
+    bearing,
+    heading,
+  )
+}
+
+test "so is one at a mission's last tick, when rounding has had longest to build up" {
+  comet = each(Comet.all)
+  for fragment in 0..comet.fragments().size {
+    for bearing in 0..360 by 90 {
+      try_the_limits(comet, fragment, comet.last_tick(), bearing, (bearing + 90 * fragment) % 360)
+    }
+  }
 }
