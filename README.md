@@ -22,6 +22,10 @@ You watch from the middle fragment. Ahead is to the right, and the planet is bel
   you fire it. Dragging across the sky plans too. The clock also stops at each docking.
 - **F** runs faster, **Z** gives a close-up, **R** retries the hop, and **?** opens the help.
 
+To dock, be within 300 m of a fragment, at no more than 5 cm/s relative to it. Exactly at a limit is
+enough. So that rounding can't spoil that, each limit has a leeway of half a millionth: 0.0000005 m
+and 0.0000005 cm/s. A reading that's over by more never shows as less than 301 m or 5.1 cm/s.
+
 A docked probe is reeled in, and rides on its fragment until its next puff. A mission ends when you
 have every sample, when the battery runs out, when the probe is more than 30 km from the middle
 fragment, or when you end it. The score is the fuel that's left, times the share of the samples that
@@ -39,6 +43,7 @@ and bests.stet.
   that path. Firing a plan gives exactly the flight that was previewed.
 - **A sample takes both a small distance and a small speed.** One is awarded at a tick exactly when
   the probe is within 300 m of a fragment that it hasn't sampled, at no more than 5 cm/s relative to it.
+  Those are the figures as the game works them out, with the leeway above.
 - **Each fragment gives one sample** at most, and a complete mission has one from every fragment.
 - **Coasting never spends fuel.** A burn costs its puffs, the tank never goes below empty, and the
   fuel that's gone equals the burns on record. The hops in the log add up to the fuel and time used.
@@ -49,6 +54,9 @@ These are only tested.
 
 - The law of motion is right. It's the Clohessy-Wiltshire solution, which is for small distances on
   a circular orbit, and it's compared with a separate model of Newton's gravity.
+- Rounding stays within the leeway. On each comet, up to a mission's last tick, an arrival that's
+  exactly at a limit by the law of motion docks, and one that's over by more than a millionth doesn't.
+  The readings and their check marks agree.
 - How hard and which way a puff pushes, that thrusting forward raises the orbit and falls behind, and
   that the middle fragment stays put.
 - Each comet can be finished in time for gold.

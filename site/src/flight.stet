@@ -7,6 +7,15 @@ import ./vector { Vector }
 pub const docking_distance = 300.0
 pub const docking_speed = 0.05
 
+// Rounding builds up as a body drifts, and can put an arrival that's exactly at a limit just over
+// it. So each limit has a leeway of half a millionth: of a meter, and of a centimeter a second.
+const distance_leeway = 0.000_000_5
+const speed_leeway = 0.000_000_005
+
+// Whatever judges a figure against a limit asks these, so that the rules and the page agree.
+pub fn is_near_enough(distance: F64) -> Bool { distance <= docking_distance + distance_leeway }
+pub fn is_slow_enough(speed: F64) -> Bool { speed <= docking_speed + speed_leeway }
+
 // A puff is one unit of fuel, and changes the probe's speed by this much.
 pub const puff_speed = 0.01
 
@@ -31,14 +40,14 @@ pub fn Approach.offset(self) -> Vector { @probe.position - @rock.position }
 pub fn Approach.relative_velocity(self) -> Vector { @probe.velocity - @rock.velocity }
 pub fn Approach.distance(self) -> F64 { @offset().length() }
 pub fn Approach.speed(self) -> F64 { @relative_velocity().length() }
-pub fn Approach.is_near(self) -> Bool { @distance() <= docking_distance }
-pub fn Approach.is_slow(self) -> Bool { @speed() <= docking_speed }
+pub fn Approach.is_near(self) -> Bool { is_near_enough(@distance()) }
+pub fn Approach.is_slow(self) -> Bool { is_slow_enough(@speed()) }
 
 // The rule for docking, spelled out with its own figures so that a slip above can't change it.
 spec fn is_gentle(probe: Body, rock: Body) -> Bool {
   (x, y) = (probe.position.x - rock.position.x, probe.position.y - rock.position.y)
   (vx, vy) = (probe.velocity.x - rock.velocity.x, probe.velocity.y - rock.velocity.y)
-  (x * x + y * y).sqrt() <= 300.0 and (vx * vx + vy * vy).sqrt() <= 0.05
+  (x * x + y * y).sqrt() <= 300.0 + 5e-7 and (vx * vx + vy * vy).sqrt() <= 0.05 + 5e-9
 }
 
 // A sample, with the approach that earned it and the fuel that was left then.

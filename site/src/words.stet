@@ -1,17 +1,17 @@
 // Figures as the page prints them.
-import ./flight { docking_distance, docking_speed }
+import ./flight { docking_distance, docking_speed, is_near_enough, is_slow_enough }
 import ./orbit
 
 // Rounding never makes a distance that's too far look near enough.
 pub fn distance(meters: F64) -> Text {
   if meters >= 999.5 { return "{(meters / 1000.0).to_fixed(2)} km" }
-  shown = if meters > docking_distance { max(meters, docking_distance + 1.0) } else { meters }
+  shown = if is_near_enough(meters) { meters } else { max(meters, docking_distance + 1.0) }
   "{shown.to_fixed(0)} m"
 }
 
 // Nor does it make a speed that's too fast look slow enough.
 pub fn speed(meters_a_second: F64) -> Text {
-  least = if meters_a_second > docking_speed { docking_speed + 0.001 } else { 0.0 }
+  least = if is_slow_enough(meters_a_second) { 0.0 } else { docking_speed + 0.001 }
   "{(max(meters_a_second, least) * 100.0).to_fixed(1)} cm/s"
 }
 
