@@ -1,3 +1,4 @@
+import ./comets { Comet }
 import ./flight { Burn }
 import ./pilots { fly }
 
@@ -56,4 +57,39 @@ test "a pilot who brakes when told to docks" {
   }
 
   expect flight.samples.size == 1
+}
+
+// Coasts into a fragment's ring. If the probe will dock there by itself, the advice is to keep
+// hands off, unless it would first drift out again and take over a quarter of an orbit.
+fn try_coasting_in(start: Flight, fragment: Int) {
+  var flight = start
+  while not flight.approach(fragment).is_near() and flight.tick < 3 * 1440 { flight.coast() }
+  if not flight.approach(fragment).is_near() or not flight.samples.is_empty() { return }
+
+  advice = advice_for(flight)
+  var ticks = 0, has_left = false
+  while flight.samples.is_empty() and ticks < forecast.horizon {
+    if not flight.approach(fragment).is_near() { has_left = true }
+    flight.coast()
+    ticks += 1
+  }
+
+  if not flight.has_sampled(fragment) { return }
+  if has_left and ticks > 360 {
+    expect advice is some(:docking_later(_))
+  } else {
+    expect advice == :docking(fragment)
+  }
+}
+
+test "a probe that will dock by itself is only told to brake if that saves a trip out of the ring" {
+  var at_b = Flight(:seed_pearls).after(Burn { ahead: -11 })
+  for _ in 0..1440 { at_b.coast() }
+
+  for ahead in -6..=6 {
+    for up in -6..=6 {
+      for comet in Comet.all { try_coasting_in(Flight(comet).after(Burn { ahead, up }), 0) }
+      try_coasting_in(at_b.after(Burn { ahead: 11 + ahead, up }), 1)
+    }
+  }
 }
