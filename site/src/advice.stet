@@ -1,6 +1,6 @@
 // What mission control says, going by the forecast.
 import ./comets { letter }
-import ./flight { Approach, Flight }
+import ./flight { Approach, Flight, is_near_enough }
 import ./forecast { Forecast }
 import ./orbit
 import ./thruster { Thruster }
@@ -31,7 +31,10 @@ pub fn advise(flight: Flight, forecast: Forecast) -> Advice? {
   pass = try forecast.pass
   now = flight.approach(pass.fragment)
   if forecast.will_dock {
-    can_hurry = now.is_near() and flight.fuel > 0 and pass.tick - now.tick > long_wait
+    can_hurry = now.is_near()
+      and flight.fuel > 0
+      and pass.tick - now.tick > long_wait
+      and leaves_ring(now, forecast)
     return if can_hurry { :docking_later(best_brake(now)) } else { :docking(pass.fragment) }
   }
 
@@ -43,6 +46,17 @@ pub fn advise(flight: Flight, forecast: Forecast) -> Advice? {
   if not pass.is_near() { return advise_on_miss(now) }
   if not now.is_near() { return :on_course(pass.fragment) }
   if pays_to_wait(now, pass) { :hold_on } else { :brake(best_brake(now)) }
+}
+
+// Whether the probe is ever outside this fragment's ring, from now until the forecast ends.
+fn leaves_ring(now: Approach, forecast: Forecast) -> Bool {
+  var rock = now.rock
+  for position in forecast.path {
+    if not is_near_enough((position - rock.position).length()) { return true }
+    rock = rock.drifted()
+  }
+
+  false
 }
 
 fn advise_on_miss(now: Approach) -> Advice {

@@ -11,9 +11,9 @@ test "a player who follows the advice visits every pearl, and gets a score and a
   fly_seed_pearls(tab)
   expect text_of(tab, "h1") == "Every pearl visited"
   expect text_of(tab, ".points, .working, .award strong")
-    == "100 | 100 of 120 puffs left | Gold pearl"
+    == "101 | 101 of 120 puffs left | Gold pearl"
   expect text_of(tab, "tbody td:nth-child(1)") == "Launch to A | A to B | B to C"
-  expect text_of(tab, "tbody td:nth-child(2)") == "4 puffs | 10 puffs | 6 puffs"
+  expect text_of(tab, "tbody td:nth-child(2)") == "4 puffs | 10 puffs | 5 puffs"
 
   // Each leg of the drawing dips below the line, and ends on the fragment that it docked with.
   for number in 1..=3 {

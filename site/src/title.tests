@@ -39,7 +39,7 @@ test "a best score is kept after a reload, and an unfinished mission doesn't rep
   tab.click("All comets")
   tab.reload()
   expect tab.texts(css(".best"))
-    == ["Gold pearl · best score 100", "Visit 5 fragments →", "Visit 7 fragments →"]
+    == ["Gold pearl · best score 101", "Visit 5 fragments →", "Visit 7 fragments →"]
 }
 
 test "saved scores that can't be read are ignored" {
