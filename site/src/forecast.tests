@@ -1,5 +1,6 @@
 import ./comets { Comet }
 import ./flight { Burn }
+import ./words
 
 type Puffs = Int where -30 <= it <= 30
 type Ticks = Int where 0 <= it <= 1500
@@ -42,6 +43,18 @@ test "a fast crossing is marked at its slowest moment, and isn't a docking" {
   pass = forecast.pass else panic("no pass")
   expect not forecast.will_dock and pass.fragment == 1 and pass.tick == 1440
   expect pass.distance().is_near(2.0, 0.01) and pass.speed().is_near(0.11, 0.0001)
+}
+
+test "a probe that's under the limit only until the next tick is marked when it's over" {
+  // The second burn leaves it in B's ring at 4.98 cm/s, and gaining speed.
+  var flight = launched(-11, 0)
+  for _ in 0..1570 { flight.coast() }
+  expect flight.fire(Burn { up: 9 })
+  expect flight.approach(1).is_near() and flight.approach(1).is_slow()
+
+  forecast = Forecast(flight)
+  pass = forecast.pass else panic("no pass")
+  expect not forecast.will_dock and words.speed(pass.speed()) == "5.1 cm/s" and pass.tick == 1571
 }
 
 test "the first ring is the one marked, even if a later one is crossed more slowly" {
