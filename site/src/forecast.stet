@@ -28,6 +28,9 @@ pub fn Forecast.new(flight: Flight) -> Forecast {
   claim result.will_dock == (coasted(flight, ticks).samples.size > flight.samples.size)
   claim ticks == horizon or result.will_dock or coasted(flight, ticks).ending() is not none
 
+  // The pass is within both limits just when it's a docking, so its figures bear out the verdict.
+  claim result.will_dock == (result.pass is some(pass) and pass.is_near() and pass.is_slow())
+
   var future = copy flight
   var path: List<Vector> = [flight.probe.position]
   var search = PassSearch { best: flight.nearest_unsampled() }
