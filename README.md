@@ -25,6 +25,8 @@ You watch from the middle fragment. Ahead is to the right, and the planet is bel
 To dock, be within 300 m of a fragment, at no more than 5 cm/s relative to it. Exactly at a limit is
 enough. So that rounding can't spoil that, each limit has a leeway of half a millionth: 0.0000005 m
 and 0.0000005 cm/s. A reading that's over by more never shows as less than 301 m or 5.1 cm/s.
+Docking is judged at each tick, which is ten seconds of flight. So a burn that brings you just within
+a limit isn't enough if you're over it again by the next tick, and the forecast then shows that figure.
 
 A docked probe is reeled in, and rides on its fragment until its next puff. A mission ends when you
 have every sample, when the battery runs out, when the probe is more than 30 km from the middle
@@ -40,7 +42,8 @@ and bests.stet.
 
 - **The forecast is the real motion.** Each point of its path is exactly where the probe will be at
   that tick if its engines stay off, and it says "will dock" just when the probe takes a sample along
-  that path. Firing a plan gives exactly the flight that was previewed.
+  that path. The pass that it marks is within both limits just when it's a docking. Firing a plan
+  gives exactly the flight that was previewed.
 - **A sample takes both a small distance and a small speed.** One is awarded at a tick exactly when
   the probe is within 300 m of a fragment that it hasn't sampled, at no more than 5 cm/s relative to it.
   Those are the figures as the game works them out, with the leeway above.

@@ -33,7 +33,8 @@ pub fn Forecast.new(flight: Flight) -> Forecast {
 
   var future = copy flight
   var path: List<Vector> = [flight.probe.position]
-  var search = PassSearch { best: flight.nearest_unsampled() }
+  var search = PassSearch {}
+  if flight.nearest_unsampled() is some(approach) { search.consider(approach) }
   while path.size <= horizon
       and future.samples.size == flight.samples.size
       and future.ending() is none {
@@ -55,11 +56,17 @@ pub fn Forecast.new(flight: Flight) -> Forecast {
 
 // Looks for the best chance to dock. That's the slowest moment in the first ring that the probe
 // crosses, where braking costs least. If it crosses none, it's the nearest miss.
-type PassSearch { best: Approach?, is_settled: Bool = false }
+type PassSearch { best: Approach? = none, is_settled: Bool = false }
+  claim if @best is some(best) { not (best.is_near() and best.is_slow()) }
 
 fn PassSearch.consider(edit self, next: Approach) {
-  if @is_settled { return }
-  best = @best else return
+  // Just after a burn, the probe can be within both limits and yet be over one by the next tick,
+  // when it would have docked. That moment wouldn't show what's wrong.
+  if @is_settled or (next.is_near() and next.is_slow()) { return }
+  best = @best else {
+    @best = next
+    return
+  }
 
   if not best.is_near() {
     // A closed loop misses by the same distance each time round, and rounding mustn't choose
