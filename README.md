@@ -26,7 +26,7 @@ To dock, be within 300 m of a fragment, at no more than 5 cm/s relative to it. E
 enough. So that rounding can't spoil that, each limit has a leeway of half a millionth: 0.0000005 m
 and 0.0000005 cm/s. A reading that's over by more never shows as less than 301 m or 5.1 cm/s.
 Docking is judged at each tick, which is ten seconds of flight. So a burn that brings you just within
-a limit isn't enough if you're over it again by the next tick, and the forecast then shows that figure.
+a limit isn't enough if you're over it again by the next tick.
 
 A docked probe is reeled in, and rides on its fragment until its next puff. A mission ends when you
 have every sample, when the battery runs out, when the probe is more than 30 km from the middle

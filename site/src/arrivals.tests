@@ -17,6 +17,7 @@ test "five puffs back dock at the Necklace's first fragment, with no call to bra
   tab.press("f")
   tab.press("space")
   expect text_of(tab, ".reading") == "2.15 km | 5.0 cm/s"
+  expect text_of(tab, ".met dt") == "Relative speed" and tab.count(css(".reading svg")) == 1
   while tab.count(css(".collected")) == 0 {
     expect text_of(tab, ".radio") == "Hands off. The probe will coast in and dock with A."
     wait(100ms)
