@@ -7,17 +7,31 @@ import ./flight { Flight }
 pub data Bests { puffs: Map<Text, Int> = Map() }
 pub Bests is Json
 
-pub fn Bests.of(self, comet: Comet) -> Int? { @puffs.get(comet.name) }
+// What's saved may have been edited, so a count that no mission could have used is ignored. It's
+// done here and not by a `where`, which would throw away the other comets' scores with it.
+pub fn Bests.of(self, comet: Comet) -> Int? {
+  claim if result is some(puffs) { 0 <= puffs <= comet.fuel and @puffs.get(comet.name) == puffs }
+  claim if @puffs.get(comet.name) is some(puffs) and 0 <= puffs <= comet.fuel { result == puffs }
+
+  puffs = try @puffs.get(comet.name)
+  if 0 <= puffs <= comet.fuel { puffs } else { none }
+}
 
 // Returns whether the flight was a new best.
 pub fn Bests.enter(edit self, flight: Flight) -> Bool {
-  claim result or identical(self, old self)
-  claim if result {
-    flight.ending() == :complete and @of(flight.comet) == flight.fuel_used()
+  spec used = flight.comet.fuel - flight.fuel
+  spec is_beaten = (old self).of(flight.comet) is some(best) and best <= used
+  claim result == (flight.ending() == :complete and not is_beaten)
+  claim if result { @of(flight.comet) == used } else { identical(self, old self) }
+
+  // No best is ever lost or made worse, and nothing that's saved under another name is touched.
+  claim every comet: Comet {
+    if (old self).of(comet) is some(best) { @of(comet) is some(now) and now <= best }
   }
 
-  // No best is ever lost or made worse.
-  claim every name, puffs in old @puffs { @puffs.get(name) is some(now) and now <= puffs }
+  claim every name: Text {
+    name == flight.comet.name or @puffs.get(name) == old @puffs.get(name)
+  }
 
   if flight.ending() != :complete { return false }
   if @of(flight.comet) is some(best) and best <= flight.fuel_used() { return false }

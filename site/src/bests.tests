@@ -10,3 +10,14 @@ test "only a complete mission that uses less fuel is a new best" {
   bests.puffs["seed_pearls"] = 17
   expect bests.enter(flight)
 }
+
+test "a count that's negative or more than the tank holds is no best, and gives way to a real one" {
+  puffs = each(Int.min_value(), -1, 121, Int.max_value())
+  var bests = Bests {}
+  bests.puffs["seed_pearls"] = puffs
+  bests.puffs["necklace"] = 121
+  expect bests.of(:seed_pearls) is none and bests.of(:necklace) == 121
+
+  expect bests.enter(frugal_flight(:seed_pearls).flight)
+  expect bests.of(:seed_pearls) == 16 and bests.of(:necklace) == 121
+}

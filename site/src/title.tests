@@ -1,4 +1,4 @@
-import test_tabs { css, open_blank_tab, open_tab, wait }
+import test_tabs { BrowserTab, css, open_blank_tab, open_tab, wait }
 import ./player { battery, begin, fly_seed_pearls, fuel, place_of, text_of }
 
 with test_tabs
@@ -48,4 +48,41 @@ test "saved scores that can't be read are ignored" {
   tab.store(:local, "string-of-pearls.bests", "\{oops")
   tab.reload()
   expect text_of(tab, "nav button:first-child .best") == "Visit 3 fragments →"
+}
+
+// Opens the title screen with this count of puffs saved for Seed Pearls, and 41 for the Necklace.
+fn open_with_best(puffs: Str) -> BrowserTab {
+  tab = open_tab("/")
+  tab.store(
+    :local,
+    "string-of-pearls.bests",
+    `{"puffs":{"necklace":41,"seed_pearls":` + puffs + "}}",
+  )
+  tab.reload()
+  tab
+}
+
+test "a saved count that the tank couldn't hold is ignored, and the other scores are kept" {
+  (puffs, shown) = each(
+    ("-9223372036854775808", "Visit 3 fragments →"),
+    ("-1", "Visit 3 fragments →"),
+    ("0", "Gold pearl · best score 120"),
+    ("120", "Bronze pearl · best score 0"),
+    ("121", "Visit 3 fragments →"),
+    ("9223372036854775807", "Visit 3 fragments →"),
+  )
+  expect open_with_best(puffs).texts(css(".best"))
+    == [shown, "Silver pearl · best score 159", "Visit 7 fragments →"]
+}
+
+test "a complete mission replaces a negative count, which it could never beat" {
+  set_time_limit(120s)
+  tab = open_with_best("-5")
+  tab.close()
+  player = begin()
+  fly_seed_pearls(player)
+  expect player.is_visible("New best")
+  player.reload()
+  expect player.texts(css(".best"))
+    == ["Gold pearl · best score 101", "Silver pearl · best score 159", "Visit 7 fragments →"]
 }
