@@ -50,6 +50,11 @@ spec fn is_gentle(probe: Body, rock: Body) -> Bool {
   (x * x + y * y).sqrt() <= 300.0 + 5e-7 and (vx * vx + vy * vy).sqrt() <= 0.05 + 5e-9
 }
 
+// The rule for a burn, also with its own figure: each puff adds 1 cm/s along its axis.
+pub spec fn pushed(velocity: Vector, burn: Burn) -> Vector {
+  Vector { x: velocity.x + F64(burn.ahead) * 0.01, y: velocity.y + F64(burn.up) * 0.01 }
+}
+
 // A sample, with the approach that earned it and the fuel that was left then.
 pub data Sample { arrival: Approach, fuel: Int }
 
@@ -141,6 +146,9 @@ pub fn Flight.fire(edit self, burn: Burn) -> Bool {
 
   claim identical(self, Flight { ..old self, fuel: @fuel, probe: @probe })
   claim identical(@probe.position, old @probe.position)
+  claim if result {
+    identical(@probe.velocity, pushed(old @probe.velocity, burn))
+  }
 
   if burn.cost() > @fuel { return false }
   @fuel -= burn.cost()
@@ -150,11 +158,38 @@ pub fn Flight.fire(edit self, burn: Burn) -> Bool {
 
 // The flight as it would be just after a burn.
 pub fn Flight.after(self, burn: Burn) -> Flight {
-  claim if burn.cost() == 0 { identical(result, self) }
+  spec puffs = burn.ahead.abs() + burn.up.abs()
+  claim if 0 < puffs <= @fuel {
+    probe = Body { position: @probe.position, velocity: pushed(@probe.velocity, burn) }
+    identical(result, Flight { ..self, fuel: @fuel - puffs, probe })
+  } else {
+    identical(result, self)
+  }
 
   var fired = copy self
   if burn.cost() > 0 { _ = fired.fire(burn) }
   fired
+}
+
+// No burn pushes the wrong way, sideways, too hard or too softly: in spite of rounding, the speed
+// along each axis changes by its puffs, in cm/s. That's for any probe under a kilometer a second.
+pub proof fn burn_gives_what_it_costs(flight: Flight, burn: Burn) {
+  spec before = flight.probe.velocity
+
+  require before.x.abs() <= 1000.0, before.y.abs() <= 1000.0
+  require burn.ahead.abs() + burn.up.abs() <= flight.fuel
+
+  spec after = flight.after(burn).probe.velocity
+  claim ((after.x - before.x) * 100.0 - F64(burn.ahead)).abs() <= 1e-9
+  claim ((after.y - before.y) * 100.0 - F64(burn.up)).abs() <= 1e-9
+
+  rounding_is_small(before.x, burn.ahead)
+  rounding_is_small(before.y, burn.up)
+}
+
+proof fn rounding_is_small(speed: F64, puffs: Int) {
+  require speed.abs() <= 1000.0, puffs.abs() <= 1000
+  claim ((speed + F64(puffs) * 0.01 - speed) * 100.0 - F64(puffs)).abs() <= 1e-9
 }
 
 // Passes one tick with the engines off. If that brings the probe gently to a fragment that it

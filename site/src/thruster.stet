@@ -9,7 +9,16 @@ pub table Thruster | label: Str | arrow: Str | x: Int | y: Int | arrow_key: Str 
   down             | "Down"     | "↓"        | 0      | -1     | "ArrowDown"    | "KeyS"
 }
 
-pub fn Thruster.puff(self) -> Burn { Burn { ahead: @x, up: @y } }
+pub fn Thruster.puff(self) -> Burn {
+  claim result == match self {
+    :forward => Burn { ahead: 1 }
+    :back => Burn { ahead: -1 }
+    :up => Burn { up: 1 }
+    :down => Burn { up: -1 }
+  }
+
+  Burn { ahead: @x, up: @y }
+}
 
 // How many of a burn's puffs come from this thruster.
 pub fn Thruster.share_of(self, burn: Burn) -> Int { max(@x * burn.ahead + @y * burn.up, 0) }
