@@ -28,6 +28,11 @@ pub type Advice =
   | stranded
 
 pub fn advise(flight: Flight, forecast: Forecast) -> Advice? {
+  // It promises a docking just when the forecast does, and names the forecast's fragment.
+  claim (result is some(:docking(_) | :docking_later(_)))
+    == (forecast.will_dock and forecast.pass is not none)
+  claim if result is some(:docking(target)) { forecast.pass?.fragment == target }
+
   pass = try forecast.pass
   now = flight.approach(pass.fragment)
   if forecast.will_dock {

@@ -103,8 +103,16 @@ pub fn Flight.approach(self, fragment: Int) -> Approach {
 }
 
 pub fn Flight.nearest_unsampled(self) -> Approach? {
+  claim if result is some(found) {
+    0 <= found.fragment < @fragments.size
+      and not @has_sampled(found.fragment)
+      and identical(found, @approach(found.fragment))
+  }
+
   var nearest: Int? = none, least = F64.infinity()
   for fragment, rock in @fragments {
+    invariant if nearest is some(i) { 0 <= i < @fragments.size and not @has_sampled(i) }
+
     distance = (@probe.position - rock.position).length()
     if distance < least and not @has_sampled(fragment) { (nearest, least) = (fragment, distance) }
   }
@@ -209,6 +217,8 @@ pub fn Flight.coast(edit self) {
     arrival = @samples[old @samples.size].arrival
     identical(arrival.probe, drifted)
       and identical(arrival.rock, @fragments[arrival.fragment])
+      and arrival.tick == @tick
+      and @samples[old @samples.size].fuel == @fuel
       and identical(@probe, arrival.rock)
   } else {
     identical(@probe, drifted)

@@ -20,6 +20,16 @@ spec fn coasted(flight: Flight, ticks: Int) -> Flight {
   if ticks <= 0 { flight } else { one_tick_later(coasted(flight, ticks - 1)) }
 }
 
+// Whether coasting for up to `ticks` brings this approach, to a fragment that still has its sample.
+spec fn is_on_the_way(pass: Approach, flight: Flight, ticks: Int) -> Bool {
+  then = coasted(flight, pass.tick - flight.tick)
+  flight.tick <= pass.tick <= flight.tick + ticks
+    and 0 <= pass.fragment < then.fragments.size
+    and not then.has_sampled(pass.fragment)
+    and identical(pass.probe, then.probe)
+    and identical(pass.rock, then.fragments[pass.fragment])
+}
+
 // The forecast ends at the horizon, or sooner if the probe docks or the mission ends.
 pub fn Forecast.new(flight: Flight) -> Forecast {
   spec ticks = result.path.size - 1
@@ -27,6 +37,21 @@ pub fn Forecast.new(flight: Flight) -> Forecast {
   claim every i, point in result.path { identical(point, coasted(flight, i).probe.position) }
   claim result.will_dock == (coasted(flight, ticks).samples.size > flight.samples.size)
   claim ticks == horizon or result.will_dock or coasted(flight, ticks).ending() is not none
+
+  // It never runs on past a docking or the mission's end, where the real probe would stop.
+  claim every i in 0..ticks {
+    coasted(flight, i).samples.size == flight.samples.size and coasted(flight, i).ending() is none
+  }
+
+  // The pass of a docking is the very arrival that earns the next sample, at the path's last tick.
+  claim if result.will_dock {
+    result.pass is some(pass)
+      and identical(pass, coasted(flight, ticks).samples[flight.samples.size].arrival)
+      and pass.tick == flight.tick + ticks
+  }
+
+  // Any other pass is a moment that the probe really has on the way.
+  claim if not result.will_dock and result.pass is some(pass) { is_on_the_way(pass, flight, ticks) }
 
   // The pass is within both limits just when it's a docking, so its figures bear out the verdict.
   claim result.will_dock == (result.pass is some(pass) and pass.is_near() and pass.is_slow())
@@ -39,6 +64,8 @@ pub fn Forecast.new(flight: Flight) -> Forecast {
       and future.samples.size == flight.samples.size
       and future.ending() is none {
     invariant 1 <= path.size <= horizon + 1 and identical(future, coasted(flight, path.size - 1))
+    invariant future.tick == flight.tick + path.size - 1
+    invariant if search.best is some(best) { is_on_the_way(best, flight, path.size - 1) }
 
     future.coast()
     path.push(future.probe.position)

@@ -1,5 +1,5 @@
-import test_tabs { css, wait }
-import ./player { begin, place_of, tap_key, text_of }
+import test_tabs { becomes_true, css, wait }
+import ./player { battery, begin, place_of, tap_key, text_of }
 
 with test_tabs
 
@@ -25,4 +25,22 @@ test "the caption and the radio tell a miss, a fast crossing and a docking apart
   wait(3600ms)
   expect text_of(tab, ".pass text") == "Will dock | in 0.79 orbits"
   expect text_of(tab, ".radio") == "Hands off. The probe will coast in and dock with A."
+}
+
+test "the letter and the time that come with \"Will dock\" are those of the real docking" {
+  set_time_limit(120s)
+
+  // This hop passes A, which is the nearest, and docks with B after 1,637 ticks.
+  tab = begin(comet: "Loose Strand")
+  tap_key(tab, "left", 10)
+  tap_key(tab, "up", 6)
+  expect text_of(tab, ".pass text") == "Will dock | in 1.14 orbits"
+  expect text_of(tab, ".radio") == "That will dock with B. Press Space or Fire."
+  expect text_of(tab, ".gauge dt") == "Distance to B | Relative speed"
+  expect place_of(tab, ".pass g").x == place_of(tab, "[data-fragment=B]").x
+
+  tab.press("f")
+  tab.press("space")
+  expect becomes_true(40s, () => tab.is_visible("Coast"))
+  expect text_of(tab, ".collected") == "B" and battery(tab) == "9.86 orbits"
 }
