@@ -68,7 +68,7 @@ pub type Flight {
   pub readonly fuel: Int,
   pub readonly samples: List<Sample>,
 }
-  claim 0 <= @fuel <= @comet.fuel
+  claim 0 <= @fuel <= @comet.fuel and @tick >= 0
   // Every sample came from a real fragment, by a gentle approach.
   claim every sample in @samples { 0 <= sample.arrival.fragment < @fragments.size }
   claim every sample in @samples { is_gentle(sample.arrival.probe, sample.arrival.rock) }
@@ -80,7 +80,8 @@ pub type Flight {
   }
 
 pub fn Flight.new(comet: Comet) -> Flight {
-  claim result.fuel == comet.fuel and result.samples.is_empty()
+  claim result.comet == comet and result.fuel == comet.fuel
+  claim result.tick == 0 and result.samples.is_empty()
 
   Flight {
     comet,
