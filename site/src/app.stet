@@ -3,7 +3,14 @@ import ./commands
 import ./controls
 import ./debrief { Debrief }
 import ./game
+import ./session { Session }
 import ./title { Title }
+
+// A session spends fuel only in `nudge` and `resume`, and time only in `tick`. Every handler and
+// task has to reach those by way of a thruster, the button that starts the clock, or the clock.
+claim never uses Session.nudge except [game.nudge]
+claim never uses Session.resume except [game.toggle_pause]
+claim never uses Session.tick except [game.step]
 
 fn key_down(event: KeyEvent) {
   if game.phase != :flying { return }

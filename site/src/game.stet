@@ -6,6 +6,7 @@ import ./bests { Bests }
 import ./comets { Comet }
 import ./flight { Burn }
 import ./forecast { Forecast }
+import ./mission { Mission }
 import ./pace
 import ./session { Session }
 import ./sound
@@ -79,6 +80,8 @@ fn step() {
 
 task pass_time {
   run while not @is_paused
+
+  claim never uses Mission.fire
 
   var last_frame = await Window.next_frame(), spare_ms = 0.0
   loop {

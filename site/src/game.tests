@@ -1,5 +1,8 @@
-import test_tabs { css, role, wait }
-import ./player { battery, begin, begin_coasting, center_of, fuel, place_of, tap_key, text_of }
+import test_tabs { BrowserTab, css, role, wait }
+import ./player {
+  attribute_of, battery, begin, begin_coasting, center_of, fly_hop, fuel, place_of, tap_key,
+  text_of,
+}
 
 with test_tabs
 
@@ -93,4 +96,98 @@ test "Space does just one thing while a thruster's button has the focus" {
   tab.focus("Back")
   tab.press("space")
   expect fuel(tab) == "120 puffs" and tab.is_visible("Pause and plan")
+}
+
+// What a retry has to put back.
+fn progress(tab: BrowserTab) -> List<Text> {
+  points = attribute_of(tab, ".trail:not(.earlier)", "points").split(' ').list().size
+  [fuel(tab), battery(tab), text_of(tab, ".collected"), text_of(tab, ".reading"), "{points}"]
+}
+
+test "R goes back to the latest of two dockings, and so does a retry after the last one" {
+  set_time_limit(120s)
+  tab = begin()
+  tab.press("f")
+  fly_hop(tab, 4)
+  fly_hop(tab, 7)
+  at_b = progress(tab)
+  expect at_b[0] == "106 puffs" and at_b[2] == "A | B"
+
+  tap_key(tab, "up", 9)
+  tab.press("space")
+  wait(1s)
+  tab.press("space")
+  tab.press("down")
+  expect fuel(tab) == "97 puffs" and tab.is_visible("Fire 1 puff")
+  tab.press("r")
+  expect progress(tab) == at_b and tab.is_visible("Coast")
+
+  fly_hop(tab, 5)
+  expect text_of(tab, "h1") == "Every pearl visited"
+  tab.click("Retry last hop")
+  expect progress(tab) == at_b and tab.is_visible("Coast")
+}
+
+test "an ended mission stays as it is, whatever is held or pressed, and however long it's left" {
+  tab = begin_coasting()
+  tab.key_down("up")
+  wait(450ms)
+  tab.click("End mission")
+  (screen, route) = (tab.screen(), attribute_of(tab, ".leg", "points"))
+  expect text_of(tab, ".working") == "117 of 120 puffs left, times 0 of 3 samples"
+
+  for key in ["space", "left", "r", "f", "escape", "space"] {
+    tab.press(key)
+    wait(1s)
+    expect tab.screen() == screen and attribute_of(tab, ".leg", "points") == route
+  }
+}
+
+type Control = left | right | space | escape | fast | close_up | retry | help | leave | wait
+type Controls = List<Control> where it.size <= 16
+
+test "whatever is pressed, the fuel falls only by the puffs that are fired" (controls: Controls) {
+  set_time_limit(300s)
+  tab = begin()
+  var tank = 120, ahead = 0, is_running = false
+  for control in controls {
+    match control {
+      :left | :right => {
+        tab.press(control.name)
+        if is_running {
+          tank -= 1
+        } else {
+          ahead += if control == :left { -1 } else { 1 }
+        }
+      }
+      :space => {
+        tab.press("space")
+        (tank, ahead, is_running) = (tank - ahead.abs(), 0, not is_running)
+      }
+      :escape => {
+        tab.press("escape")
+        ahead = 0
+      }
+      :fast => tab.press("f")
+      :close_up => tab.press("z")
+      :retry => {
+        tab.press("r")
+        (tank, ahead, is_running) = (120, 0, false)
+      }
+      :help => {
+        tab.press("?")
+        tab.click("Got it")
+        is_running = false
+      }
+      :leave => {
+        tab.hide()
+        tab.show()
+        is_running = false
+      }
+      :wait => wait(200ms)
+    }
+
+    expect fuel(tab) == "{tank} puffs" and tab.is_visible("Pause and plan") == is_running
+    expect text_of(tab, ".count") == if ahead == 0 { "" } else { "{ahead.abs()}" }
+  }
 }
