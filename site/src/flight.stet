@@ -69,6 +69,7 @@ pub type Flight {
   pub readonly samples: List<Sample>,
 }
   claim 0 <= @fuel <= @comet.fuel and @tick >= 0
+  claim @fragments.size == @comet.fragments().size
   // Every sample came from a real fragment, by a gentle approach.
   claim every sample in @samples { 0 <= sample.arrival.fragment < @fragments.size }
   claim every sample in @samples { is_gentle(sample.arrival.probe, sample.arrival.rock) }
@@ -78,6 +79,21 @@ pub type Flight {
       @samples[earlier].arrival.fragment != @samples[later].arrival.fragment
     }
   }
+  // The samples are in the order that they were taken, and the tank never refills between them.
+  claim every sample in @samples {
+    0 < sample.arrival.tick <= @tick and @fuel <= sample.fuel <= @comet.fuel
+  }
+  claim every i in 1..@samples.size {
+    @samples[i - 1].arrival.tick < @samples[i].arrival.tick
+      and @samples[i - 1].fuel >= @samples[i].fuel
+  }
+  // A docked probe rides on its fragment until its next puff.
+  claim if @samples.last() is some(latest) and latest.fuel == @fuel {
+    identical(@probe, @fragments[latest.arrival.fragment])
+  }
+  // These cover any method that's added later.
+  claim every method except [fire] { @fuel == old @fuel }
+  claim every method except [coast] { @tick == old @tick and identical(@samples, old @samples) }
 
 pub fn Flight.new(comet: Comet) -> Flight {
   claim result.comet == comet and result.fuel == comet.fuel
@@ -128,6 +144,16 @@ pub fn Flight.docked_at(self) -> Int? {
 }
 
 pub fn Flight.ending(self) -> Ending? {
+  spec is_complete = @samples.size == @fragments.size
+  spec is_late = @tick >= @comet.orbits * 1440
+  spec here = @probe.position
+  spec is_lost = (here.x * here.x + here.y * here.y).sqrt() > 30_000.0
+  claim (result is none) == not (is_complete or is_late or is_lost)
+
+  // A last sample counts even if it's taken as the battery runs out.
+  claim (result == :complete) == is_complete
+  claim (result == :out_of_time) == (is_late and not is_complete)
+
   if @samples.size == @fragments.size { return :complete }
   if @tick >= @comet.last_tick() { return :out_of_time }
   if @probe.position.length() > radio_range { return :out_of_range }
@@ -147,19 +173,17 @@ pub proof fn complete_means_every_fragment(flight: Flight) {
 // Returns false, and changes nothing, if the tank doesn't hold enough.
 pub fn Flight.fire(edit self, burn: Burn) -> Bool {
   claim result == (burn.ahead.abs() + burn.up.abs() <= old @fuel)
-  claim if result {
-    @fuel == old @fuel - burn.ahead.abs() - burn.up.abs()
+  claim if result { @fuel == old @fuel - burn.ahead.abs() - burn.up.abs() }
+  claim identical(self, Flight { ..old self, fuel: @fuel, probe: @probe })
+  claim identical(@probe.position, old @probe.position)
+  claim if result and burn != Burn {} {
+    identical(@probe.velocity, pushed(old @probe.velocity, burn))
   } else {
     identical(self, old self)
   }
 
-  claim identical(self, Flight { ..old self, fuel: @fuel, probe: @probe })
-  claim identical(@probe.position, old @probe.position)
-  claim if result {
-    identical(@probe.velocity, pushed(old @probe.velocity, burn))
-  }
-
   if burn.cost() > @fuel { return false }
+  if burn.cost() == 0 { return true }
   @fuel -= burn.cost()
   @probe.velocity += burn.push()
   true
@@ -176,7 +200,7 @@ pub fn Flight.after(self, burn: Burn) -> Flight {
   }
 
   var fired = copy self
-  if burn.cost() > 0 { _ = fired.fire(burn) }
+  _ = fired.fire(burn)
   fired
 }
 

@@ -9,6 +9,8 @@ pub table Medal | title: Str {
 
 // The fuel that's left, scaled by the share of the samples that were collected.
 pub fn fuel_score(flight: Flight) -> Int {
+  spec pieces = flight.fragments.size
+  claim result * pieces <= flight.fuel * flight.samples.size < (result + 1) * pieces
   claim if flight.ending() == :complete { result == flight.fuel }
 
   // Staying at home with a full tank earns nothing, and no score is more than the fuel that's left.
@@ -25,5 +27,12 @@ pub fn medal_for(fuel_used: Int, par: Int) -> Medal {
 }
 
 pub fn medal(flight: Flight) -> Medal? {
+  spec used = flight.comet.fuel - flight.fuel
+  claim (result is not none) == (flight.ending() == :complete)
+  claim if result is some(won) {
+    (won == :gold) == (used <= flight.comet.par)
+      and (won == :bronze) == (used > 2 * flight.comet.par)
+  }
+
   if flight.ending() == :complete { medal_for(flight.fuel_used(), flight.comet.par) } else { none }
 }
