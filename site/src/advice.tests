@@ -93,3 +93,9 @@ test "a probe that will dock by itself is only told to brake if that saves a tri
     }
   }
 }
+
+expect Advice.docking_later(:back).words(false)
+  == "It will dock next time round. To dock now, tap Back ←"
+
+expect Advice.receding(target: 1, is_ahead: false).words(false)
+  == "This orbit is lower and faster, so you'd run away from B. Try Forward → instead."

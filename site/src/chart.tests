@@ -1,5 +1,6 @@
 import test_tabs
 import ./flight { Burn, Flight }
+import ./pilots { frugal_flight }
 import ./player { attribute_of, begin, fly_hop, place_of, point, text_of }
 
 test "the drawing of a hop is the probe's real places, in the order that it had them"
@@ -35,4 +36,15 @@ test "the drawing of a hop is the probe's real places, in the order that it had 
 
   expect attribute_of(tab, ".exhaust", "transform")
     .starts_with("translate({drawn[0].coordinates()})")
+}
+
+test "a swaying fragment is drawn at the end of the leg that met it, though it has moved since" {
+  mission = frugal_flight(:loose_strand)
+  first = mission.flight.samples[0].arrival.fragment
+  expect mission.path_of(0).last() != mission.flight.fragments[first].position
+
+  for leg, sample in mission.flight.samples {
+    expect mission.path_of(leg).last()
+      == fragment_positions(mission.flight)[sample.arrival.fragment]
+  }
 }

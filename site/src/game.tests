@@ -62,6 +62,27 @@ test "an orbit takes 36 seconds at any frame rate, or 9 at fast forward" {
   expect battery(tab) == "7.70 orbits"
 }
 
+test "a page that stalls for a second at a time passes only a quarter of a second at each" {
+  tab = begin()
+  tab.set_frame_rate(1)
+  tab.click("Coast")
+  wait(2s)
+  expect battery(tab) == "7.99 orbits"
+
+  // That's ten ticks a frame, so 72 frames make half an orbit.
+  wait(72s)
+  expect battery(tab) == "7.49 orbits"
+}
+
+test "a new mission begins at the usual pace" {
+  tab = begin()
+  tab.press("f")
+  expect tab.attribute("Fast ×4", "aria-pressed") == "true"
+  tab.click("End mission")
+  tab.click("Fly again")
+  expect tab.attribute("Fast ×4", "aria-pressed") == "false"
+}
+
 test "leaving the window stops the clock" {
   tab = begin_coasting()
   tab.hide()

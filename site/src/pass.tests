@@ -44,3 +44,9 @@ test "the letter and the time that come with \"Will dock\" are those of the real
   expect becomes_true(40s, () => tab.is_visible("Coast"))
   expect text_of(tab, ".collected") == "B" and battery(tab) == "9.86 orbits"
 }
+
+test "a probe that's at its nearest already is told so" {
+  tab = begin()
+  tap_key(tab, "up", 10)
+  expect text_of(tab, ".pass text") == "Misses by 1.75 km | now"
+}

@@ -1,0 +1,19 @@
+import ./flight { Burn, Flight }
+
+test "each dot is where the probe will be at its tick, and those ticks don't move as it flies" {
+  (scale, stride) = each((0.05, 40), (0.04, 80))
+  (now, camera) = (each(0, 13, 80), Camera { scale })
+  var flight = Flight(:seed_pearls).after(Burn { ahead: 2, up: -7 })
+  for _ in 0..now { flight.coast() }
+  drawn = dots(Forecast(flight), camera)
+
+  var expected = List<(Int, Vector)>()
+  for _ in 0..2160 {
+    flight.coast()
+    if flight.tick % stride == 0 {
+      expected.push((flight.tick, camera.place(flight.probe.position)))
+    }
+  }
+
+  expect drawn.map(dot => (dot.tick, dot.place)) == expected
+}
