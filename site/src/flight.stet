@@ -110,6 +110,9 @@ pub fn Flight.new(comet: Comet) -> Flight {
 }
 
 pub fn Flight.has_sampled(self, fragment: Int) -> Bool {
+  // The rule for docking asks this too, so a slip here would otherwise change both.
+  claim result == any sample in @samples { sample.arrival.fragment == fragment }
+
   @samples.any(sample => sample.arrival.fragment == fragment)
 }
 
@@ -139,6 +142,8 @@ pub fn Flight.nearest_unsampled(self) -> Approach? {
 
 // The fragment that the probe is riding on, if it hasn't fired since it docked.
 pub fn Flight.docked_at(self) -> Int? {
+  claim if result is some(i) { @has_sampled(i) and identical(@probe, @fragments[i]) }
+
   latest = try @samples.last()
   if latest.fuel == @fuel { latest.arrival.fragment } else { none }
 }
