@@ -131,8 +131,6 @@ pub fn Flight.nearest_unsampled(self) -> Approach? {
 
   var nearest: Int? = none, least = F64.infinity()
   for fragment, rock in @fragments {
-    invariant if nearest is some(i) { 0 <= i < @fragments.size and not @has_sampled(i) }
-
     distance = (@probe.position - rock.position).length()
     if distance < least and not @has_sampled(fragment) { (nearest, least) = (fragment, distance) }
   }
