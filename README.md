@@ -32,41 +32,69 @@ A docked probe is reeled in, and rides on its fragment until its next puff. A mi
 have every sample, when the battery runs out, when the probe is more than 30 km from the middle
 fragment, or when you end it. The score is the fuel that's left, times the share of the samples that
 you took, rounded down. A complete mission wins gold within the comet's par, silver within twice
-that, and otherwise bronze. A retry goes back to the latest docking, with the fuel and time that you
-had then, at no cost. The browser keeps your best scores, but not a mission that's under way.
+that, and otherwise bronze. A retry goes back to the latest docking that didn't end the mission, or to
+the launch, with the fuel and time that you had then, at no cost. The browser keeps your best scores,
+but not a mission that's under way. A saved best whose count of puffs is negative, or more than the
+tank holds, is ignored until a complete mission replaces it.
 
 ## The rules that it keeps
 
-These are proved, of the code in flight.stet, forecast.stet, mission.stet, score.stet, logbook.stet
-and bests.stet.
+### Proved
 
 - **The forecast is the real motion.** Each point of its path is exactly where the probe will be at
-  that tick if its engines stay off, and it says "will dock" just when the probe takes a sample along
-  that path. The pass that it marks is within both limits just when it's a docking. Firing a plan
-  gives exactly the flight that was previewed.
+  that tick if its engines stay off, and it stops at a docking or the mission's end. It says "will
+  dock" just when the probe takes a sample along that path, and then its fragment, time and figures
+  are those of that very docking. Any other pass that it marks is a moment that the probe really has,
+  and is over a limit. The advice promises a docking just when the forecast does, and any fragment
+  that it promises is the forecast's. Firing a plan gives exactly the flight that was previewed.
 - **A sample takes both a small distance and a small speed.** One is awarded at a tick exactly when
   the probe is within 300 m of a fragment that it hasn't sampled, at no more than 5 cm/s relative to it.
-  Those are the figures as the game works them out, with the leeway above.
+  Those are the figures as the game works them out, with the leeway above. The probe then rides on
+  that fragment until its next puff.
 - **Each fragment gives one sample** at most, and a complete mission has one from every fragment.
-- **Coasting never spends fuel.** A burn costs its puffs, the tank never goes below empty, and the
-  fuel that's gone equals the burns on record. The hops in the log add up to the fuel and time used.
-- **The score** is the fuel that's left for a complete mission, is never more than that, and is
-  nothing without a sample. Only a complete mission can become a best, and it never replaces a better one.
+- **A puff adds 1 cm/s, the way that its thruster is named,** and doesn't move the probe. For a probe
+  that's slower than 1 km/s, rounding changes a burn by no more than a billionth of a cm/s on each axis.
+- **Only firing lowers the fuel,** so coasting and planning are free. A burn costs its puffs, the tank
+  never goes below empty and can always pay for the plan, and the fuel that's gone equals the burns on
+  record. The log gives each docking the fuel and time used since the one before, and adds up.
+- **The route is where the probe was.** It begins at the launch, is in order, has every docking and
+  at least every eighth tick, and is only ever added to, with the probe's place at that moment. Each
+  burn is recorded where and when it was fired.
+- **A mission ends** at the tick when it has every sample, or the battery runs out, or the probe is
+  beyond 30 km. An ended mission stays just as it is until you retry or launch another.
+- **A retry restores** the whole mission, route and all, as it was at the latest docking that didn't
+  end it, or else at the launch.
+- **The score and the medals** are as given above, so there's no score without a sample, and none is
+  more than the fuel that's left. A mission becomes a best just when it's complete and uses less fuel
+  than any best before. A best is always between no puffs and a full tank, whatever was saved.
 
-These are only tested.
+### Where the proofs stop
+
+- They're about the functions that work these things out, and no claim says what a view draws or
+  prints.
+- They show that the forecast and the flight share one law of motion, but not that it's the right one.
+  They take each comet's fragments, tank, battery and par as they're given.
+- The page keeps its mission in one `Session`, which only the methods in session.stet can alter, so
+  those rules cover every handler. The compiler also checks that only a thruster or starting the clock
+  fires, that only the clock passes time, and that the clock never fires. But no claim says which
+  control calls which method, or stops game.stet from putting a whole other session in its place.
+- They're about calls that return. It isn't proved that the page never panics: an index or a sum that
+  the compiler can't show to be safe is checked at run time. None of the rules relies on such a check.
+
+### Only tested
 
 - The law of motion is right. It's the Clohessy-Wiltshire solution, which is for small distances on
   a circular orbit, and it's compared with a separate model of Newton's gravity.
 - Rounding stays within the leeway. On each comet, up to a mission's last tick, an arrival that's
   exactly at a limit by the law of motion docks, and one that's over by more than a millionth doesn't.
   The readings and their check marks agree.
-- How hard and which way a puff pushes, that thrusting forward raises the orbit and falls behind, and
-  that the middle fragment stays put.
+- Thrusting forward raises the orbit and falls behind, and the middle fragment stays put.
 - Each comet can be finished in time for gold.
-- Which pass the forecast marks, the advice, the pace of the clock, the endings, the medals and the
-  score for part of a mission.
-- Everything on the page: that the keys, buttons and drags call those rules, that the dots, gauges,
-  log and drawing show them, that scores are saved, and that it fits a phone. No test listens to the sound.
+- That the forecast looks an orbit and a half ahead, which pass it marks if it won't dock, the rest
+  of the advice, and the pace of the clock.
+- Everything on the page: that the keys, buttons and drags call those rules, that the dots, captions,
+  letters, gauges, log and drawing show them, that scores are saved and read back, and that it fits a
+  phone. No test listens to the sound.
 
 ## The code
 
@@ -74,7 +102,7 @@ It's all in site/src, with each file's tests and styles beside it.
 
 | | |
 |-|-|
-| The rules, with no vars or views | orbit, comets, flight, forecast, mission, score, logbook, bests |
+| The rules, with no vars or views | orbit, comets, flight, forecast, mission, session, score, logbook, bests |
 | Other plain functions | advice, pace, camera, thruster, tour, vector, words |
 | State and input | game, controls, commands, aiming, viewport, sound |
 | The screens | title, cockpit and debrief. The other files draw their parts |
