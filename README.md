@@ -75,9 +75,10 @@ tank holds, is ignored until a complete mission replaces it.
 - They show that the forecast and the flight share one law of motion, but not that it's the right one.
   They take each comet's fragments, tank, battery and par as they're given.
 - The page keeps its mission in one `Session`, which only the methods in session.stet can alter, so
-  those rules cover every handler. The compiler also checks that only a thruster or starting the clock
-  fires, that only the clock passes time, and that the clock never fires. But no claim says which
-  control calls which method, or stops game.stet from putting a whole other session in its place.
+  those rules cover every handler. The compiler also checks that the page fires only by way of `nudge`
+  and `toggle_pause` in game.stet, passes time only by way of `step`, and never fires from the clock's
+  task. But no claim says which control calls which of those, or stops game.stet from putting a whole
+  other session in its place.
 - They're about calls that return. It isn't proved that the page never panics: an index or a sum that
   the compiler can't show to be safe is checked at run time. None of the rules relies on such a check.
 
