@@ -1,6 +1,7 @@
 import ./comets { Comet }
 import ./flight { Burn }
 import ./pilots { fly }
+import ./words
 
 fn advice_for(flight: Flight) -> Advice? { advise(flight, Forecast(flight)) }
 
@@ -92,6 +93,19 @@ test "a probe that will dock by itself is only told to brake if that saves a tri
       try_coasting_in(at_b.after(Burn { ahead: 11 + ahead, up }), 1)
     }
   }
+}
+
+test "a probe that will dock next time round isn't talked out of it, with its last puff" {
+  // Two burns that cancel out leave one puff, once the probe is on a small loop from B.
+  var flight = Flight(:seed_pearls).after(Burn { ahead: -11 })
+  for _ in 0..1440 { flight.coast() }
+  flight = flight.after(Burn { ahead: 11, up: -51 }).after(Burn { up: 46 })
+  for _ in 0..276 { flight.coast() }
+  expect flight.fuel == 1 and words.speed(flight.approach(1).speed()) == "9.5 cm/s"
+
+  if advice_for(flight) is some(:docking_later(thruster)) { expect flight.fire(thruster.puff()) }
+  while flight.samples.is_empty() and flight.ending() is none { flight.coast() }
+  expect flight.has_sampled(1)
 }
 
 expect Advice.docking_later(:back).words(false)
