@@ -1,6 +1,6 @@
 // What mission control says, going by the forecast.
 import ./comets { letter }
-import ./flight { Approach, Flight, is_near_enough }
+import ./flight { Approach, Flight, is_near_enough, one_tick_later }
 import ./forecast { Forecast }
 import ./orbit
 import ./thruster { Thruster }
@@ -32,6 +32,11 @@ pub fn advise(flight: Flight, forecast: Forecast) -> Advice? {
   claim (result is some(:docking(_) | :docking_later(_)))
     == (forecast.will_dock and forecast.pass is not none)
   claim if result is some(:docking(target)) { forecast.pass?.fragment == target }
+
+  // It only calls for a tap on the way to a docking if that tap takes a sample at the next tick.
+  claim if result is some(:docking_later(thruster)) {
+    one_tick_later(flight.after(thruster.puff())).samples.size > flight.samples.size
+  }
 
   pass = try forecast.pass
   now = flight.approach(pass.fragment)

@@ -60,14 +60,18 @@ test "a pilot who brakes when told to docks" {
   expect flight.samples.size == 1
 }
 
-// Coasts into a fragment's ring. If the probe will dock there by itself, the advice is to keep
-// hands off, unless it would first drift out again and take over a quarter of an orbit.
-fn try_coasting_in(start: Flight, fragment: Int) {
+// Coasts into a fragment's ring, and on for `delay` ticks. If the probe will dock there by itself,
+// the advice is to keep hands off, unless it would first drift out again and take over a quarter of
+// an orbit, and one tap would dock it now. Returns whether it called for that tap.
+fn try_coasting_in(start: Flight, fragment: Int, delay: Int) -> Bool {
   var flight = start
   while not flight.approach(fragment).is_near() and flight.tick < 3 * 1440 { flight.coast() }
-  if not flight.approach(fragment).is_near() or not flight.samples.is_empty() { return }
+  for _ in 0..delay { flight.coast() }
+  if not flight.approach(fragment).is_near() or not flight.samples.is_empty() { return false }
 
   advice = advice_for(flight)
+  taps_that_dock =
+    Thruster.all.filter(tap => one_tick_later(flight.after(tap.puff())).has_sampled(fragment))
   var ticks = 0, has_left = false
   while flight.samples.is_empty() and ticks < forecast.horizon {
     if not flight.approach(fragment).is_near() { has_left = true }
@@ -75,24 +79,34 @@ fn try_coasting_in(start: Flight, fragment: Int) {
     ticks += 1
   }
 
-  if not flight.has_sampled(fragment) { return }
-  if has_left and ticks > 360 {
-    expect advice is some(:docking_later(_))
-  } else {
-    expect advice == :docking(fragment)
+  if not flight.has_sampled(fragment) { return false }
+  if has_left and ticks > 360 and not taps_that_dock.is_empty() {
+    expect advice is some(:docking_later(tap)) and taps_that_dock.has(tap)
+    return true
   }
+
+  expect advice == :docking(fragment)
+  false
 }
 
 test "a probe that will dock by itself is only told to brake if that saves a trip out of the ring" {
   var at_b = Flight(:seed_pearls).after(Burn { ahead: -11 })
   for _ in 0..1440 { at_b.coast() }
 
+  var taps = 0
   for ahead in -6..=6 {
     for up in -6..=6 {
-      for comet in Comet.all { try_coasting_in(Flight(comet).after(Burn { ahead, up }), 0) }
-      try_coasting_in(at_b.after(Burn { ahead: 11 + ahead, up }), 1)
+      for delay in [0, 60, 240] {
+        for comet in Comet.all {
+          if try_coasting_in(Flight(comet).after(Burn { ahead, up }), 0, delay) { taps += 1 }
+        }
+
+        if try_coasting_in(at_b.after(Burn { ahead: 11 + ahead, up }), 1, delay) { taps += 1 }
+      }
     }
   }
+
+  expect taps > 0
 }
 
 test "a probe that will dock next time round isn't talked out of it, with its last puff" {
