@@ -41,11 +41,12 @@ pub fn advise(flight: Flight, forecast: Forecast) -> Advice? {
   pass = try forecast.pass
   now = flight.approach(pass.fragment)
   if forecast.will_dock {
+    brake = best_brake(now)
     can_hurry = now.is_near()
-      and flight.fuel > 0
       and pass.tick - now.tick > long_wait
+      and one_tick_later(flight.after(brake.puff())).samples.size > flight.samples.size
       and leaves_ring(now, forecast)
-    return if can_hurry { :docking_later(best_brake(now)) } else { :docking(pass.fragment) }
+    return if can_hurry { :docking_later(brake) } else { :docking(pass.fragment) }
   }
 
   if flight.fuel == 0 { return :stranded }

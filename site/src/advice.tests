@@ -117,7 +117,7 @@ test "a probe that will dock next time round isn't talked out of it, with its la
   for _ in 0..276 { flight.coast() }
   expect flight.fuel == 1 and words.speed(flight.approach(1).speed()) == "9.5 cm/s"
 
-  if advice_for(flight) is some(:docking_later(thruster)) { expect flight.fire(thruster.puff()) }
+  expect advice_for(flight) == :docking(1)
   while flight.samples.is_empty() and flight.ending() is none { flight.coast() }
   expect flight.has_sampled(1)
 }
