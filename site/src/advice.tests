@@ -127,3 +127,24 @@ expect Advice.docking_later(:back).words(false)
 
 expect Advice.receding(target: 1, is_ahead: false).words(false)
   == "This orbit is lower and faster, so you'd run away from B. Try Forward → instead."
+
+// Wastes all of the tank but this burn, in two that cancel out, and then fires it.
+fn emptied_by(burn: Burn) -> Flight {
+  flight = Flight(:seed_pearls)
+  half = (flight.fuel - burn.cost()) / 2
+  flight.after(Burn { up: half }).after(Burn { up: -half }).after(burn)
+}
+
+fn radio(flight: Flight, has_plan: Bool) -> Text {
+  (advice_for(flight) else panic("no advice")).words(has_plan)
+}
+
+test "an empty tank isn't called the end, when the probe will dock beyond the last dot" {
+  var flight = emptied_by(Burn { ahead: -2 })
+  (planned, fired) = (radio(flight, true), radio(flight, false))
+  while flight.samples.is_empty() and flight.ending() is none { flight.coast() }
+  expect flight.fuel == 0 and flight.docked_at() == 0 and flight.tick == 2600
+
+  expect planned == "That would empty the tank, with no docking in sight."
+  expect fired == "The tank is empty, with no docking in sight. Coast on in hope, or retry the hop."
+}

@@ -112,6 +112,23 @@ test "docking takes a sample and stops the clock, and a retry goes back to there
   expect tab.count(css(".collected")) == 1 and tab.is_visible("Coast")
 }
 
+test "a probe that docks with an empty tank isn't told to retry, which would change nothing" {
+  set_time_limit(120s)
+  tab = begin()
+  tab.press("f")
+
+  // No time passes between these two burns, so they cancel out.
+  for key in ["up", "down"] {
+    tap_key(tab, key, 58)
+    tap_key(tab, "space", 2)
+  }
+
+  fly_hop(tab, 4)
+  expect fuel(tab) == "0 puffs" and tab.is_disabled("Retry hop")
+  expect text_of(tab, ".radio")
+    == "Sample A is aboard. The tank is empty, so there's no leaving. End the mission."
+}
+
 test "Space does just one thing while a thruster's button has the focus" {
   tab = begin()
   tab.focus("Back")
