@@ -1,7 +1,7 @@
 // What mission control says, going by the forecast.
 import ./comets { letter }
 import ./flight { Approach, Flight, is_near_enough, one_tick_later }
-import ./forecast { Forecast }
+import ./forecast { Forecast, coasted }
 import ./orbit
 import ./thruster { Thruster }
 
@@ -57,6 +57,18 @@ pub fn advise(flight: Flight, forecast: Forecast) -> Advice? {
   if not pass.is_near() { return advise_on_miss(now) }
   if not now.is_near() { return :on_course(pass.fragment) }
   if pays_to_wait(now, pass) { :hold_on } else { :brake(best_brake(now)) }
+}
+
+// The player is only told to give up on a hop if coasting would end the mission with no other
+// sample, and if there's a burn for a retry to take back.
+pub proof fn gives_up_only_on_a_lost_hop(flight: Flight) {
+  spec ahead = Forecast(flight)
+  spec last = coasted(flight, ahead.path.size - 1)
+  claim if advise(flight, ahead) == :stranded {
+    last.ending() is not none and last.samples.size <= flight.samples.size
+  }
+
+  claim if advise(flight, ahead) == :stranded { flight.docked_at() is none }
 }
 
 // Whether the probe is ever outside this fragment's ring, from now until the forecast ends.

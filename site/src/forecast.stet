@@ -16,7 +16,7 @@ pub data Forecast {
 }
 
 // The real flight, after some ticks with its engines off.
-spec fn coasted(flight: Flight, ticks: Int) -> Flight {
+pub spec fn coasted(flight: Flight, ticks: Int) -> Flight {
   if ticks <= 0 { flight } else { one_tick_later(coasted(flight, ticks - 1)) }
 }
 
