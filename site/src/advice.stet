@@ -1,7 +1,7 @@
 // What mission control says, going by the forecast.
 import ./comets { letter }
 import ./flight { Approach, Flight, is_near_enough, one_tick_later }
-import ./forecast { Forecast, coasted }
+import ./forecast { Forecast, coasted, horizon }
 import ./orbit
 import ./thruster { Thruster }
 
@@ -25,7 +25,9 @@ pub type Advice =
   | brake(Thruster)
   | docking(target: Int)
   | docking_later(Thruster)
+  | adrift
   | stranded
+  | marooned
 
 pub fn advise(flight: Flight, forecast: Forecast) -> Advice? {
   // It promises a docking just when the forecast does, and names the forecast's fragment.
@@ -49,7 +51,7 @@ pub fn advise(flight: Flight, forecast: Forecast) -> Advice? {
     return if can_hurry { :docking_later(brake) } else { :docking(pass.fragment) }
   }
 
-  if flight.fuel == 0 { return :stranded }
+  if flight.fuel == 0 { return advise_on_empty_tank(flight, forecast) }
   if flight.fuel_used() == 0 or flight.docked_at() is not none {
     return :set_out(target: pass.fragment, is_ahead: now.offset().x < 0.0)
   }
@@ -80,6 +82,13 @@ fn leaves_ring(now: Approach, forecast: Forecast) -> Bool {
   }
 
   false
+}
+
+// A forecast that runs its full length says nothing of what comes after, and a slow hop may yet
+// dock.
+fn advise_on_empty_tank(flight: Flight, forecast: Forecast) -> Advice {
+  if flight.docked_at() is not none { return :marooned }
+  if forecast.path.size > horizon { :adrift } else { :stranded }
 }
 
 fn advise_on_miss(now: Approach) -> Advice {
@@ -121,7 +130,10 @@ pub fn Advice.words(self, has_plan: Bool) -> Text {
     :docking(target) => "Hands off. The probe will coast in and dock with {letter(target)}."
     :docking_later(thruster) =>
       "It will dock next time round. To dock now, tap {thruster.label} {thruster.arrow}"
+    :adrift if has_plan => "That would empty the tank, with no docking in sight."
+    :adrift => "The tank is empty, with no docking in sight. Coast on in hope, or retry the hop."
     :stranded if has_plan => "That would empty the tank without docking."
     :stranded => "The tank is empty. Retry the hop, or end the mission."
+    :marooned => "The tank is empty, so there's no leaving. End the mission."
   }
 }

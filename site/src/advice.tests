@@ -16,7 +16,11 @@ expect advice_after(Burn { ahead: 1 }, 0) == :receding(target: 0, is_ahead: true
 expect advice_after(Burn { ahead: -1 }, 0) == :missing(0)
 expect advice_after(Burn { up: 4 }, 0) == :missing(0)
 expect advice_after(Burn { ahead: -4 }, 0) == :docking(0)
-expect advice_after(Burn { up: 120 }, 0) == :stranded
+expect advice_after(Burn { up: 120 }, 0) == :adrift
+
+// The forecast reaches the end of the battery, or of the radio's range.
+expect advice_after(Burn { up: 120 }, 7 * 1440) == :stranded
+expect advice_after(Burn { ahead: 120 }, 0) == :stranded
 
 test "on a hop that's too fast, it says to wait for the top of the loop and then brake" {
   hop = Burn { ahead: -11 }
