@@ -1,4 +1,4 @@
-import test_tabs { css, wait }
+import test_tabs { css, open_blank_tab, wait }
 import ./player {
   attribute_of, battery, begin, fly_hop, fly_seed_pearls, fuel, place_of, point, tap_key, text_of,
 }
@@ -76,6 +76,28 @@ test "a mission ends by itself when the probe is lost, or the battery runs out" 
   tab.press("space")
   wait(75s)
   expect text_of(tab, "h1") == headline and text_of(tab, ".points") == "0"
+}
+
+test "one tap too many on a phone's thruster doesn't throw away the score and the drawing" {
+  set_time_limit(120s)
+  tab = open_blank_tab()
+  tab.add_touch_screen()
+  tab.resize(375, 553)
+  tab.set_frame_rate(4)
+  tab.visit("/")
+  tab.click("Fly to Seed Pearls")
+  thruster = tab.bounding_box("Up")
+  tap_key(tab, "right", 60)
+  tab.press("f")
+  tab.press("space")
+  while tab.is_visible("Pause and plan") { wait(250ms) }
+
+  // "Fly again" has come up where the thruster was.
+  again = tab.bounding_box("Fly again")
+  expect again.overlaps(thruster)
+  tab.finger_down(css("main"), thruster.x + 10.0, max(thruster.y, again.y) + 2.0)
+  tab.finger_up()
+  expect text_of(tab, "h1") == "The probe drifted out of radio range"
 }
 
 test "the drawing can be saved as a file that stands by itself" {
