@@ -100,6 +100,28 @@ test "one tap too many on a phone's thruster doesn't throw away the score and th
   expect text_of(tab, "h1") == "The probe drifted out of radio range"
 }
 
+test "however a mission ends by itself, no choice can be pressed until it's been seen" {
+  set_time_limit(120s)
+  puffs_forward = each(0, 1, 40)
+  tab = begin()
+  if puffs_forward == 0 {
+    fly_seed_pearls(tab)
+  } else {
+    tab.set_frame_rate(4)
+    tap_key(tab, "right", puffs_forward)
+    tab.press("f")
+    tab.press("space")
+    while tab.is_visible("Pause and plan") { wait(250ms) }
+  }
+
+  // Only the zoom buttons have no words, and they lose nothing.
+  choices = tab.texts(css("button")).filter(label => not label.is_empty())
+  wait(700ms)
+  expect choices.size >= 4 and choices.all(label => tab.is_disabled(label))
+  wait(400ms)
+  expect choices.all(label => tab.is_enabled(label))
+}
+
 test "the drawing can be saved as a file that stands by itself" {
   tab = begin()
   tap_key(tab, "up", 20)
