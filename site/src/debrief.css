@@ -33,7 +33,7 @@ dt { grid-area: label; }
 
 strong { display: flex; align-items: center; gap: 8px; color: var(--ink); font-size: 18px; }
 
-.choices { display: flex; flex-wrap: wrap; gap: 8px; }
+.choices { display: flex; flex-flow: row wrap; gap: 8px; min-width: 0; margin: 0; padding: 0; border: none; }
 .choices button { flex: 1 1 40%; white-space: nowrap; }
 .choices .primary { flex-basis: 100%; }
 

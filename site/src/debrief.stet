@@ -13,6 +13,10 @@ import ./vector { Vector }
 import ./viewport
 import ./words
 
+// A mission can end while the player is still tapping a thruster, and the choices may come up under
+// that finger. So they wait this long.
+const settling_time = 1s
+
 table headline(ending: Ending?) -> Str {
   some(:complete)     => "Every pearl visited"
   some(:out_of_time)  => "The battery ran out"
@@ -65,8 +69,14 @@ view Score(flight: Flight) {
 
 view Choices() {
   live next = Comet.all.get(Int(game.flight.comet) + 1)
+  var is_settling = game.flight.ending() is not none
 
-  <div class="choices">
+  task settle {
+    await sleep(settling_time)
+    @is_settling = false
+  }
+
+  <fieldset class="choices" aria-label="What next" disabled={@is_settling}>
     if game.flight.ending() == :complete and @next is some(comet) {
       <button class="primary" on.click={game.launch(comet)}>
         "On to {comet.title}"<Icon name={icons.arrow_right}/>
@@ -78,5 +88,5 @@ view Choices() {
     <button on.click={game.retry_hop()}><Icon name={icons.undo_2}/>"Retry last hop"</button>
     <button on.click={save_chart()}><Icon name={icons.download}/>"Save the drawing"</button>
     <button on.click={game.choose_comet()}><Icon name={icons.orbit}/>"All comets"</button>
-  </div>
+  </fieldset>
 }
