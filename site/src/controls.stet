@@ -43,9 +43,13 @@ task release_on_leaving {
   }
 }
 
+pub fn thruster_for(event: KeyEvent) -> Thruster? {
+  if event.ctrl or event.meta or event.alt { return none }
+  thruster.for_key(event.code)
+}
+
 pub fn key_down(event: KeyEvent) {
-  if event.ctrl or event.meta or event.alt { return }
-  pressed = thruster.for_key(event.code) else return
+  pressed = thruster_for(event) else return
   event.prevent_default()
   if not event.repeat { press(pressed) }
 }
