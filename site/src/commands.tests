@@ -1,5 +1,6 @@
 // A test's tab has an American keyboard, so these make their own key events.
 import ./controls { thruster_for }
+import ./thruster { Thruster }
 
 fn order_for(event: KeyEvent) -> Order? {
   var keys = shortcuts.Listener()
@@ -14,4 +15,35 @@ test "Z spends no fuel on a French keyboard, where it's in the place of W" {
 test "R only retries on a Colemak keyboard, where it's in the place of S" {
   r = KeyEvent { key: "r", code: "KeyS" }
   expect order_for(r) == :retry_hop and thruster_for(r) is none
+}
+
+const letters = "abcdefghijklmnopqrstuvwxyz"
+
+table named_by(letter: Str) -> Thruster? {
+  "w" => :up
+  "a" => :back
+  "s" => :down
+  "d" => :forward
+  _   => none
+}
+
+test "on any keyboard, a key does just what the help says of it, or else goes by its place" {
+  for typed in "{letters}?,ц".chars {
+    letter = "{typed}"
+    for there in letters.chars {
+      place = "{there}"
+      for key in [letter, letter.upper_ascii()] {
+        event = KeyEvent { key, code: "Key{place.upper_ascii()}" }
+        is_shortcut = "frz?".contains(letter)
+        expect (order_for(event) is not none) == is_shortcut
+        if is_shortcut {
+          expect thruster_for(event) is none
+        } else if named_by(letter) is some(thruster) {
+          expect thruster_for(event) == thruster
+        } else {
+          expect thruster_for(event) == named_by(place)
+        }
+      }
+    }
+  }
 }
