@@ -1,16 +1,19 @@
 // The keys and buttons that work the thrusters. A press is one puff, and holding it repeats.
 import icons { Icon }
+import ./commands
 import ./game
 import ./thruster { Thruster }
 
 const repeat_delay = 300ms
 const repeat_interval = 100ms
 
-var held = Set<Thruster>()
+// Each has the place of the key that holds it, or none for a button. It isn't the key's letter,
+// since that can change before the key is let go.
+var held = Map<Thruster, Text?>()
 
-fn press(thruster: Thruster) {
+fn press(thruster: Thruster, key: Text? = none) {
   if @held.has(thruster) { return }
-  @held.add(thruster)
+  @held[thruster] = key
   game.nudge(thruster)
 }
 
@@ -22,7 +25,7 @@ task repeat_held {
 
   await sleep(repeat_delay)
   loop {
-    for thruster in @held { game.nudge(thruster) }
+    for thruster, _ in @held { game.nudge(thruster) }
     await sleep(repeat_interval)
   }
 }
@@ -43,18 +46,22 @@ task release_on_leaving {
   }
 }
 
+// A key does what the help says of its letter, wherever the keyboard has it. Any other key goes by
+// its place, so that W, A, S and D have stand-ins in every layout.
 pub fn thruster_for(event: KeyEvent) -> Thruster? {
   if event.ctrl or event.meta or event.alt { return none }
-  thruster.for_key(event.code)
+  letter = event.key.lower_ascii()
+  if commands.commands.any(command => command.keys == letter) { return none }
+  thruster.for_letter(letter) else thruster.for_place(event.code)
 }
 
 pub fn key_down(event: KeyEvent) {
   pressed = thruster_for(event) else return
   event.prevent_default()
-  if not event.repeat { press(pressed) }
+  if not event.repeat { press(pressed, key: event.code) }
 }
 
-pub fn key_up(event: KeyEvent) { release(thruster.for_key(event.code) else return) }
+pub fn key_up(event: KeyEvent) { @held.retain((_, key) => key != event.code) }
 
 table icon(thruster: Thruster) -> icons.Drawing {
   :forward => icons.arrow_right
