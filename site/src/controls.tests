@@ -54,6 +54,14 @@ test "a held key stops when the player leaves the window" {
   expect fuel(tab) == "119 puffs"
 }
 
+test "a held key stops at the Command key, since a Mac won't say when it's let go" {
+  tab = begin_coasting()
+  tab.key_down("up")
+  tab.press("meta")
+  wait(2s)
+  expect fuel(tab) == "119 puffs"
+}
+
 test "the browser's own shortcuts fire nothing" {
   tab = begin_coasting()
   tab.press("ctrl+s")

@@ -1,5 +1,5 @@
 import test_tabs { css, wait }
-import ./player { attribute_of, battery, begin, begin_coasting, fuel, point }
+import ./player { attribute_of, battery, begin, begin_coasting, fuel, point, text_of }
 
 with test_tabs
 
@@ -27,4 +27,14 @@ test "the help stops the clock, and takes the keys until it's closed" {
   tab.press("escape")
   expect tab.count(css("dialog")) == 0
   expect fuel(tab) == "119 puffs" and battery(tab) == "8.00 orbits" and tab.is_visible("Coast")
+}
+
+test "a key that's held doesn't go on filling the plan behind the help" {
+  tab = begin()
+  tab.key_down("left")
+  tab.press("?")
+  wait(2s)
+  tab.key_up("left")
+  tab.press("escape")
+  expect text_of(tab, ".count") == "1"
 }
