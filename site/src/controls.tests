@@ -1,5 +1,5 @@
 import test_tabs { css, wait }
-import ./player { begin_coasting, fuel, place_of }
+import ./player { begin, begin_coasting, fuel, place_of, text_of }
 
 with test_tabs
 
@@ -60,6 +60,31 @@ test "a held key stops at the Command key, since a Mac won't say when it's let g
   tab.press("meta")
   wait(2s)
   expect fuel(tab) == "119 puffs"
+}
+
+type Interruption = help | command_key | other_window | clock | debrief
+
+test "whatever interrupts a held key, running or stopped, it gives no more puffs" {
+  interruption = each(Interruption.all)
+  tab = if each(true, false) { begin_coasting() } else { begin() }
+  tab.key_down("up")
+  match interruption {
+    :help => tab.click("How to fly")
+    :command_key => tab.press("meta")
+    :other_window => {
+      tab.hide()
+      tab.show()
+    }
+    :clock => tab.press("space")
+    :debrief => {
+      tab.click("End mission")
+      tab.click("Retry last hop")
+    }
+  }
+
+  before = (fuel(tab), text_of(tab, ".count"))
+  wait(1s)
+  expect (fuel(tab), text_of(tab, ".count")) == before
 }
 
 test "the browser's own shortcuts fire nothing" {
