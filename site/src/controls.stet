@@ -30,10 +30,10 @@ task repeat_held {
   }
 }
 
-// A key that's still held when the clock stops, as it does on docking, mustn't go on to fill a
-// plan.
+// A key that's still held when the clock stops, as it does on docking, or when the help opens,
+// mustn't go on to fill a plan.
 task release_on_stopping {
-  restart on game.is_paused, game.phase
+  restart on game.is_paused, game.phase, commands.is_help_open
 
   @held.clear()
 }
@@ -56,6 +56,9 @@ pub fn thruster_for(event: KeyEvent) -> Thruster? {
 }
 
 pub fn key_down(event: KeyEvent) {
+  // A Mac doesn't report a key that's let go while Command is down.
+  if event.meta { @held.clear() }
+
   pressed = thruster_for(event) else return
   event.prevent_default()
   if not event.repeat { press(pressed, key: event.code) }
