@@ -60,6 +60,16 @@ test "a mission that's ended early scores for its share of the samples, and not 
   expect fuel(tab) == "116 puffs" and text_of(tab, ".collected") == "A"
 }
 
+test "a probe that stayed on its fragment isn't logged as leaving it" {
+  tab = begin()
+  tab.press("f")
+  fly_hop(tab, 4)
+  tab.press("space")
+  wait(3s)
+  tab.click("End mission")
+  expect text_of(tab, "tbody tr:last-child td") == "Waiting at A | 0 puffs | 0.33 orbits"
+}
+
 test "ending before the launch scores nothing" {
   tab = begin()
   tab.click("End mission")
