@@ -1,7 +1,7 @@
 // A flight, told one hop at a time.
 import ./flight { Flight }
 
-// `to` is the fragment that it reached, or none for a last hop that never docked.
+// `to` is the fragment that it ends on, or none for a last hop that ends in open space.
 pub data Hop { puffs: Int, ticks: Int, to: Int? }
 
 spec fn is_hop_to(i: Int, hop: Hop, flight: Flight) -> Bool {
@@ -21,10 +21,10 @@ pub fn hops(flight: Flight) -> List<Hop> {
   claim every hop in result { hop.puffs >= 0 and hop.ticks >= 0 }
 
   // Each sample has its hop, in order, with what was used since the one before. Only a last hop can
-  // lack a sample.
+  // lack a sample, and that ends wherever the probe is.
   claim flight.samples.size <= result.size <= flight.samples.size + 1
   claim every i, hop in result {
-    if i < flight.samples.size { is_hop_to(i, hop, flight) } else { hop.to is none }
+    if i < flight.samples.size { is_hop_to(i, hop, flight) } else { hop.to == flight.docked_at() }
   }
 
   var found = List<Hop>(), fuel: Int = flight.comet.fuel, tick = 0
