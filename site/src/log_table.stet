@@ -16,7 +16,7 @@ fn rows(flight: Flight) -> List<Row> {
     to = hop.to.map(letter) else "open space"
     found.push(Row {
       leg,
-      hop: "{from} to {to}",
+      hop: if to == from { "Waiting at {to}" } else { "{from} to {to}" },
       fuel: words.puffs(hop.puffs),
       time: words.orbits(hop.ticks),
     })

@@ -45,7 +45,7 @@ pub fn hops(flight: Flight) -> List<Hop> {
   }
 
   if fuel != flight.fuel or tick != flight.tick {
-    found.push(Hop { puffs: fuel - flight.fuel, ticks: flight.tick - tick, to: none })
+    found.push(Hop { puffs: fuel - flight.fuel, ticks: flight.tick - tick, to: flight.docked_at() })
   }
 
   found
