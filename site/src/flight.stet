@@ -94,10 +94,15 @@ pub type Flight {
   // These cover any method that's added later.
   claim every method except [fire] { @fuel == old @fuel }
   claim every method except [coast] { @tick == old @tick and identical(@samples, old @samples) }
+  // Nothing moves or steers the probe for free, apart from the passing of time.
+  claim every method except [coast] { @fuel < old @fuel or identical(self, old self) }
+  claim every method except [coast] { identical(@probe.position, old @probe.position) }
 
 pub fn Flight.new(comet: Comet) -> Flight {
   claim result.comet == comet and result.fuel == comet.fuel
   claim result.tick == 0 and result.samples.is_empty()
+  claim identical(result.probe, comet.launch_point())
+  claim identical(result.fragments, comet.fragments())
 
   Flight {
     comet,
@@ -141,6 +146,7 @@ pub fn Flight.nearest_unsampled(self) -> Approach? {
 // The fragment that the probe is riding on, if it hasn't fired since it docked.
 pub fn Flight.docked_at(self) -> Int? {
   claim if result is some(i) { @has_sampled(i) and identical(@probe, @fragments[i]) }
+  claim (result is not none) == (@samples.last() is some(taken) and taken.fuel == @fuel)
 
   latest = try @samples.last()
   if latest.fuel == @fuel { latest.arrival.fragment } else { none }

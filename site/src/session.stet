@@ -98,6 +98,15 @@ pub fn Session.nudge(edit self, burn: Burn) -> Bool {
 
   claim @phase == old @phase and @is_paused == old @is_paused
 
+  // A burn that's planned is added once, just as it's given.
+  spec ahead = old @plan.ahead + burn.ahead
+  spec up = old @plan.up + burn.up
+  claim if @is_paused and @phase == :flying and ahead.abs() + up.abs() <= @mission.flight.fuel {
+    @plan.ahead == ahead and @plan.up == up
+  } else {
+    @plan == old @plan
+  }
+
   if not @is_paused { return @mission.fire(burn) }
   @add_to_plan(burn)
   false
