@@ -31,6 +31,14 @@ test "on a hop that's too fast, it says to wait for the top of the loop and then
   expect advice_after(hop, 1440) == :brake(:forward)
 }
 
+test "a probe that will speed up before it slows isn't said to be slowing" {
+  var flight = Flight(:seed_pearls).after(Burn { ahead: -5, up: 16 })
+  for _ in 0..1564 { flight.coast() }
+  expect advice_for(flight) == :hold_on
+  expect one_tick_later(flight).approach(0).speed() > flight.approach(0).speed()
+  expect radio(flight, false) == "Hold on. The probe will slow down by itself, and that's free."
+}
+
 test "it points back to a fragment that was skipped" {
   flight = fly(:seed_pearls, [(0, -11, 0), (1440, 11, 0)]).flight
   var at_c = flight.after(Burn { ahead: -5 })
