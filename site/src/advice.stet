@@ -40,6 +40,13 @@ pub fn advise(flight: Flight, forecast: Forecast) -> Advice? {
     one_tick_later(flight.after(thruster.puff())).samples.size > flight.samples.size
   }
 
+  // It only puts off braking if the forecast has a slower moment in the ring.
+  claim if result == :hold_on {
+    forecast.pass is some(slowest)
+      and slowest.is_near()
+      and slowest.speed() < flight.approach(slowest.fragment).speed()
+  }
+
   pass = try forecast.pass
   now = flight.approach(pass.fragment)
   if forecast.will_dock {
@@ -124,7 +131,7 @@ pub fn Advice.words(self, has_plan: Bool) -> Text {
     :receding(target, false) => "This orbit is lower and faster, so you'd run away from {letter(target)}. Try Forward → instead."
     :on_course(target) =>
       "On course for {letter(target)}, but too fast to dock. Brake once you're in its ring."
-    :hold_on => "Hold on. The probe is still slowing by itself, and that's free."
+    :hold_on => "Hold on. The probe will slow down by itself, and that's free."
     :brake(thruster) => "Brake now: tap {thruster.label} {thruster.arrow}"
     :docking(target) if has_plan => "That will dock with {letter(target)}. Press Space or Fire."
     :docking(target) => "Hands off. The probe will coast in and dock with {letter(target)}."
