@@ -11,6 +11,22 @@ only been tried in Chromium.
     stet test           # some of the tests need Chromium
     stet prove
 
+## Questions for the owner
+
+The spec leaves these open. Each says what the page does today.
+
+- **Should a mission outlast a reload?** It doesn't, and the page gives no warning, so several minutes
+  of play can be lost. It could save the latest docking, or ask before it's left.
+- **Should a retry be able to undo a docking?** It can't. So a player who docks with too little fuel or
+  battery to finish has to begin the comet again.
+- **Should a burn be able to dock at once?** Only a tick does. So both gauges can show their check
+  marks just after a burn, and yet no sample comes.
+- **Should the advice allow for the time that braking takes?** It doesn't. It says "On course" of any
+  path that touches a ring, and a fast one that only grazes it can be out again before it's slow
+  enough, more often after "Hold on".
+- **Should a best that no mission could reach be ignored?** Any count within the tank is believed, so
+  one that's edited to 0 can never be beaten. There could be a button to forget the bests.
+
 ## How to play
 
 You watch from the middle fragment. Ahead is to the right, and the planet is below.
@@ -22,6 +38,10 @@ You watch from the middle fragment. Ahead is to the right, and the planet is bel
   you fire it. Dragging across the sky plans too. The clock also stops at each docking.
 - **F** runs faster, **Z** gives a close-up, **R** retries the hop, and **?** opens the help.
 
+Those are the letters that the keys type, on any keyboard. A key with some other letter fires a
+thruster if it's where an American keyboard has W, A, S or D. A held thruster is let go when the clock
+stops or starts, the help opens, Command is pressed or you leave the window.
+
 To dock, be within 300 m of a fragment, at no more than 5 cm/s relative to it. Exactly at a limit is
 enough. So that rounding can't spoil that, each limit has a leeway of half a millionth: 0.0000005 m
 and 0.0000005 cm/s. A reading that's over by more never shows as less than 301 m or 5.1 cm/s.
@@ -30,12 +50,15 @@ a limit isn't enough if you're over it again by the next tick.
 
 A docked probe is reeled in, and rides on its fragment until its next puff. A mission ends when you
 have every sample, when the battery runs out, when the probe is more than 30 km from the middle
-fragment, or when you end it. The score is the fuel that's left, times the share of the samples that
-you took, rounded down. A complete mission wins gold within the comet's par, silver within twice
-that, and otherwise bronze. A retry goes back to the latest docking that didn't end the mission, or to
-the launch, with the fuel and time that you had then, at no cost. The browser keeps your best scores,
-but not a mission that's under way. A saved best whose count of puffs is negative, or more than the
-tank holds, is ignored until a complete mission replaces it.
+fragment, or when you end it. If it ends by itself, the buttons under the score wait a second, so
+that a late tap on a thruster can't press one.
+
+The score is the fuel that's left, times the share of the samples that you took, rounded down. A
+complete mission wins gold within the comet's par, silver within twice that, and otherwise bronze. A
+retry goes back to the latest docking that didn't end the mission, or to the launch, with the fuel and
+time that you had then, at no cost. The browser keeps your best scores, but not a mission that's under
+way. A saved best whose count of puffs is negative, or more than the tank holds, is ignored until a
+complete mission replaces it.
 
 ## The rules that it keeps
 
@@ -45,8 +68,12 @@ tank holds, is ignored until a complete mission replaces it.
   that tick if its engines stay off, and it stops at a docking or the mission's end. It says "will
   dock" just when the probe takes a sample along that path, and then its fragment, time and figures
   are those of that very docking. Any other pass that it marks is a moment that the probe really has,
-  and is over a limit. The advice promises a docking just when the forecast does, and any fragment
-  that it promises is the forecast's. Firing a plan gives exactly the flight that was previewed.
+  and is over a limit. Firing a plan gives exactly the flight that was previewed.
+- **The advice promises a docking** just when the forecast does, and any fragment that it promises is
+  the forecast's. If it offers a tap to dock now, that tap, made at that tick, takes a sample at the
+  next. It only says to hold on if the forecast has a slower moment in the ring. It only says to "retry
+  the hop, or end the mission" if the probe isn't docked, and would coast to the end with no more
+  samples.
 - **A sample takes both a small distance and a small speed.** One is awarded at a tick exactly when
   the probe is within 300 m of a fragment that it hasn't sampled, at no more than 5 cm/s relative to it.
   Those are the figures as the game works them out, with the leeway above. The probe then rides on
@@ -54,9 +81,11 @@ tank holds, is ignored until a complete mission replaces it.
 - **Each fragment gives one sample** at most, and a complete mission has one from every fragment.
 - **A puff adds 1 cm/s, the way that its thruster is named,** and doesn't move the probe. For a probe
   that's slower than 1 km/s, rounding changes a burn by no more than a billionth of a cm/s on each axis.
+  Nothing else moves or steers the probe, apart from the passing of time.
 - **Only firing lowers the fuel,** so coasting and planning are free. A burn costs its puffs, the tank
   never goes below empty and can always pay for the plan, and the fuel that's gone equals the burns on
-  record. The log gives each docking the fuel and time used since the one before, and adds up.
+  record. The log gives each docking the fuel and time used since the one before, adds up, and ends
+  where the probe is.
 - **The route is where the probe was.** It begins at the launch, is in order, has every docking and
   at least every eighth tick, and is only ever added to, with the probe's place at that moment. Each
   burn is recorded where and when it was fired.
@@ -92,7 +121,9 @@ tank holds, is ignored until a complete mission replaces it.
 - Thrusting forward raises the orbit and falls behind, and the middle fragment stays put.
 - Each comet can be finished in time for gold.
 - That the forecast looks an orbit and a half ahead, which pass it marks if it won't dock, the rest
-  of the advice, and the pace of the clock.
+  of the advice and all of its words, and the pace of the clock.
+- What each key means on other keyboards, and that Command lets go of a thruster. Those tests make
+  their own events, and no Mac has been tried.
 - Everything on the page: that the keys, buttons and drags call those rules, that the dots, captions,
   letters, gauges, log and drawing show them, that scores are saved and read back, and that it fits a
   phone. No test listens to the sound.
