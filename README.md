@@ -81,7 +81,7 @@ complete mission replaces it.
 - **Each fragment gives one sample** at most, and a complete mission has one from every fragment.
 - **A puff adds 1 cm/s, the way that its thruster is named,** and doesn't move the probe. For a probe
   that's slower than 1 km/s, rounding changes a burn by no more than a billionth of a cm/s on each axis.
-  Nothing else moves or steers the probe, apart from the passing of time.
+  Short of a retry or a launch, only puffs and the passing of time move or steer the probe.
 - **Only firing lowers the fuel,** so coasting and planning are free. A burn costs its puffs, the tank
   never goes below empty and can always pay for the plan, and the fuel that's gone equals the burns on
   record. The log gives each docking the fuel and time used since the one before, adds up, and ends
