@@ -23,16 +23,20 @@ pub fn tap_key(tab: BrowserTab, key: Str, times: Int) {
   for _ in 0..times { tab.press(key) }
 }
 
+// Taps the thruster that the advice ends by naming, if it does.
+pub fn tap_as_advised(tab: BrowserTab) {
+  radio = text_of(tab, ".radio")
+  for (arrow, key) in [("←", "left"), ("→", "right"), ("↑", "up"), ("↓", "down")] {
+    if radio.ends_with(arrow) { tab.press(key) }
+  }
+}
+
 // Fires some puffs backward, and brakes when told to, until the hop is over.
 pub fn fly_hop(tab: BrowserTab, puffs_back: Int) {
   tap_key(tab, "left", puffs_back)
   tab.press("space")
   while tab.is_visible("Pause and plan") {
-    radio = text_of(tab, ".radio")
-    for (arrow, key) in [("←", "left"), ("→", "right"), ("↑", "up"), ("↓", "down")] {
-      if radio.ends_with(arrow) { tab.press(key) }
-    }
-
+    tap_as_advised(tab)
     wait(200ms)
   }
 }
