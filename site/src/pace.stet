@@ -1,5 +1,7 @@
 // How fast the game's clock runs. This changes how long a flight takes to watch, and nothing else.
+import ./advice { advise }
 import ./flight { Flight, docking_distance }
+import ./forecast { Forecast }
 import ./orbit
 
 const usual_tick_ms = 25.0
@@ -12,6 +14,9 @@ const arrival_meters = 60.0
 // How many real milliseconds the next tick takes. An arrival is never hurried, so there's always
 // time to brake.
 pub fn tick_ms(flight: Flight, is_fast: Bool) -> F64 {
+  // Whenever the player is told to brake, there's time to do it.
+  claim if advise(flight, Forecast(flight)) is some(:brake(_)) { result == 150.0 }
+
   if flight.nearest_unsampled() is some(nearest) and nearest.distance() < 1.5 * docking_distance {
     meters_a_tick = nearest.speed() * F64(orbit.tick_seconds)
     return (1000.0 * meters_a_tick / arrival_meters).clamp(usual_tick_ms, slowest_tick_ms)
