@@ -134,8 +134,18 @@ pub fn Flight.nearest_unsampled(self) -> Approach? {
       and identical(found, @approach(found.fragment))
   }
 
+  claim every i in 0..@fragments.size {
+    if @approach(i).is_near() and not @has_sampled(i) { result is some(found) and found.is_near() }
+  }
+
   var nearest: Int? = none, least = F64.infinity()
   for fragment, rock in @fragments {
+    invariant identical(least, if nearest is some(i) { @approach(i).distance() } else { F64.infinity() })
+    invariant not least.is_nan()
+    invariant every i in 0..fragment {
+      if @approach(i).is_near() and not @has_sampled(i) { is_near_enough(least) }
+    }
+
     distance = (@probe.position - rock.position).length()
     if distance < least and not @has_sampled(fragment) { (nearest, least) = (fragment, distance) }
   }

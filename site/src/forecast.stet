@@ -25,6 +25,7 @@ spec fn is_on_the_way(pass: Approach, flight: Flight, ticks: Int) -> Bool {
   then = coasted(flight, pass.tick - flight.tick)
   flight.tick <= pass.tick <= flight.tick + ticks
     and 0 <= pass.fragment < then.fragments.size
+    and not flight.has_sampled(pass.fragment)
     and not then.has_sampled(pass.fragment)
     and identical(pass.probe, then.probe)
     and identical(pass.rock, then.fragments[pass.fragment])

@@ -35,6 +35,7 @@ pub live planned_flight = @flight.after(@plan)
 pub live forecast = Forecast(@planned_flight)
 pub live target = @forecast.pass.map(pass => @flight.approach(pass.fragment))
 pub live advice = advise(@planned_flight, @forecast)
+live tick_ms = pace.tick_ms(@flight, @is_fast)
 
 pub fn nudge(thruster: Thruster) {
   if @session.nudge(thruster.puff()) { sound.puff() }
@@ -88,10 +89,8 @@ task pass_time {
     now = await Window.next_frame()
     spare_ms += min(now - last_frame, longest_frame_ms)
     last_frame = now
-    while not @is_paused {
-      tick_ms = pace.tick_ms(@flight, @is_fast)
-      if spare_ms < tick_ms { break }
-      spare_ms -= tick_ms
+    while not @is_paused and spare_ms >= @tick_ms {
+      spare_ms -= @tick_ms
       step()
     }
   }

@@ -11,13 +11,18 @@ pub const fast_factor = 4
 // Near a fragment, the clock slows until the probe covers no more than this in each real second.
 const arrival_meters = 60.0
 
-// How many real milliseconds the next tick takes. An arrival is never hurried, so there's always
-// time to brake.
+// How many real milliseconds the next tick takes. An arrival is never hurried.
 pub fn tick_ms(flight: Flight, is_fast: Bool) -> F64 {
-  // Whenever the player is told to brake, there's time to do it.
+  // Whenever the player is told to brake, the clock is at its slowest, even at fast forward.
   claim if advise(flight, Forecast(flight)) is some(:brake(_)) { result == 150.0 }
 
+  proof advice.says_to_brake_only_in_a_ring(flight)
   if flight.nearest_unsampled() is some(nearest) and nearest.distance() < 1.5 * docking_distance {
+    // A forecast takes a while, so it's only made where the advice could be to brake.
+    if nearest.is_near() and advise(flight, Forecast(flight)) is some(:brake(_)) {
+      return slowest_tick_ms
+    }
+
     meters_a_tick = nearest.speed() * F64(orbit.tick_seconds)
     return (1000.0 * meters_a_tick / arrival_meters).clamp(usual_tick_ms, slowest_tick_ms)
   }

@@ -2,24 +2,64 @@ import test_tabs { BrowserTab, wait }
 import ./flight { Burn }
 import ./player { begin, fuel, tap_as_advised, tap_key, text_of }
 
-test "a fast crossing of a ring takes ten real seconds, even at fast forward" {
+fn says_to_brake(flight: Flight) -> Bool {
+  advise(flight, Forecast(flight)) is some(said) and said.words(false).starts_with("Brake now")
+}
+
+// The length of a tick at which the probe passes A at 60 m in each real second.
+fn unhurried_ms(flight: Flight) -> F64 { flight.approach(0).speed() * 10.0 / 60.0 * 1000.0 }
+
+test "a fast crossing of a ring is shown at 60 m a second, except while it says to brake" {
   // Nineteen puffs down swing out to A, and reach it at 19 cm/s.
   var flight = Flight(:seed_pearls)
   expect flight.fire(Burn { up: -19 })
   expect tick_ms(flight, false) == 25.0 and tick_ms(flight, true) == 6.25
 
-  var inside_ms = 0.0
+  var inside_ms = 0.0, braking_ticks = 0
   for _ in 0..orbit.ticks_per_orbit {
-    if flight.approach(0).is_near() { inside_ms += tick_ms(flight, true) }
+    if flight.approach(0).is_near() {
+      inside_ms += unhurried_ms(flight)
+      if says_to_brake(flight) {
+        braking_ticks += 1
+        expect tick_ms(flight, true) == 150.0
+      } else {
+        expect tick_ms(flight, true).is_near(unhurried_ms(flight), 1e-9)
+      }
+    }
+
     flight.coast()
   }
 
-  expect 10_000.0 < inside_ms < 11_000.0
+  expect 10_000.0 < inside_ms < 11_000.0 and braking_ticks > 0
+}
+
+test "a slow pass has 167 ticks of braking, and the rest are at the usual pace" {
+  var flight = Flight(:seed_pearls).after(Burn { ahead: -3 }), braking_ticks = 0
+  for _ in 0..2400 {
+    paces = (tick_ms(flight, false), tick_ms(flight, true))
+    if says_to_brake(flight) {
+      braking_ticks += 1
+      expect paces == (150.0, 150.0)
+    } else if flight.approach(0).distance() < 450.0 {
+      expect paces.0.is_near(max(unhurried_ms(flight), 25.0), 1e-9) and paces.1 == paces.0
+    } else {
+      expect paces == (25.0, 6.25)
+    }
+
+    flight.coast()
+  }
+
+  expect braking_ticks == 167
 }
 
 fn says(tab: BrowserTab, words: Str) -> Bool { text_of(tab, ".radio").starts_with(words) }
 
 fn wait_to_hear(tab: BrowserTab, words: Str) {
+  // Fewer frames make the test quicker, and they're enough until the last kilometer.
+  tab.set_frame_rate(4)
+  while text_of(tab, ".reading").contains("km") { wait(250ms) }
+  tab.set_frame_rate(10)
+
   for _ in 0..600 {
     if says(tab, words) { return }
     wait(100ms)
@@ -39,7 +79,7 @@ fn brake_as_a_person_would(tab: BrowserTab) {
 }
 
 test "a player who brakes when told to has time to dock on the first hop" with test_tabs {
-  set_time_limit(120s)
+  set_time_limit(300s)
   tab = begin()
   tap_key(tab, "left", 3)
   tap_key(tab, "up", each(0, 3))
@@ -51,7 +91,7 @@ test "a player who brakes when told to has time to dock on the first hop" with t
 }
 
 test "so does one who has been told to hold on first" with test_tabs {
-  set_time_limit(120s)
+  set_time_limit(300s)
   tab = begin(comet: "Loose Strand")
   tap_key(tab, "left", 10)
   if each(false, true) { tab.press("f") }
@@ -63,7 +103,7 @@ test "so does one who has been told to hold on first" with test_tabs {
 }
 
 test "a player who never brakes is told to for 25 seconds, and gets no sample" with test_tabs {
-  set_time_limit(120s)
+  set_time_limit(300s)
   tab = begin()
   tap_key(tab, "left", 3)
   if each(false, true) { tab.press("f") }
