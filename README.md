@@ -21,9 +21,6 @@ The spec leaves these open. Each says what the page does today.
   battery to finish has to begin the comet again.
 - **Should a burn be able to dock at once?** Only a tick does. So both gauges can show their check
   marks just after a burn, and yet no sample comes.
-- **Should the advice allow for the time that braking takes?** It doesn't. It says "On course" of any
-  path that touches a ring, and a fast one that only grazes it can be out again before it's slow
-  enough, more often after "Hold on".
 - **Should a best that no mission could reach be ignored?** Any count within the tank is believed, so
   one that's edited to 0 can never be beaten. There could be a button to forget the bests.
 
@@ -41,6 +38,10 @@ You watch from the middle fragment. Ahead is to the right, and the planet is bel
 Those are the letters that the keys type, on any keyboard. A key with some other letter fires a
 thruster if it's where an American keyboard has W, A, S or D. A held thruster is let go when the clock
 stops or starts, the help opens, Command is pressed or you leave the window.
+
+While the advice says "Brake now", every tick takes 150 ms, six times as long as usual, whether or not
+Fast is on. A path that barely grazes a ring may still be out again before you've tapped enough. You
+can always stop the clock in the ring, and plan the whole brake.
 
 To dock, be within 300 m of a fragment, at no more than 5 cm/s relative to it. Exactly at a limit is
 enough. So that rounding can't spoil that, each limit has a leeway of half a millionth: 0.0000005 m
@@ -74,6 +75,8 @@ complete mission replaces it.
   next. It only says to hold on if the forecast has a slower moment in the ring. It only says to "retry
   the hop, or end the mission" if the probe isn't docked, and would coast to the end with no more
   samples.
+- **A tick is given 150 ms whenever the advice is to brake,** with Fast on or off. That the page's clock
+  then waits so long is only tested.
 - **A sample takes both a small distance and a small speed.** One is awarded at a tick exactly when
   the probe is within 300 m of a fragment that it hasn't sampled, at no more than 5 cm/s relative to it.
   Those are the figures as the game works them out, with the leeway above. The probe then rides on
@@ -121,7 +124,8 @@ complete mission replaces it.
 - Thrusting forward raises the orbit and falls behind, and the middle fragment stays put.
 - Each comet can be finished in time for gold.
 - That the forecast looks an orbit and a half ahead, which pass it marks if it won't dock, the rest
-  of the advice and all of its words, and the pace of the clock.
+  of the advice and all of its words, and the pace of the clock at other times.
+- On three hops, a player docks who starts braking half a second late, and taps four times a second.
 - What each key means on other keyboards, and that Command lets go of a thruster. Those tests make
   their own events, and no Mac has been tried.
 - Everything on the page: that the keys, buttons and drags call those rules, that the dots, captions,

@@ -45,6 +45,9 @@ pub view Help(on.close) {
     <p>
       "The arrow keys, or W, A, S and D, each fire one puff. The dots show where you'll coast. While the clock is stopped, puffs only go into a plan, which costs nothing until you fire it. You can also drag across the sky to plan."
     </p>
+    <p>
+      "The clock slows while the advice says “Brake now”. If you need longer, stop the clock in the ring and plan the whole brake."
+    </p>
     <shortcuts.Sheet commands={commands.commands}/>
     <button class="primary" on.click={on.close()}>"Got it"</button>
   </dialog.Dialog>

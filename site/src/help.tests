@@ -38,3 +38,9 @@ test "a key that's held doesn't go on filling the plan behind the help" {
   tab.press("escape")
   expect text_of(tab, ".count") == "1"
 }
+
+test "the help says that a brake can be planned" {
+  tab = begin()
+  tab.press("?")
+  expect tab.has_text(css("dialog"), "stop the clock in the ring and plan the whole brake")
+}
