@@ -1,4 +1,6 @@
+import json
 import ./flight { Flight }
+import ./record { Record, record_of }
 
 type Puffs = Int where -12 <= it <= 12
 type Ticks = Int where 1 <= it <= 1500
@@ -100,4 +102,17 @@ test "a retry of a complete mission goes back to before its last hop" {
 
   session.retry_hop()
   expect session.mission.flight.docked_at() == 1 and session.mission.flight.fuel == 120 - 18
+}
+
+test "a session that's taken up from its text is the same, with the clock stopped and no plan" (
+  lead: u8,
+  steps: List<Step>,
+) {
+  var session = Session()
+  for step in whole_mission[..=Int(lead) % whole_mission.size].list() + steps {
+    follow(edit session, step)
+    text = json.encode(record_of(session) else continue)
+    expect json.decode<Record>(text).replay()
+      == Session { ..session, plan: Burn {}, is_paused: true }
+  }
 }

@@ -1,0 +1,64 @@
+import ./pilots { frugal_flight }
+
+fn burn(tick: Int, ahead: Int, up: Int) -> TimedBurn { TimedBurn { tick, ahead, up } }
+
+// A has been sampled, and after a wait there the probe is on its way to B.
+const second_hop = Record {
+  comet: :seed_pearls,
+  burns: [burn(0, -4, 0), burn(1400, -7, 0)],
+  tick: 1500,
+  fuel: 109,
+  samples: [0],
+}
+
+test "a replay has the place that a retry goes back to" {
+  var session = second_hop.replay() else panic("it was refused")
+  expect session.mission.flight.tick == 1500 and session.mission.flight.docked_at() is none
+  session.retry_hop()
+  expect session.mission.flight.docked_at() == 0 and session.mission.flight.fuel == 116
+  expect session.mission.flight.tick < 1300
+}
+
+test "a record that no mission under way could have is refused" {
+  spoiled = each(
+    Record { ..second_hop, fuel: 121 },
+    Record { ..second_hop, fuel: 110 },
+    Record { ..second_hop, samples: [0, 0] },
+    Record { ..second_hop, samples: [1] },
+    Record { ..second_hop, samples: [] },
+    Record { ..second_hop, comet: :necklace },
+    Record { ..second_hop, tick: 1399 },
+    Record { ..second_hop, tick: 8 * 1440 },
+    Record { ..second_hop, tick: Int.max_value() },
+    Record { ..second_hop, tick: Int.min_value() },
+    Record { ..second_hop, burns: second_hop.burns.reversed() },
+    Record { ..second_hop, burns: second_hop.burns + [burn(1500, 0, 0)] },
+    Record { ..second_hop, burns: second_hop.burns + [burn(1500, 55, 55)], fuel: -1 },
+    Record { ..second_hop, burns: [burn(0, Int.min_value(), 0)] },
+    Record { ..second_hop, burns: [burn(0, 1, Int.max_value())] },
+  )
+  expect spoiled.replay() is none
+}
+
+test "no record makes a replay panic or run for ever" (record: Record) {
+  expect record.replay() is none or 0 <= record.fuel <= record.comet.fuel
+}
+
+test "each comet can be taken up a tick before it's complete, and no later" {
+  whole = frugal_flight(each(Comet.seed_pearls, Comet.necklace, Comet.loose_strand))
+  var record = Record {
+    comet: whole.flight.comet,
+    burns: whole.firings.map(firing => burn(firing.tick, firing.burn.ahead, firing.burn.up)),
+    tick: whole.flight.tick,
+    fuel: whole.flight.fuel,
+    samples: whole.flight.samples.map(sample => sample.arrival.fragment),
+  }
+
+  expect record.replay() is none
+
+  record.tick -= 1
+  _ = record.samples.pop()
+  var session = record.replay() else panic("it was refused")
+  _ = session.resume()
+  expect session.tick() and session.mission == whole
+}
