@@ -140,7 +140,10 @@ pub fn Flight.nearest_unsampled(self) -> Approach? {
 
   var nearest: Int? = none, least = F64.infinity()
   for fragment, rock in @fragments {
-    invariant identical(least, if nearest is some(i) { @approach(i).distance() } else { F64.infinity() })
+    invariant identical(
+      least,
+      if nearest is some(i) { @approach(i).distance() } else { F64.infinity() },
+    )
     invariant not least.is_nan()
     invariant every i in 0..fragment {
       if @approach(i).is_near() and not @has_sampled(i) { is_near_enough(least) }

@@ -1,13 +1,15 @@
-// The session that's being played, with what its rules leave out: real time, sound and saved
-// scores.
+// The session that's being played, with what its rules leave out: real time, sound and what's
+// saved.
 import storage
 import ./advice { advise }
 import ./bests { Bests }
 import ./comets { Comet }
 import ./flight { Burn }
 import ./forecast { Forecast }
+import ./keeping
 import ./mission { Mission }
 import ./pace
+import ./record { record_of }
 import ./session { Session }
 import ./sound
 import ./thruster { Thruster }
@@ -15,7 +17,7 @@ import ./thruster { Thruster }
 // A stalled page gets no frames for a while, and the probe mustn't leap ahead when they come back.
 const longest_frame_ms = 250.0
 
-var session = Session()
+var session = kept_session()
 pub var is_fast = false
 pub var is_new_best = false
 
@@ -37,19 +39,31 @@ pub live target = @forecast.pass.map(pass => @flight.approach(pass.fragment))
 pub live advice = advise(@planned_flight, @forecast)
 live tick_ms = pace.tick_ms(@flight, @is_fast)
 
+fn kept_session() -> Session { keeping.read()?.replay() else Session() }
+
+fn keep() { keeping.keep(record_of(@session)) }
+
 pub fn nudge(thruster: Thruster) {
   if @session.nudge(thruster.puff()) { sound.puff() }
+  keep()
 }
 
-pub fn add_to_plan(burn: Burn) { @session.add_to_plan(burn) }
+pub fn add_to_plan(burn: Burn) {
+  @session.add_to_plan(burn)
+  keep()
+}
 
 pub fn clear_plan() { @session.clear_plan() }
 
-pub fn pause() { @session.pause() }
+pub fn pause() {
+  @session.pause()
+  keep()
+}
 
 pub fn toggle_pause() {
   if not @is_paused { return pause() }
   if @session.resume() { sound.puff() }
+  keep()
 }
 
 pub fn toggle_fast() { @is_fast = not @is_fast }
@@ -57,16 +71,24 @@ pub fn toggle_fast() { @is_fast = not @is_fast }
 pub fn launch(comet: Comet) {
   @session.launch(comet)
   @is_fast = false
+  keep()
 }
 
-pub fn retry_hop() { @session.retry_hop() }
+pub fn retry_hop() {
+  @session.retry_hop()
+  keep()
+}
 
 pub fn end_mission() {
   @session.end_mission()
+  keep()
   enter_score()
 }
 
-pub fn choose_comet() { @session.choose_comet() }
+pub fn choose_comet() {
+  @session.choose_comet()
+  keep()
+}
 
 fn enter_score() {
   finished = @flight
@@ -76,13 +98,14 @@ fn enter_score() {
 fn step() {
   samples = @flight.samples.size
   if @session.tick() { sound.chime(samples) }
+  if @is_paused { keep() }
   if @phase == :ended { enter_score() }
 }
 
 task pass_time {
   run while not @is_paused
 
-  claim never uses Mission.fire
+  claim never uses Mission.fire except [kept_session]
 
   var last_frame = await Window.next_frame(), spare_ms = 0.0
   loop {
@@ -96,9 +119,10 @@ task pass_time {
   }
 }
 
+// This also keeps the mission as the page goes. A phone may discard a hidden page with no notice.
 task pause_on_leaving {
   loop {
-    await Window.wait_for(["blur"])
+    await Window.wait_for(["blur", "visibilitychange", "pagehide"])
     pause()
   }
 }
