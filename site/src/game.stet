@@ -24,6 +24,8 @@ pub var is_new_best = false
 live saved_bests = storage.slot("string-of-pearls.bests", Bests {})
 pub live bests = @saved_bests.value
 
+live recovery = storage.watch(keeping.key, on.outside_change: recover())
+
 pub live phase = @session.phase
 pub live mission = @session.mission
 pub live plan = @session.plan
@@ -40,6 +42,10 @@ pub live advice = advise(@planned_flight, @forecast)
 live tick_ms = pace.tick_ms(@flight, @is_fast)
 
 fn kept_session() -> Session { keeping.read()?.replay() else Session() }
+
+fn recover() {
+  if @is_paused and keeping.accept_recovery() { @session = kept_session() }
+}
 
 fn keep() { keeping.keep(record_of(@session)) }
 

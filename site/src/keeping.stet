@@ -3,11 +3,18 @@ import json { Json }
 import page
 import ./record { Record }
 
-const key = "string-of-pearls.mission"
-const area = page.StorageArea.local
+pub const key = "string-of-pearls.mission"
 
-data Kept { mission: Record? }
+// A crash can take a minute of saves from `:local`. This area puts them back, a moment after the
+// next page opens.
+const area = page.StorageArea.unsent
+
+// When a mission ends, this is written with none, so that the ending has a time too.
+data Kept { at: Moment, mission: Record? }
 Kept is Json { is_saved = true }
+
+var opened_at = Clock.now()
+var has_played = false
 
 // The record that this tab last kept or took up.
 var own_record: Record? = read()
@@ -16,14 +23,29 @@ fn read_kept() -> Kept? { json.try_decode<Kept>(try Storage.get(area, key)) }
 
 pub fn read() -> Record? { read_kept()?.mission }
 
+fn write(mission: Record?) -> Bool {
+  Storage.set(area, key, json.encode(Kept { at: Clock.now(), mission }))
+}
+
 // Keeps this tab's mission, or forgets it if that's none. A tab with nothing new to keep writes
 // nothing, and one whose mission has ended leaves any other tab's alone.
 pub fn keep(mission: Record?) {
   if mission == @own_record { return }
+  @has_played = true
   if mission is none {
-    if read() == @own_record { _ = Storage.set(area, key, none) }
+    // Storage that's too full to take a write can still be emptied.
+    if read() == @own_record and not write(none) { _ = Storage.set(area, key, none) }
     @own_record = none
-  } else if Storage.set(area, key, json.encode(Kept { mission })) {
+  } else if write(mission) {
     @own_record = mission
   }
+}
+
+// Returns whether this tab should take up what has come into storage since it opened. If that was
+// written before then, it's been put back after a crash. Otherwise it's another tab's play.
+pub fn accept_recovery() -> Bool {
+  kept = read_kept() else return false
+  if @has_played or kept.at >= @opened_at { return false }
+  @own_record = kept.mission
+  true
 }

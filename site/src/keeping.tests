@@ -1,4 +1,4 @@
-import test_tabs { BrowserTab, css, open_blank_tab, open_tab, wait }
+import test_tabs { BrowserTab, css, open_tab, wait }
 import ./player {
   attribute_of, battery, begin, begin_coasting, fly_hop, fuel, place_of, tap_key, text_of,
 }
@@ -133,19 +133,33 @@ test "a mission that has ended isn't kept, until its last hop is retried" {
 const second_hop = `"mission":{"comet":"seed_pearls","tick":1500,"fuel":109,"samples":[0],`
   + `"burns":[{"tick":0,"ahead":-4,"up":0},{"tick":1400,"ahead":-7,"up":0}]}`
 
-const kept_text = "\{{second_hop}}"
+const kept_text = `{"at":"2027-01-09T12:00:00Z",` + second_hop + "}"
 
 fn open_with(text: Str) -> BrowserTab {
-  tab = open_blank_tab()
+  tab = open_tab("/")
   tab.store(:local, "string-of-pearls.bests", `{"puffs":{"seed_pearls":19}}`)
-  tab.store(:local, key, text)
-  tab.visit("/")
+  tab.store(:unsent, key, text, is_heard: false)
+  tab.reload()
   tab
 }
 
 test "a mission that's written as this page writes them today still opens" {
   tab = open_with(kept_text)
   expect fuel(tab) == "109 puffs" and battery(tab) == "6.96 orbits"
+}
+
+test "what a crash took is taken up when it comes back, unless the player has gone on" {
+  tab = open_tab("/")
+  has_gone_on = each(false, true)
+  if has_gone_on { tab.click("Fly to The Necklace") }
+  tab.store(:unsent, key, kept_text)
+  expect fuel(tab) == if has_gone_on { "200 puffs" } else { "109 puffs" }
+}
+
+test "a mission that ended just before a crash doesn't stay open" {
+  tab = open_with(kept_text)
+  tab.store(:unsent, key, `{"at":"2027-01-09T12:00:01Z"}`)
+  expect is_choosing(tab)
 }
 
 test "a spoiled mission is ignored, the bests still show, and a new one is kept" {
