@@ -17,6 +17,8 @@ pub type Mission {
 }
   // Every puff that has left the tank is on record as a firing.
   claim @flight.fuel + @firings.sum(firing => firing.burn.cost()) == @flight.comet.fuel
+  // No burn is on record before its time.
+  claim every firing in @firings { firing.tick <= @flight.tick }
   // The route is in order, skips no leg, and never goes more than eight ticks without a waypoint.
   claim every i in 1..@route.size {
     0 <= @route[i].tick - @route[i - 1].tick <= 8 and 0 <= @route[i].leg - @route[i - 1].leg <= 1

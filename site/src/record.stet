@@ -3,6 +3,7 @@
 import json { Json }
 import ./comets { Comet }
 import ./flight { Burn }
+import ./mission { Mission }
 import ./session { Session }
 
 pub data TimedBurn { tick: Int, ahead: Int, up: Int }
@@ -12,6 +13,41 @@ pub data TimedBurn { tick: Int, ahead: Int, up: Int }
 pub data Record { comet: Comet, burns: List<TimedBurn>, tick: Int, fuel: Int, samples: List<Int> }
 pub Record is Json
 
+pub fn burns_of(mission: Mission) -> List<TimedBurn> {
+  mission.firings.map(firing => TimedBurn {
+    tick: firing.tick,
+    ahead: firing.burn.ahead,
+    up: firing.burn.up,
+  })
+}
+
+// The mission that these burns give by this tick, and the place that its retry goes back to.
+pub spec fn flown(comet: Comet, burns: [TimedBurn], tick: Int) -> (Mission, Mission) {
+  decreases burns.size + max(tick, 0)
+
+  if burns.last() is some(last) and last.tick >= tick {
+    (before, checkpoint) = flown(comet, burns[..burns.size - 1], tick)
+    return (fired(before, Burn { ahead: last.ahead, up: last.up }), checkpoint)
+  }
+
+  if tick <= 0 { return (Mission(comet), Mission(comet)) }
+  (before, checkpoint) = flown(comet, burns, tick - 1)
+  after = ticked(before)
+  has_docked = after.flight.samples.size > before.flight.samples.size
+  (after, if has_docked and after.flight.ending() is none { after } else { checkpoint })
+}
+
+// These two are for claims, which can't call a method that edits.
+fn fired(take mission: Mission, burn: Burn) -> Mission {
+  _ = mission.fire(burn)
+  mission
+}
+
+fn ticked(take mission: Mission) -> Mission {
+  mission.coast()
+  mission
+}
+
 pub fn record_of(session: Session) -> Record? {
   claim (result is none) == (session.phase != :flying)
 
@@ -19,11 +55,7 @@ pub fn record_of(session: Session) -> Record? {
   flight = session.mission.flight
   Record {
     comet: flight.comet,
-    burns: session.mission.firings.map(firing => TimedBurn {
-      tick: firing.tick,
-      ahead: firing.burn.ahead,
-      up: firing.burn.up,
-    }),
+    burns: burns_of(session.mission),
     tick: flight.tick,
     fuel: flight.fuel,
     samples: flight.samples.map(sample => sample.arrival.fragment),
@@ -50,6 +82,13 @@ pub fn Record.replay(self) -> Session? {
   if not coast_to(edit session, @tick) { return none }
   session.pause()
   if record_of(session) == self { session } else { none }
+}
+
+// Taking up a mission changes nothing, except that it stops the clock and drops the plan.
+pub proof fn a_replay_is_the_same_session(session: Session) {
+  claim if record_of(session)?.replay() is some(again) {
+    identical(again.mission, session.mission) and identical(again.checkpoint, session.checkpoint)
+  }
 }
 
 // Returns whether the mission gets to that tick.

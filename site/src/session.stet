@@ -3,6 +3,7 @@
 import ./comets { Comet }
 import ./flight { Burn, one_tick_later }
 import ./mission { Mission }
+import ./record { burns_of, flown }
 
 pub type Phase = choosing | flying | ended
 
@@ -30,6 +31,15 @@ pub type Session {
   claim @checkpoint.flight.samples.size == @mission.flight.samples.size
     or (@checkpoint.flight.samples.size == @mission.flight.samples.size - 1
       and @mission.flight.ending() is not none)
+  // The comet, the burns and the tick settle all the rest, however the clock was stopped or paced.
+  claim identical(
+    (@mission, @checkpoint),
+    flown(@mission.flight.comet, burns_of(@mission), @mission.flight.tick),
+  )
+  claim identical(
+    (@checkpoint, @checkpoint),
+    flown(@checkpoint.flight.comet, burns_of(@checkpoint), @checkpoint.flight.tick),
+  )
   // Only firing lowers the fuel. A launch begins another mission, with a full tank.
   claim every method except [nudge, resume, launch] {
     @mission.flight.fuel >= old @mission.flight.fuel
