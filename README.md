@@ -13,16 +13,9 @@ only been tried in Chromium.
 
 ## Questions for the owner
 
-The spec leaves these open. Each says what the page does today.
-
-- **Should a mission outlast a reload?** It doesn't, and the page gives no warning, so several minutes
-  of play can be lost. It could save the latest docking, or ask before it's left.
-- **Should a retry be able to undo a docking?** It can't. So a player who docks with too little fuel or
-  battery to finish has to begin the comet again.
-- **Should a burn be able to dock at once?** Only a tick does. So both gauges can show their check
-  marks just after a burn, and yet no sample comes.
-- **Should a best that no mission could reach be ignored?** Any count within the tank is believed, so
-  one that's edited to 0 can never be beaten. There could be a button to forget the bests.
+- **Should a tab that's only closed or reloaded count as keeping its mission?** It doesn't, unless its
+  mission has changed since it was last kept. So closing a forgotten tab can't undo the work of
+  another, but reloading that tab gives it the other's mission.
 
 ## How to play
 
@@ -46,8 +39,8 @@ can always stop the clock in the ring, and plan the whole brake.
 To dock, be within 300 m of a fragment, at no more than 5 cm/s relative to it. Exactly at a limit is
 enough. So that rounding can't spoil that, each limit has a leeway of half a millionth: 0.0000005 m
 and 0.0000005 cm/s. A reading that's over by more never shows as less than 301 m or 5.1 cm/s.
-Docking is judged at each tick, which is ten seconds of flight. So a burn that brings you just within
-a limit isn't enough if you're over it again by the next tick.
+Only a tick docks, and a tick is ten seconds of flight. So a burn that brings you just within a limit
+isn't enough if you're over it again by the next tick, even though both gauges showed check marks.
 
 A docked probe is reeled in, and rides on its fragment until its next puff. A mission ends when you
 have every sample, when the battery runs out, when the probe is more than 30 km from the middle
@@ -57,9 +50,28 @@ that a late tap on a thruster can't press one.
 The score is the fuel that's left, times the share of the samples that you took, rounded down. A
 complete mission wins gold within the comet's par, silver within twice that, and otherwise bronze. A
 retry goes back to the latest docking that didn't end the mission, or to the launch, with the fuel and
-time that you had then, at no cost. The browser keeps your best scores, but not a mission that's under
-way. A saved best whose count of puffs is negative, or more than the tank holds, is ignored until a
-complete mission replaces it.
+time that you had then, at no cost. So it doesn't undo a docking that the mission went on from.
+
+## What the browser keeps
+
+**Your best scores.** Any saved best within the tank is believed. One whose count of puffs is negative,
+or more than the tank holds, is ignored until a complete mission replaces it.
+
+**One mission that's under way.** The page opens straight on it, as it was when the page was reloaded
+or closed, with the same place for a retry. The clock is stopped, Fast is off, and any plan is dropped.
+
+- It's kept at each launch, burn, docking, retry and stop of the clock, so a crash loses only the
+  coasting since then. Leaving, hiding or closing the page stops the clock. After a crash, an earlier
+  state may show for a moment before the latest comes back.
+- A launch replaces it. One that has ended isn't kept, until "Retry last hop" puts it under way again.
+- Each tab plays its own mission, and the next page to open gets what was kept last. Ending a mission
+  in one tab doesn't erase what another has kept since.
+- One that can't be read, or that couldn't have been flown, is ignored whole, and the page opens on the
+  choice of comets.
+- If the browser won't store it, the game goes on without a warning.
+
+What's kept is the comet, the burns and the tick, and the page flies them again as it opens. So a change
+to a comet or to the law of motion would change the missions that are kept, or have them refused.
 
 ## The rules that it keeps
 
@@ -96,6 +108,11 @@ complete mission replaces it.
   beyond 30 km. An ended mission stays just as it is until you retry or launch another.
 - **A retry restores** the whole mission, route and all, as it was at the latest docking that didn't
   end it, or else at the launch.
+- **The comet, the burns and the tick settle the whole mission,** and the place that a retry goes back
+  to. So the pace can't change a flight.
+- **A mission that's taken up is exactly the one that was recorded,** route, retry and all, with the
+  clock stopped and no plan. Every rule here holds of it, whatever was in storage. Each replay is checked
+  against its record, and is refused if they differ. That a true record is never refused is only tested.
 - **The score and the medals** are as given above, so there's no score without a sample, and none is
   more than the fuel that's left. A mission becomes a best just when it's complete and uses less fuel
   than any best before. A best is always between no puffs and a full tank, whatever was saved.
@@ -109,8 +126,8 @@ complete mission replaces it.
 - The page keeps its mission in one `Session`, which only the methods in session.stet can alter, so
   those rules cover every handler. The compiler also checks that the page fires only by way of `nudge`
   and `toggle_pause` in game.stet, passes time only by way of `step`, and never fires from the clock's
-  task. But no claim says which control calls which of those, or stops game.stet from putting a whole
-  other session in its place.
+  task. The one exception is the replay of a kept mission, which makes a new session. But no claim says
+  which control calls which of those, or stops game.stet from putting a whole other session in its place.
 - They're about calls that return. It isn't proved that the page never panics: an index or a sum that
   the compiler can't show to be safe is checked at run time. None of the rules relies on such a check.
 
@@ -126,6 +143,8 @@ complete mission replaces it.
 - That the forecast looks an orbit and a half ahead, which pass it marks if it won't dock, the rest
   of the advice and all of its words, and the pace of the clock at other times.
 - On three hops, a player docks who starts braking half a second late, and taps four times a second.
+- When a mission is kept and forgotten, that its text reads back, that the page opens on spoiled or full
+  storage, and that two tabs leave each other alone. The tests only imitate a crash.
 - What each key means on other keyboards, and that Command lets go of a thruster. Those tests make
   their own events, and no Mac has been tried.
 - Everything on the page: that the keys, buttons and drags call those rules, that the dots, captions,
@@ -138,9 +157,9 @@ It's all in site/src, with each file's tests and styles beside it.
 
 | | |
 |-|-|
-| The rules, with no vars or views | orbit, comets, flight, forecast, mission, session, score, logbook, bests |
+| The rules, with no vars or views | orbit, comets, flight, forecast, mission, session, record, score, logbook, bests |
 | Other plain functions | advice, pace, camera, thruster, tour, vector, words |
-| State and input | game, controls, commands, aiming, viewport, sound |
+| State and input | game, keeping, controls, commands, aiming, viewport, sound |
 | The screens | title, cockpit and debrief. The other files draw their parts |
 
 It uses Stet's look, icons, dialog, shortcuts, data_table, zoomable and gestures. It leaves out a few
@@ -148,4 +167,5 @@ parts that might have fitted:
 
 - The thrusters' keys don't use shortcuts, which doesn't hear a key being let go.
 - The live sky isn't zoomable, since there a drag and the arrow keys steer the probe.
+- The kept mission isn't a storage.slot, which is the same in every tab and can't be removed.
 - A sample isn't announced by a toast, which would cover the controls. The advice line says it.
