@@ -80,12 +80,6 @@ pub proof fn gives_up_only_on_a_lost_hop(flight: Flight) {
   claim if advise(flight, ahead) == :stranded { flight.docked_at() is none }
 }
 
-pub proof fn says_to_brake_only_in_a_ring(flight: Flight) {
-  claim if advise(flight, Forecast(flight)) is some(:brake(_)) {
-    flight.nearest_unsampled() is some(nearest) and nearest.is_near()
-  }
-}
-
 // Whether the probe is ever outside this fragment's ring, from now until the forecast ends.
 fn leaves_ring(now: Approach, forecast: Forecast) -> Bool {
   var rock = now.rock

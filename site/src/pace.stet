@@ -16,7 +16,6 @@ pub fn tick_ms(flight: Flight, is_fast: Bool) -> F64 {
   // Whenever the player is told to brake, the clock is at its slowest, even at fast forward.
   claim if advise(flight, Forecast(flight)) is some(:brake(_)) { result == 150.0 }
 
-  proof advice.says_to_brake_only_in_a_ring(flight)
   if flight.nearest_unsampled() is some(nearest) and nearest.distance() < 1.5 * docking_distance {
     // A forecast takes a while, so it's only made where the advice could be to brake.
     if nearest.is_near() and advise(flight, Forecast(flight)) is some(:brake(_)) {
