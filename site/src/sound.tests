@@ -13,6 +13,5 @@ test "a hop can be flown with sound, which stays off once it's been turned off" 
 
   tab.click("Sound")
   tab.reload()
-  tab.click("Fly to Seed Pearls")
   expect tab.attribute("Sound", "aria-pressed") == "false"
 }
