@@ -11,26 +11,21 @@ only been tried in Chromium.
     stet test           # some of the tests need Chromium
     stet prove
 
-## Questions for the owner
-
-- **Should a tab that's only closed or reloaded count as keeping its mission?** It doesn't, unless its
-  mission has changed since it was last kept. So closing a forgotten tab can't undo the work of
-  another, but reloading that tab gives it the other's mission.
-
 ## How to play
 
 You watch from the middle fragment. Ahead is to the right, and the planet is below.
 
 - **The arrow keys,** W, A, S and D, or the buttons fire a puff of 1 cm/s. Hold one to repeat it.
-- **The dots** show where you'll coast in the next orbit and a half. Steer them into a ring, and
+- **The dots** show where you'll go in the next three orbits. Steer them into a ring, and
   brake there if you're too fast. The clock slows for a fast arrival.
 - **Space** stops and starts the clock. While it's stopped, puffs go into a plan, which is free until
   you fire it. Dragging across the sky plans too. The clock also stops at each docking.
+- **, and .** move the selected burn earlier and later, and **N** adds another.
 - **F** runs faster, **Z** gives a close-up, **R** retries the hop, and **?** opens the help.
 
 Those are the letters that the keys type, on any keyboard. A key with some other letter fires a
-thruster if it's where an American keyboard has W, A, S or D. A held thruster is let go when the clock
-stops or starts, the help opens, Command is pressed or you leave the window.
+thruster if it's where an American keyboard has W, A, S or D. A held key or button is let go when the
+clock stops or starts, the help opens, Command is pressed or you leave the window.
 
 While the advice says "Brake now", every tick takes 150 ms, six times as long as usual, whether or not
 Fast is on. A path that barely grazes a ring may still be out again before you've tapped enough. You
@@ -52,26 +47,53 @@ complete mission wins gold within the comet's par, silver within twice that, and
 retry goes back to the latest docking that didn't end the mission, or to the launch, with the fuel and
 time that you had then, at no cost. So it doesn't undo a docking that the mission went on from.
 
+### The plan
+
+A plan is a list of burns, each with its own tick. They're listed in time order, with their total, and
+marked on the dots. The dots follow every burn, and stop at a docking or the mission's end. The marked
+pass and the advice judge that whole path. A burn that the dots don't reach is listed as "won't fire".
+
+- While the clock is stopped, one burn is selected, and the thrusters and drags change that one.
+  Click a listed burn to select it. Stopping the clock selects a burn for now, and adds an empty one if
+  there's none.
+- **Earlier** and **Later** move the selected burn by 72 ticks, between now and three orbits ahead, and
+  repeat when held. Burns may pass one another. Those at the same tick each fire, and cost their own puffs.
+- **Add burn** puts an empty burn at the marked pass, if that's after every burn. Otherwise, or if no
+  pass is marked, it goes 72 ticks after the last, within the three orbits.
+- **Remove** drops the selected burn, and **Clear** drops them all. Either leaves a burn for now selected.
+- Starting the clock fires what's set for now, and drops empty burns. Each later burn fires by itself
+  as its tick comes, and only then does its fuel go. The clock runs on.
+- While the clock runs, a puff by hand fires at once, and leaves the waiting burns at their ticks. Add
+  burn, or a click on a listed burn, stops the clock, as a drag does. Clear drops the waiting burns and
+  leaves it running. Earlier, Later and Remove do nothing then, since no burn is selected.
+- A puff, planned or fired, is refused if the tank couldn't then pay for the whole plan. That includes
+  any burn that won't fire.
+- A docking drops every waiting burn at no cost, even one that's set for that very tick. So do a retry,
+  a launch and the mission's end.
+
 ## What the browser keeps
 
 **Your best scores.** Any saved best within the tank is believed. One whose count of puffs is negative,
 or more than the tank holds, is ignored until a complete mission replaces it.
 
 **One mission that's under way.** The page opens straight on it, as it was when the page was reloaded
-or closed, with the same place for a retry. The clock is stopped, Fast is off, and any plan is dropped.
+or closed, with the same place for a retry and the whole plan. The clock is stopped, and Fast is off. If
+the clock was stopped already, the same burn is still selected.
 
-- It's kept at each launch, burn, docking, retry and stop of the clock, so a crash loses only the
-  coasting since then. Leaving, hiding or closing the page stops the clock. After a crash, an earlier
-  state may show for a moment before the latest comes back.
+- It's kept at each launch, burn, docking, retry, stop of the clock and change to the plan, so a crash
+  loses only the coasting since then. Leaving, hiding or closing the page stops the clock. After a crash,
+  an earlier state may show for a moment before the latest comes back.
 - A launch replaces it. One that has ended isn't kept, until "Retry last hop" puts it under way again.
 - Each tab plays its own mission, and the next page to open gets what was kept last. Ending a mission
-  in one tab doesn't erase what another has kept since.
-- One that can't be read, or that couldn't have been flown, is ignored whole, and the page opens on the
-  choice of comets.
+  in one tab doesn't erase what another has kept since. Nor does closing or reloading a tab whose
+  mission and plan haven't changed, so reloading that tab gives it the other's mission.
+- One that can't be read, that couldn't have been flown, or whose plan breaks the rules above, is ignored
+  whole, and the page opens on the choice of comets.
 - If the browser won't store it, the game goes on without a warning.
 
-What's kept is the comet, the burns and the tick, and the page flies them again as it opens. So a change
-to a comet or to the law of motion would change the missions that are kept, or have them refused.
+What's kept is the comet, the burns, the tick and the plan, and the page flies those burns again as it
+opens. So a change to a comet or to the law of motion would change the missions that are kept, or have
+them refused.
 
 ## The rules that it keeps
 
