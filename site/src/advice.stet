@@ -23,17 +23,25 @@ pub type Advice =
   | on_course(target: Int)
   | hold_on
   | brake(Thruster)
+  | brake_or_pass(thruster: Thruster, passing: Int, target: Int)
   | docking(target: Int)
   | docking_later(Thruster)
   | adrift
   | stranded
   | marooned
 
-pub fn advise(flight: Flight, forecast: Forecast) -> Advice? {
+// The thruster to tap, if this advice says "Brake now".
+pub fn Advice.brake_with(self) -> Thruster? {
+  if self is :brake(thruster) | :brake_or_pass(thruster, _, _) { thruster } else { none }
+}
+
+pub fn advise(flight: Flight, forecast: Forecast, has_just_fired: Bool = false) -> Advice? {
   // It promises a docking just when the forecast does, and names the forecast's fragment.
-  claim (result is some(:docking(_) | :docking_later(_)))
+  claim (result is some(:docking(_) | :docking_later(_) | :brake_or_pass(_, _, _)))
     == (forecast.will_dock and forecast.pass is not none)
-  claim if result is some(:docking(target)) { forecast.pass?.fragment == target }
+  claim if result is some(:docking(target) | :brake_or_pass(_, _, target)) {
+    forecast.pass?.fragment == target
+  }
 
   // It only calls for a tap on the way to a docking if that tap takes a sample at the next tick.
   claim if result is some(:docking_later(thruster)) {
@@ -50,6 +58,20 @@ pub fn advise(flight: Flight, forecast: Forecast) -> Advice? {
   pass = try forecast.pass
   now = flight.approach(pass.fragment)
   if forecast.will_dock {
+    // Partway through a brake, the dots can happen to end on another fragment. "Hands off" would
+    // then cost the player the one that they're braking for.
+    if has_just_fired
+        and flight.fuel > 0
+        and flight.nearest_unsampled() is some(here)
+        and here.is_near()
+        and here.fragment != pass.fragment {
+      return :brake_or_pass(
+        thruster: best_brake(here),
+        passing: here.fragment,
+        target: pass.fragment,
+      )
+    }
+
     brake = best_brake(now)
     can_hurry = now.is_near()
       and pass.tick - now.tick > long_wait
@@ -133,6 +155,7 @@ pub fn Advice.words(self, has_plan: Bool) -> Text {
       "On course for {letter(target)}, but too fast to dock. Brake once you're in its ring."
     :hold_on => "Hold on. The probe will slow down by itself, and that's free."
     :brake(thruster) => "Brake now: tap {thruster.label} {thruster.arrow}"
+    :brake_or_pass(thruster, passing, target) => "Brake now, or you'll pass {letter(passing)} and dock with {letter(target)}: tap {thruster.label} {thruster.arrow}"
     :docking(target) if has_plan => "That will dock with {letter(target)}. Press Space or Fire."
     :docking(target) => "Hands off. The probe will coast in and dock with {letter(target)}."
     :docking_later(thruster) =>

@@ -152,10 +152,10 @@ fn radio(flight: Flight, has_plan: Bool) -> Text {
 }
 
 test "an empty tank isn't called the end, when the probe will dock beyond the last dot" {
-  var flight = emptied_by(Burn { ahead: -2 })
+  var flight = emptied_by(Burn { ahead: -1, up: -1 })
   (planned, fired) = (radio(flight, true), radio(flight, false))
   while flight.samples.is_empty() and flight.ending() is none { flight.coast() }
-  expect flight.fuel == 0 and flight.docked_at() == 0 and flight.tick == 2600
+  expect flight.fuel == 0 and flight.docked_at() == 0 and flight.tick == 5214
 
   expect planned == "That would empty the tank, with no docking in sight."
   expect fired == "The tank is empty, with no docking in sight. Coast on in hope, or retry the hop."

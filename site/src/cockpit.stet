@@ -79,7 +79,7 @@ view Radio() {
     class="radio"
     role="status"
     class.gentle={game.advice is some(:docking(_) | :docking_later(_))}
-    class.urgent={game.advice is some(:brake(_) | :adrift | :stranded | :marooned)}
+    class.urgent={game.advice is some(:brake(_) | :brake_or_pass(_, _, _) | :adrift | :stranded | :marooned)}
   >
     if game.planned_flight.docked_at() is some(fragment) {
       <b>"Sample {letter(fragment)} is aboard. "</b>

@@ -79,7 +79,7 @@ pub view Pad() {
       <button
         class="thruster-{thruster.name}"
         aria-label={thruster.label}
-        class.advised={game.advice == :brake(thruster)}
+        class.advised={game.advice?.brake_with() == thruster}
         class.held={@held.has(thruster)}
         on.pointerdown={if event.button == 0 { press(thruster) }}
         on.pointerup={release(thruster)}

@@ -8,7 +8,7 @@ test "each dot is where the probe will be at its tick, and those ticks don't mov
   drawn = dots(Forecast(flight), camera)
 
   var expected = List<(Int, Vector)>()
-  for _ in 0..2160 {
+  for _ in 0..4320 {
     flight.coast()
     if flight.tick % stride == 0 {
       expected.push((flight.tick, camera.place(flight.probe.position)))

@@ -4,7 +4,7 @@ import ./flight { Approach, Flight, one_tick_later }
 import ./orbit
 import ./vector { Vector }
 
-pub const horizon: Int = orbit.ticks_per_orbit * 3 / 2
+pub const horizon: Int = orbit.ticks_per_orbit * 3
 
 pub data Forecast {
   start_tick: Int,

@@ -82,7 +82,7 @@ test "a fragment that has given its sample isn't marked again" {
 
 test "the forecast stops where the battery does" {
   var flight = Flight(:seed_pearls)
-  expect Forecast(flight).path.size == 2161
+  expect Forecast(flight).path.size == 4321
   for _ in 0..8 * 1440 - 100 { flight.coast() }
   expect Forecast(flight).path.size == 101
 }

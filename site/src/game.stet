@@ -38,8 +38,9 @@ pub live can_retry = @flight != @session.checkpoint.flight
 pub live planned_flight = @flight.after(@plan)
 pub live forecast = Forecast(@planned_flight)
 pub live target = @forecast.pass.map(pass => @flight.approach(pass.fragment))
-pub live advice = advise(@planned_flight, @forecast)
-live tick_ms = pace.tick_ms(@flight, @is_fast)
+live has_just_fired = not @is_paused and @mission.has_just_fired()
+pub live advice = advise(@planned_flight, @forecast, has_just_fired: @has_just_fired)
+live tick_ms = pace.tick_ms(@flight, @is_fast, has_just_fired: @has_just_fired)
 
 fn kept_session() -> Session { keeping.read()?.replay() else Session() }
 

@@ -12,13 +12,18 @@ pub const fast_factor = 4
 const arrival_meters = 60.0
 
 // How many real milliseconds the next tick takes. An arrival is never hurried.
-pub fn tick_ms(flight: Flight, is_fast: Bool) -> F64 {
+pub fn tick_ms(flight: Flight, is_fast: Bool, has_just_fired: Bool = false) -> F64 {
   // Whenever the player is told to brake, the clock is at its slowest, even at fast forward.
-  claim if advise(flight, Forecast(flight)) is some(:brake(_)) { result == 150.0 }
+  claim if advise(flight, Forecast(flight), has_just_fired: has_just_fired)
+      is some(:brake(_) | :brake_or_pass(_, _, _)) {
+    result == 150.0
+  }
 
   if flight.nearest_unsampled() is some(nearest) and nearest.distance() < 1.5 * docking_distance {
     // A forecast takes a while, so it's only made where the advice could be to brake.
-    if nearest.is_near() and advise(flight, Forecast(flight)) is some(:brake(_)) {
+    if nearest.is_near()
+        and advise(flight, Forecast(flight), has_just_fired: has_just_fired)?.brake_with()
+          is not none {
       return slowest_tick_ms
     }
 

@@ -117,3 +117,20 @@ test "a player who never brakes is told to for 25 seconds, and gets no sample" w
   expect not says(tab, "Brake now")
   expect text_of(tab, ".collected") == "" and fuel(tab) == "117 puffs"
 }
+
+test "a brake that happens to aim at another fragment is advised until the taps stop"
+    with test_tabs {
+  set_time_limit(300s)
+  tab = begin()
+  tap_key(tab, "left", 3)
+  tab.press("f")
+  tab.press("space")
+  wait_to_hear(tab, "Brake now")
+  tab.press("left")
+  wait(2800ms)
+  expect text_of(tab, ".radio") == "Brake now, or you'll pass A and dock with B: tap Back ←"
+  expect text_of(tab, ".advised") == "Back" and text_of(tab, ".verdict") == "Will dock"
+
+  wait(600ms)
+  expect text_of(tab, ".radio") == "Hands off. The probe will coast in and dock with B."
+}

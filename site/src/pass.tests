@@ -1,5 +1,5 @@
 import test_tabs { becomes_true, css, wait }
-import ./player { battery, begin, place_of, tap_key, text_of }
+import ./player { battery, begin, fuel, place_of, tap_key, text_of }
 
 with test_tabs
 
@@ -49,4 +49,17 @@ test "a probe that's at its nearest already is told so" {
   tab = begin()
   tap_key(tab, "up", 10)
   expect text_of(tab, ".pass text") == "Misses by 1.75 km | now"
+}
+
+test "a hop that takes nearly two orbits is seen to dock" {
+  set_time_limit(120s)
+  tab = begin()
+  tap_key(tab, "left", 2)
+  expect text_of(tab, ".pass text") == "Will dock | in 1.81 orbits"
+
+  tab.press("f")
+  tab.click("Fire 2 puffs")
+  expect becomes_true(60s, () => tab.is_visible("Coast"))
+  expect text_of(tab, ".collected") == "A"
+  expect fuel(tab) == "118 puffs" and battery(tab) == "6.19 orbits"
 }

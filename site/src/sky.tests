@@ -31,9 +31,10 @@ test "a swaying fragment's ring is marked where it will be" {
   tab = open_tab("/")
   tab.click("Fly to Loose Strand")
   tab.press("left")
-  expect text_of(tab, ".when") == "in 1.50 orbits"
+  expect text_of(tab, ".when") == "in 2.57 orbits"
 
-  // A sways 360 m to each side of a point that's 7,400 m back, and it starts at the front.
+  // A sways 360 m to each side of a point that's 7,400 m back, and it starts at the front. So
+  // after 2.57 orbits it's 326 m behind that point.
   ratio = place_of(tab, ".ring-then").x / place_of(tab, "[data-fragment=A]").x
-  expect ratio.is_near(7760.0 / 7040.0, 0.001)
+  expect ratio.is_near(7726.0 / 7040.0, 0.001)
 }
