@@ -4,9 +4,8 @@ import json { Json }
 import ./comets { Comet }
 import ./flight { Burn }
 import ./mission { Mission }
+import ./plan { TimedBurn }
 import ./session { Session }
-
-pub data TimedBurn { tick: Int, ahead: Int, up: Int }
 
 // The comet, the burns and the tick settle everything. The fuel and the sampled fragments are there
 // to check the flight by, so a record that's damaged is refused and doesn't become another mission.

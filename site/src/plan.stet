@@ -1,0 +1,61 @@
+// A flight plan, and the ways to change it. Nothing here spends fuel.
+import ./flight { Burn }
+import ./forecast { horizon }
+
+// Earlier and Later move a burn by this many ticks.
+pub const step = 72
+
+pub data TimedBurn { tick: Int, ahead: Int, up: Int }
+
+pub fn TimedBurn.burn(self) -> Burn { Burn { ahead: @ahead, up: @up } }
+
+// The burns are in time order. One is selected while the clock is stopped, and none while it runs.
+pub data Plan { burns: List<TimedBurn> = [], selected: Int? = none }
+
+// The plan of a clock that has stopped with no burn waiting.
+pub fn blank(now: Int) -> Plan { Plan { burns: [empty_burn(now)], selected: 0 } }
+
+fn empty_burn(tick: Int) -> TimedBurn { TimedBurn { tick, ahead: 0, up: 0 } }
+
+pub fn cost(burns: [TimedBurn]) -> Int { burns.sum(timed => timed.burn().cost()) }
+
+pub fn Plan.selected_burn(self) -> TimedBurn? { @burns[try @selected] }
+
+// Selects a burn for now, adding an empty one if there's none.
+pub fn Plan.select_now(edit self, now: Int) {
+  if @burns.first()?.tick != now { @burns.insert(0, empty_burn(now)) }
+  @selected = 0
+}
+
+// Changes the selected burn, unless the whole plan would then cost more than `fuel`.
+pub fn Plan.add_puffs(edit self, puffs: Burn, fuel: Int) {
+  at = @selected else return
+  before = @burns[at].burn()
+  after = before.plus(puffs)
+  if cost(@burns) - before.cost() + after.cost() > fuel { return }
+  @burns[at] = TimedBurn { tick: @burns[at].tick, ahead: after.ahead, up: after.up }
+}
+
+// Moves the selected burn, which stops at now and at the horizon.
+pub fn Plan.shift(edit self, ticks: Int, now: Int) {
+  at = @selected else return
+  tick = (@burns[at].tick + ticks).clamp(now, now + horizon)
+  if tick == @burns[at].tick { return }
+  moved = TimedBurn { ..@burns.remove(at), tick }
+  place = @burns.find_where(other => other.tick > tick) else @burns.size
+  @burns.insert(place, moved)
+  @selected = place
+}
+
+// Adds an empty burn after all the others, and selects it. `pass` is the tick of the marked pass.
+pub fn Plan.add_burn(edit self, pass: Int?, now: Int) {
+  last = @burns.last()?.tick else now
+  wanted = if pass is some(tick) and tick > last { tick } else { last + step }
+  @selected = @burns.size
+  @burns.push(empty_burn(min(wanted, now + horizon)))
+}
+
+pub fn Plan.remove_burn(edit self, now: Int) {
+  _ = @burns.remove(@selected else return)
+  @select_now(now)
+}
