@@ -1,7 +1,7 @@
 // What mission control says, going by the forecast.
 import ./comets { letter }
 import ./flight { Approach, Flight, is_near_enough, one_tick_later }
-import ./forecast { Forecast, coasted, horizon }
+import ./forecast { Forecast, followed, horizon }
 import ./orbit
 import ./thruster { Thruster }
 
@@ -94,7 +94,7 @@ pub fn advise(flight: Flight, forecast: Forecast, has_just_fired: Bool = false) 
 // sample, and if there's a burn for a retry to take back.
 pub proof fn gives_up_only_on_a_lost_hop(flight: Flight) {
   spec ahead = Forecast(flight)
-  spec last = coasted(flight, ahead.path.size - 1)
+  spec last = followed(flight, [], ahead.path.size - 1)
   claim if advise(flight, ahead) == :stranded {
     last.ending() is not none and last.samples.size <= flight.samples.size
   }

@@ -1,7 +1,8 @@
-// What will happen if the engines stay off. The forecast has no physics of its own: it flies a copy
-// of the real flight.
+// What will happen if the player does nothing more. The forecast has no physics of its own: it
+// flies a copy of the real flight.
 import ./flight { Approach, Flight, one_tick_later }
 import ./orbit
+import ./plan { TimedBurn, after_due, with_due_fired }
 import ./vector { Vector }
 
 pub const horizon: Int = orbit.ticks_per_orbit * 3
@@ -13,16 +14,33 @@ pub data Forecast {
   // The moment that matters most: the docking if there is one, or else the best chance of it.
   pass: Approach?,
   will_dock: Bool,
+  // Whether the path stops at a docking or the mission's end.
+  ends_hop: Bool,
+  // The burns that are set for later ticks, whether or not the path gets to them.
+  waiting: List<TimedBurn>,
+  // The flight just after the last of those that fires, or as it is now if none does.
+  after_burns: Flight,
 }
 
-// The real flight, after some ticks with its engines off.
-pub spec fn coasted(flight: Flight, ticks: Int) -> Flight {
-  if ticks <= 0 { flight } else { one_tick_later(coasted(flight, ticks - 1)) }
+// Whether the path gets to a burn that's set for this tick.
+pub fn Forecast.reaches(self, tick: Int) -> Bool {
+  last_tick = @start_tick + @path.size - 1
+  tick < last_tick or (tick == last_tick and not @ends_hop)
 }
 
-// Whether coasting for up to `ticks` brings this approach, to a fragment that still has its sample.
-spec fn is_on_the_way(pass: Approach, flight: Flight, ticks: Int) -> Bool {
-  then = coasted(flight, pass.tick - flight.tick)
+// The real flight after some ticks. Its engines are off, except that each waiting burn fires at its
+// tick, unless that tick brings a docking or the mission's end.
+pub spec fn followed(flight: Flight, waiting: [TimedBurn], ticks: Int) -> Flight {
+  if ticks <= 0 { return flight }
+  before = followed(flight, waiting, ticks - 1)
+  drifted = one_tick_later(before)
+  if drifted.samples.size > before.samples.size or drifted.ending() is not none { return drifted }
+  with_due_fired(drifted, waiting)
+}
+
+// Whether flying for up to `ticks` brings this approach, to a fragment that still has its sample.
+spec fn is_on_the_way(pass: Approach, flight: Flight, waiting: [TimedBurn], ticks: Int) -> Bool {
+  then = followed(flight, waiting, pass.tick - flight.tick)
   flight.tick <= pass.tick <= flight.tick + ticks
     and 0 <= pass.fragment < then.fragments.size
     and not flight.has_sampled(pass.fragment)
@@ -32,43 +50,55 @@ spec fn is_on_the_way(pass: Approach, flight: Flight, ticks: Int) -> Bool {
 }
 
 // The forecast ends at the horizon, or sooner if the probe docks or the mission ends.
-pub fn Forecast.new(flight: Flight) -> Forecast {
+pub fn Forecast.new(flight: Flight, waiting: List<TimedBurn> = []) -> Forecast {
   spec ticks = result.path.size - 1
   claim result.start_tick == flight.tick and 0 <= ticks <= horizon
-  claim every i, point in result.path { identical(point, coasted(flight, i).probe.position) }
-  claim result.will_dock == (coasted(flight, ticks).samples.size > flight.samples.size)
-  claim ticks == horizon or result.will_dock or coasted(flight, ticks).ending() is not none
+  claim every i, point in result.path {
+    identical(point, followed(flight, waiting, i).probe.position)
+  }
+
+  claim result.will_dock == (followed(flight, waiting, ticks).samples.size > flight.samples.size)
+  claim ticks == horizon
+    or result.will_dock
+    or followed(flight, waiting, ticks).ending() is not none
 
   // It never runs on past a docking or the mission's end, where the real probe would stop.
   claim every i in 0..ticks {
-    coasted(flight, i).samples.size == flight.samples.size and coasted(flight, i).ending() is none
+    followed(flight, waiting, i).samples.size == flight.samples.size
+      and followed(flight, waiting, i).ending() is none
   }
 
   // The pass of a docking is the very arrival that earns the next sample, at the path's last tick.
   claim if result.will_dock {
     result.pass is some(pass)
-      and identical(pass, coasted(flight, ticks).samples[flight.samples.size].arrival)
+      and identical(pass, followed(flight, waiting, ticks).samples[flight.samples.size].arrival)
       and pass.tick == flight.tick + ticks
   }
 
   // Any other pass is a moment that the probe really has on the way.
-  claim if not result.will_dock and result.pass is some(pass) { is_on_the_way(pass, flight, ticks) }
+  claim if not result.will_dock and result.pass is some(pass) {
+    is_on_the_way(pass, flight, waiting, ticks)
+  }
 
   // The pass is within both limits just when it's a docking, so its figures bear out the verdict.
   claim result.will_dock == (result.pass is some(pass) and pass.is_near() and pass.is_slow())
 
-  var future = copy flight
+  var future = copy flight, after_burns = flight
   var path: List<Vector> = [flight.probe.position]
   var search = PassSearch {}
   if flight.nearest_unsampled() is some(approach) { search.consider(approach) }
-  while path.size <= horizon
-      and future.samples.size == flight.samples.size
-      and future.ending() is none {
-    invariant 1 <= path.size <= horizon + 1 and identical(future, coasted(flight, path.size - 1))
+  while path.size <= horizon and not ends_hop(flight, future) {
+    invariant 1 <= path.size <= horizon + 1
+      and identical(future, followed(flight, waiting, path.size - 1))
     invariant future.tick == flight.tick + path.size - 1
-    invariant if search.best is some(best) { is_on_the_way(best, flight, path.size - 1) }
+    invariant if search.best is some(best) { is_on_the_way(best, flight, waiting, path.size - 1) }
 
     future.coast()
+    if waiting.any(timed => timed.tick == future.tick) and not ends_hop(flight, future) {
+      future = after_due(future, waiting)
+      after_burns = future
+    }
+
     path.push(future.probe.position)
     if future.nearest_unsampled() is some(approach) { search.consider(approach) }
   }
@@ -79,7 +109,14 @@ pub fn Forecast.new(flight: Flight) -> Forecast {
     path,
     pass: if docking is none { search.best } else { docking },
     will_dock: docking is not none,
+    ends_hop: ends_hop(flight, future),
+    waiting,
+    after_burns,
   }
+}
+
+fn ends_hop(start: Flight, later: Flight) -> Bool {
+  later.samples.size > start.samples.size or later.ending() is not none
 }
 
 // Looks for the best chance to dock. That's the slowest moment in the first ring that the probe

@@ -1,5 +1,6 @@
 import ./comets { Comet }
 import ./flight { Burn }
+import ./pilots { fly }
 import ./words
 
 type Puffs = Int where -30 <= it <= 30
@@ -85,4 +86,30 @@ test "the forecast stops where the battery does" {
   expect Forecast(flight).path.size == 4321
   for _ in 0..8 * 1440 - 100 { flight.coast() }
   expect Forecast(flight).path.size == 101
+}
+
+fn burn(tick: Int, ahead: Int, up: Int = 0) -> TimedBurn { TimedBurn { tick, ahead, up } }
+
+test "the path follows each waiting burn, and the pass is judged just after one" {
+  flight = fly(:seed_pearls, [(0, -4, 0)]).flight.after(Burn { ahead: -7 })
+  weak = Forecast(flight, waiting: [burn(2727, 1)]).pass else panic("no pass")
+  expect weak.tick == 2727 and words.speed(weak.speed()) == "6.0 cm/s"
+
+  // Two burns at one tick both fire.
+  enough = Forecast(flight, waiting: [burn(2727, 1), burn(2727, 2)])
+  expect enough.will_dock and enough.pass?.tick == 2728 and enough.after_burns.fuel == 106
+}
+
+test "a burn is reached up to the horizon, but not at the tick of a docking or the mission's end" {
+  docking = Forecast(launched(-4, 0), waiting: [burn(1287, 0, up: -3)])
+  expect docking.pass?.tick == 1287 and docking.after_burns.fuel == 116
+  expect docking.reaches(1286) and not docking.reaches(1287)
+
+  var flight = Flight(:seed_pearls)
+  far = Forecast(flight, waiting: [burn(4320, 1)])
+  expect far.reaches(4320) and far.after_burns.fuel == 119
+
+  for _ in 0..5 * 1440 { flight.coast() }
+  last = Forecast(flight, waiting: [burn(8 * 1440, 1)])
+  expect last.reaches(8 * 1440 - 1) and not last.reaches(8 * 1440) and last.after_burns.fuel == 120
 }

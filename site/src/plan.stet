@@ -1,5 +1,5 @@
 // A flight plan, and the ways to change it. Nothing here spends fuel.
-import ./flight { Burn }
+import ./flight { Burn, Flight }
 import ./forecast { horizon }
 
 // Earlier and Later move a burn by this many ticks.
@@ -18,6 +18,24 @@ pub fn blank(now: Int) -> Plan { Plan { burns: [empty_burn(now)], selected: 0 } 
 fn empty_burn(tick: Int) -> TimedBurn { TimedBurn { tick, ahead: 0, up: 0 } }
 
 pub fn cost(burns: [TimedBurn]) -> Int { burns.sum(timed => timed.burn().cost()) }
+
+// The flight once each burn that's set for its tick has been fired, one after another.
+pub spec fn with_due_fired(flight: Flight, burns: [TimedBurn]) -> Flight {
+  last = burns.last() else return flight
+  before = with_due_fired(flight, burns[..burns.size - 1])
+  if last.tick == flight.tick { before.after(Burn { ahead: last.ahead, up: last.up }) } else { before }
+}
+
+pub fn after_due(flight: Flight, burns: [TimedBurn]) -> Flight {
+  claim identical(result, with_due_fired(flight, burns))
+
+  var fired = copy flight
+  for timed in burns {
+    if timed.tick == flight.tick { _ = fired.fire(timed.burn()) }
+  }
+
+  fired
+}
 
 pub fn Plan.selected_burn(self) -> TimedBurn? { @burns[try @selected] }
 
