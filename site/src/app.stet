@@ -7,8 +7,9 @@ import ./record { Record }
 import ./session { Session }
 import ./title { Title }
 
-// A session spends fuel only in `nudge` and `resume`, and time only in `tick`. Every handler and
-// task has to reach those by way of a thruster, the button that starts the clock, or the clock.
+// A session spends fuel only in `nudge`, `resume` and `tick`, and time only in `tick`. Every
+// handler and task has to reach those by way of a thruster, the button that starts the clock, or
+// the clock.
 claim never uses Session.nudge except [game.nudge]
 claim never uses Session.resume except [game.toggle_pause, Record.replay]
 claim never uses Session.tick except [game.step, Record.replay]

@@ -14,7 +14,7 @@ pub view ClockPanel() {
     >
       if game.has_plan {
         <Icon name={icons.flame}/>
-        "Fire {words.puffs(game.plan.cost())}"
+        "Fire {words.puffs(game.flight.fuel - game.planned_flight.fuel)}"
       } else if game.is_paused {
         <Icon name={icons.play}/>
         "Coast"

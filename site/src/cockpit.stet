@@ -48,7 +48,7 @@ pub view Cockpit() {
           />
         }
         if game.has_plan {
-          <PlanArrow plan={game.plan} from={viewport.camera.place(game.flight.probe.position)}/>
+          <PlanArrow plan={game.selected_burn} from={viewport.camera.place(game.flight.probe.position)}/>
         }
       </Sky>
       if game.is_paused { <p class="stopped">"Clock stopped · planning is free"</p> }

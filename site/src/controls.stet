@@ -91,7 +91,9 @@ pub view Pad() {
       >
         <Icon name={icon(thruster)}/>
         {thruster.label}
-        if thruster.share_of(game.plan) > 0 { <b class="count">{thruster.share_of(game.plan)}</b> }
+        if thruster.share_of(game.selected_burn) > 0 {
+          <b class="count">{thruster.share_of(game.selected_burn)}</b>
+        }
       </button>
     }
   </div>

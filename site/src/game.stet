@@ -9,6 +9,7 @@ import ./forecast { Forecast }
 import ./keeping
 import ./mission { Mission }
 import ./pace
+import ./plan
 import ./record { record_of }
 import ./session { Session }
 import ./sound
@@ -31,12 +32,15 @@ pub live mission = @session.mission
 pub live plan = @session.plan
 pub live is_paused = @session.is_paused
 pub live flight = @mission.flight
-pub live has_plan = @plan.cost() > 0
+pub live has_plan = plan.cost(@plan.burns) > 0
+pub live selected_burn = @plan.selected_burn()?.burn() else Burn {}
 pub live can_retry = @flight != @session.checkpoint.flight
 
-// The flight as it will be once the plan is fired. With no plan, that's the flight as it is.
-pub live planned_flight = @flight.after(@plan)
-pub live forecast = Forecast(@planned_flight)
+// These two are what starting the clock would give, so the forecast doesn't change when it does.
+pub live planned_flight = @session.planned_flight()
+live waiting = @session.waiting()
+
+pub live forecast = Forecast(@planned_flight, waiting: @waiting)
 pub live target = @forecast.pass.map(pass => @flight.approach(pass.fragment))
 live has_just_fired = not @is_paused and @mission.has_just_fired()
 pub live advice = advise(@planned_flight, @forecast, has_just_fired: @has_just_fired)
@@ -103,16 +107,19 @@ fn enter_score() {
 }
 
 fn step() {
-  samples = @flight.samples.size
+  (samples, fuel) = (@flight.samples.size, @flight.fuel)
   if @session.tick() { sound.chime(samples) }
-  if @is_paused { keep() }
+  has_fired = @flight.fuel < fuel
+  if has_fired { sound.puff() }
+  if @is_paused or has_fired { keep() }
   if @phase == :ended { enter_score() }
 }
 
 task pass_time {
   run while not @is_paused
 
-  claim never uses Mission.fire except [kept_session]
+  // The clock fires only what a tick finds in the plan.
+  claim never uses Mission.fire except [kept_session, Session.tick]
 
   var last_frame = await Window.next_frame(), spare_ms = 0.0
   loop {

@@ -39,6 +39,11 @@ pub fn after_due(flight: Flight, burns: [TimedBurn]) -> Flight {
 
 pub fn Plan.selected_burn(self) -> TimedBurn? { @burns[try @selected] }
 
+// The burns that are left to wait once the clock starts.
+pub fn Plan.waiting(self, now: Int) -> List<TimedBurn> {
+  @burns.filter(timed => timed.tick > now and timed.burn() != Burn {})
+}
+
 // Selects a burn for now, adding an empty one if there's none.
 pub fn Plan.select_now(edit self, now: Int) {
   if @burns.first()?.tick != now { @burns.insert(0, empty_burn(now)) }

@@ -64,7 +64,7 @@ pub fn record_of(session: Session) -> Record? {
 // Returns none unless this is the record of a mission that's under way.
 pub fn Record.replay(self) -> Session? {
   claim if result is some(session) {
-    record_of(session) == self and session.is_paused and session.plan == Burn {}
+    record_of(session) == self and session.is_paused and session.plan == plan.blank(@tick)
   }
 
   var session = Session()

@@ -1,8 +1,10 @@
 // A player's visit: the mission, its clock, the plan and the place that a retry goes back to. The
 // page keeps one of these, so the claims here hold whichever control is used, and whenever.
 import ./comets { Comet }
-import ./flight { Burn, one_tick_later }
+import ./flight { Burn, Flight, one_tick_later }
+import ./forecast { followed }
 import ./mission { Mission }
+import ./plan { Plan, TimedBurn, after_due, blank, with_due_fired }
 import ./record { burns_of, flown }
 
 pub type Phase = choosing | flying | ended
@@ -12,17 +14,29 @@ pub type Session {
   pub readonly mission: Mission,
   // The mission as it stood at the latest docking that didn't end it, or at the launch.
   pub readonly checkpoint: Mission,
-  // While the clock is stopped, the thrusters only add to this, which is free until it's fired.
-  pub readonly plan: Burn,
+  // While the clock is stopped, the thrusters only change this. A burn is free until it's fired.
+  pub readonly plan: Plan,
   pub readonly is_paused: Bool,
 }
-  // The tank can always pay for the plan, and there's only a plan while the clock is stopped.
-  claim puffs(@plan) <= @mission.flight.fuel and (@is_paused or puffs(@plan) == 0)
+  // The tank can always pay for the plan.
+  claim @plan.burns.sum(timed => puffs(timed.burn())) <= @mission.flight.fuel
+  // The burns are in time order, from now to three orbits ahead.
+  claim every timed in @plan.burns { 0 <= timed.tick - @mission.flight.tick <= 3 * 1440 }
+  claim every later in 0..@plan.burns.size {
+    every earlier in 0..later { @plan.burns[earlier].tick <= @plan.burns[later].tick }
+  }
+  // While the clock runs, no burn is overdue or empty.
+  claim @is_paused or every timed in @plan.burns {
+    timed.tick > @mission.flight.tick and puffs(timed.burn()) > 0
+  }
+  // One burn is selected, just when the clock is stopped in the cockpit.
+  claim (@plan.selected is not none) == (@is_paused and @phase == :flying)
+  claim if @plan.selected is some(at) { 0 <= at < @plan.burns.size }
   // Nothing is flown past its ending, and off the cockpit the clock is stopped with no plan.
   claim if @phase == :flying {
     @mission.flight.ending() is none
   } else {
-    @is_paused and puffs(@plan) == 0
+    @is_paused and @plan.burns.is_empty()
   }
   // A retry can be flown, and costs no fuel, time or sample, unless that sample ended the mission.
   claim @checkpoint.flight.ending() is none and @checkpoint.flight.comet == @mission.flight.comet
@@ -41,7 +55,7 @@ pub type Session {
     flown(@checkpoint.flight.comet, burns_of(@checkpoint), @checkpoint.flight.tick),
   )
   // Only firing lowers the fuel. A launch begins another mission, with a full tank.
-  claim every method except [nudge, resume, launch] {
+  claim every method except [nudge, resume, tick, launch] {
     @mission.flight.fuel >= old @mission.flight.fuel
   }
   // A mission changes only by a burn, a tick, a retry or a launch.
@@ -61,45 +75,55 @@ pub type Session {
 
 spec fn puffs(burn: Burn) -> Int { burn.ahead.abs() + burn.up.abs() }
 
+spec fn is_blank(plan: Plan, now: Int) -> Bool {
+  plan.burns == [TimedBurn { tick: now, ahead: 0, up: 0 }]
+}
+
 pub fn Session.new() -> Session {
   claim result.phase == :choosing
 
   mission = Mission(:seed_pearls)
-  Session { phase: :choosing, checkpoint: mission, mission, plan: Burn {}, is_paused: true }
+  Session { phase: :choosing, checkpoint: mission, mission, plan: Plan {}, is_paused: true }
 }
 
 pub fn Session.launch(edit self, comet: Comet) {
   claim identical(@mission, Mission(comet)) and identical(@checkpoint, @mission)
-  claim @phase == :flying and @is_paused and @plan == Burn {}
+  claim @phase == :flying and @is_paused and is_blank(@plan, 0)
 
   @checkpoint = Mission(comet)
   @mission = @checkpoint
-  (@phase, @plan, @is_paused) = (:flying, Burn {}, true)
+  (@phase, @plan, @is_paused) = (:flying, blank(0), true)
 }
 
 pub fn Session.retry_hop(edit self) {
   claim identical(@mission, old @checkpoint)
-  claim @phase == :flying and @is_paused and @plan == Burn {}
+  claim @phase == :flying and @is_paused and is_blank(@plan, @mission.flight.tick)
 
   @mission = @checkpoint
-  (@phase, @plan, @is_paused) = (:flying, Burn {}, true)
+  (@phase, @plan, @is_paused) = (:flying, blank(@mission.flight.tick), true)
 }
 
 pub fn Session.end_mission(edit self) {
   claim @phase == :ended
 
-  (@phase, @plan, @is_paused) = (:ended, Burn {}, true)
+  (@phase, @plan, @is_paused) = (:ended, Plan {}, true)
 }
 
 pub fn Session.choose_comet(edit self) {
   claim @phase == :choosing
 
-  (@phase, @plan, @is_paused) = (:choosing, Burn {}, true)
+  (@phase, @plan, @is_paused) = (:choosing, Plan {}, true)
 }
+
+// The flight as it will be once the burns for now are fired.
+pub fn Session.planned_flight(self) -> Flight { after_due(@mission.flight, @plan.burns) }
+
+pub fn Session.waiting(self) -> List<TimedBurn> { @plan.waiting(@mission.flight.tick) }
 
 // Fires a burn at once if the clock is running, or else plans it. Returns whether it fired.
 pub fn Session.nudge(edit self, burn: Burn) -> Bool {
-  claim result == (not old @is_paused and 0 < puffs(burn) <= old @mission.flight.fuel)
+  spec set_aside = old @plan.burns.sum(timed => puffs(timed.burn()))
+  claim result == (not old @is_paused and 0 < puffs(burn) <= old @mission.flight.fuel - set_aside)
   claim if result {
     identical(@mission.flight, (old @mission.flight).after(burn))
   } else {
@@ -108,73 +132,117 @@ pub fn Session.nudge(edit self, burn: Burn) -> Bool {
 
   claim @phase == old @phase and @is_paused == old @is_paused
 
-  // A burn that's planned is added once, just as it's given.
-  spec ahead = old @plan.ahead + burn.ahead
-  spec up = old @plan.up + burn.up
-  claim if @is_paused and @phase == :flying and ahead.abs() + up.abs() <= @mission.flight.fuel {
-    @plan.ahead == ahead and @plan.up == up
-  } else {
-    @plan == old @plan
+  // A burn that's planned is added once, just as it's given. One that's fired leaves the plan
+  // alone.
+  claim @plan == with_puffs(old @plan, burn, old @mission.flight.fuel)
+
+  if @is_paused {
+    @add_to_plan(burn)
+    return false
   }
 
-  if not @is_paused { return @mission.fire(burn) }
-  @add_to_plan(burn)
-  false
+  burn.cost() <= @mission.flight.fuel - plan.cost(@plan.burns) and @mission.fire(burn)
 }
 
-// Stops the clock, and adds to the plan if the tank could pay for all of it.
+// Stops the clock, and adds to the selected burn if the tank could pay for the whole plan.
 pub fn Session.add_to_plan(edit self, burn: Burn) {
-  spec ahead = old @plan.ahead + burn.ahead
-  spec up = old @plan.up + burn.up
-  claim if @phase == :flying and ahead.abs() + up.abs() <= @mission.flight.fuel {
-    @plan.ahead == ahead and @plan.up == up
-  } else {
-    @plan == old @plan
-  }
-
+  claim @plan == with_puffs(stopped(old self).plan, burn, @mission.flight.fuel)
   claim @phase == old @phase and @is_paused
 
-  @is_paused = true
-  larger = @plan.plus(burn)
-  if @phase == :flying and larger.cost() <= @mission.flight.fuel { @plan = larger }
+  @pause()
+  @plan.add_puffs(burn, @mission.flight.fuel)
 }
 
+// The plan with these puffs in its selected burn, or as it was if the tank couldn't pay for it
+// then.
+spec fn with_puffs(plan: Plan, burn: Burn, fuel: Int) -> Plan {
+  at = plan.selected else return plan
+  chosen = plan.burns.get(at) else return plan
+  (ahead, up) = (chosen.ahead + burn.ahead, chosen.up + burn.up)
+  others = plan.burns.sum(timed => puffs(timed.burn())) - puffs(chosen.burn())
+  if others + ahead.abs() + up.abs() > fuel { return plan }
+  Plan {
+    ..plan,
+    burns: plan.burns[..at] + [TimedBurn { ..chosen, ahead, up }] + plan.burns[at + 1..],
+  }
+}
+
+pub fn Session.shift_burn(edit self, ticks: Int) { @plan.shift(ticks, @mission.flight.tick) }
+
+pub fn Session.remove_burn(edit self) { @plan.remove_burn(@mission.flight.tick) }
+
+// Stops the clock, and adds an empty burn. `pass` is the tick of the marked pass.
+pub fn Session.add_burn(edit self, pass: Int?) {
+  @pause()
+  if @phase == :flying { @plan.add_burn(pass, @mission.flight.tick) }
+}
+
+// Stops the clock, and selects the burn that's at this place in the plan.
+pub fn Session.select_burn(edit self, at: Int) {
+  listed = @plan.burns.size
+  @pause()
+
+  // Stopping the clock may have put a burn for now in front of it.
+  if 0 <= at < listed { @plan.selected = at + @plan.burns.size - listed }
+}
+
+// A clock that's running runs on.
 pub fn Session.clear_plan(edit self) {
-  claim identical(self, Session { ..old self, plan: Burn {} })
+  claim identical(self, Session { ..old self, plan: @plan })
+  claim @plan.burns.is_empty() or is_blank(@plan, @mission.flight.tick)
 
-  @plan = Burn {}
+  @plan = if @plan.selected is none { Plan {} } else { blank(@mission.flight.tick) }
 }
 
+// A clock that's stopped already keeps its selection.
 pub fn Session.pause(edit self) {
-  claim identical(self, Session { ..old self, is_paused: true })
+  claim identical(self, Session { ..old self, is_paused: true, plan: @plan })
+  claim if old @is_paused {
+    @plan == old @plan
+  } else {
+    empty = TimedBurn { tick: @mission.flight.tick, ahead: 0, up: 0 }
+    @plan.burns == [empty] + old @plan.burns and @plan.selected == 0
+  }
 
+  if @is_paused { return }
   @is_paused = true
+  @plan.select_now(@mission.flight.tick)
 }
 
-// Fires the plan and starts the clock. Returns whether there was anything to fire.
+pub fn stopped(take session: Session) -> Session {
+  session.pause()
+  session
+}
+
+// Fires the burns for now, drops the empty ones and starts the clock. Returns whether any fired.
 pub fn Session.resume(edit self) -> Bool {
-  claim result == (puffs(old @plan) > 0)
-  claim identical(@mission.flight, (old @mission.flight).after(old @plan))
-  claim @phase == old @phase and @is_paused == (@phase != :flying) and @plan == Burn {}
+  claim result == (@mission.flight.fuel < old @mission.flight.fuel)
+  claim identical(@mission.flight, with_due_fired(old @mission.flight, old @plan.burns))
+  claim @plan.burns == (old self).waiting()
+  claim @phase == old @phase and @is_paused == (@phase != :flying)
 
   if @phase != :flying { return false }
-  has_fired = @mission.fire(@plan)
-  (@plan, @is_paused) = (Burn {}, false)
-  has_fired
+  fuel = @mission.flight.fuel
+  fire_due(edit @mission, edit @plan)
+  @is_paused = false
+  @mission.flight.fuel < fuel
 }
 
-// Passes one tick if the clock is running, and stops it if that ends the hop. Returns whether the
-// probe docked.
+// Passes one tick if the clock is running. If that ends the hop, it stops the clock and drops the
+// plan, and otherwise it fires the burns that have come due. Returns whether the probe docked.
 pub fn Session.tick(edit self) -> Bool {
   claim result == (@mission.flight.samples.size > old @mission.flight.samples.size)
   claim if old @is_paused {
     identical(self, old self)
   } else {
     has_ended = @mission.flight.ending() is not none
-    identical(@mission.flight, one_tick_later(old @mission.flight))
+    identical(@mission.flight, followed(old @mission.flight, old @plan.burns, 1))
       and @phase == (if has_ended { :ended } else { :flying })
       and @is_paused == (has_ended or result)
   }
+
+  claim if result and @phase == :flying { is_blank(@plan, @mission.flight.tick) }
+  claim if not @is_paused { @plan.burns == (old @plan).waiting(@mission.flight.tick) }
 
   if @is_paused { return false }
   samples = @mission.flight.samples.size
@@ -182,11 +250,23 @@ pub fn Session.tick(edit self) -> Bool {
   has_docked = @mission.flight.samples.size > samples
 
   if @mission.flight.ending() is not none {
-    (@phase, @is_paused) = (:ended, true)
+    (@phase, @plan, @is_paused) = (:ended, Plan {}, true)
   } else if has_docked {
     @checkpoint = @mission
-    @is_paused = true
+    (@plan, @is_paused) = (blank(@mission.flight.tick), true)
+  } else {
+    fire_due(edit @mission, edit @plan)
   }
 
   has_docked
+}
+
+// Fires each burn that's set for this tick, and leaves in the plan just those that wait.
+fn fire_due(edit mission: Mission, edit plan: Plan) {
+  now = mission.flight.tick
+  for timed in plan.burns {
+    if timed.tick == now { _ = mission.fire(timed.burn()) }
+  }
+
+  plan = Plan { burns: plan.waiting(now) }
 }

@@ -1,13 +1,21 @@
 import json
-import ./flight { Flight }
+import ./forecast { Forecast }
+import ./pilots { fly }
 import ./record { Record, record_of }
 
 type Puffs = Int where -12 <= it <= 12
 type Ticks = Int where 1 <= it <= 1500
 
+type Presses = Int where -70 <= it <= 70
+type Place = Int where -1 <= it <= 4
+
 type Step =
   | nudge(Puffs, Puffs)
   | drag(Puffs, Puffs)
+  | later(Presses)
+  | add(pass_in: Ticks?)
+  | select(Place)
+  | remove
   | clear
   | pause
   | resume
@@ -17,35 +25,107 @@ type Step =
   | choose
   | launch(Comet)
 
+data Entry { tick: Int, burn: Burn = Burn {}, is_selected: Bool = false }
+
 // A plain version of a session, written from the README. `docked` is where a retry goes.
 data Model {
   flight: Flight,
   docked: Flight,
-  plan: Burn = Burn {},
+  plan: List<Entry> = [],
   phase: Phase = :flying,
   is_running: Bool = false,
 }
 
-fn at_rest(flight: Flight) -> Model { Model { flight, docked: flight } }
+fn at_rest(flight: Flight) -> Model {
+  Model { flight, docked: flight, plan: [Entry { tick: flight.tick, is_selected: true }] }
+}
+
+fn Model.can_pay(self) -> Bool {
+  @plan.sum(entry => entry.burn.ahead.abs() + entry.burn.up.abs()) <= @flight.fuel
+}
+
+fn Model.select(edit self, at: Int) {
+  for i in 0..@plan.size { @plan[i].is_selected = i == at }
+}
+
+fn Model.select_now(edit self) {
+  if not @plan.any(entry => entry.tick == @flight.tick) {
+    @plan.insert(0, Entry { tick: @flight.tick })
+  }
+
+  @select(0)
+}
+
+fn Model.stop(edit self) {
+  if @is_running { @select_now() }
+  @is_running = false
+}
+
+fn Model.fire_due(edit self) {
+  for entry in @plan.filter(entry => entry.tick == @flight.tick) { expect @flight.fire(entry.burn) }
+  now = @flight.tick
+  @plan.retain(entry => entry.tick != now and entry.burn != Burn {})
+}
 
 fn Model.follow(edit self, step: Step) {
+  (now, limit) = (@flight.tick, @flight.tick + 4320)
   match step {
     :launch(comet) => self = at_rest(Flight(comet))
     :retry => self = at_rest(@docked)
     :end => self = Model { flight: @flight, docked: @docked, phase: :ended }
     :choose => self = Model { flight: @flight, docked: @docked, phase: :choosing }
     _ if @phase != :flying => {}
-    :nudge(ahead, up) if @is_running => _ = @flight.fire(Burn { ahead, up })
-    :nudge(ahead, up) | :drag(ahead, up) => {
-      @is_running = false
-      larger = Burn { ahead: @plan.ahead + ahead, up: @plan.up + up }
-      if larger.ahead.abs() + larger.up.abs() <= @flight.fuel { @plan = larger }
+    :nudge(ahead, up) if @is_running => {
+      var tried = copy self
+      if tried.flight.fire(Burn { ahead, up }) and tried.can_pay() { self = tried }
     }
-    :clear => @plan = Burn {}
-    :pause => @is_running = false
+    :nudge(ahead, up) | :drag(ahead, up) => {
+      @stop()
+      var tried = copy self
+      for edit entry in tried.plan {
+        if entry.is_selected {
+          entry.burn = Burn { ahead: entry.burn.ahead + ahead, up: entry.burn.up + up }
+        }
+      }
+
+      if tried.can_pay() { self = tried }
+    }
+    :later(presses) => for _ in 0..presses.abs() {
+      chosen = @plan.first_where(entry => entry.is_selected) else return
+      tick = if presses > 0 { min(chosen.tick + 72, limit) } else { max(chosen.tick - 72, now) }
+      if tick == chosen.tick { return }
+      @plan = (@plan.filter(entry => not entry.is_selected) + [Entry { ..chosen, tick }]).sorted_by(
+        entry => entry.tick
+      )
+    }
+    :add(pass_in) => {
+      @stop()
+      var tick = min((@plan.map(entry => entry.tick).max() else now) + 72, limit)
+      if pass_in is some(ticks) and @plan.all(entry => entry.tick < now + ticks) {
+        tick = now + ticks
+      }
+
+      @plan.push(Entry { tick })
+      @select(@plan.size - 1)
+    }
+    :select(at) => {
+      if 0 <= at < @plan.size {
+        if @is_running { @plan.insert(0, Entry { tick: now }) }
+        @select(if @is_running { at + 1 } else { at })
+        @is_running = false
+      }
+
+      @stop()
+    }
+    :remove | :clear => {
+      @plan.retain(entry => step == :remove and not entry.is_selected)
+      if not @is_running { @select_now() }
+    }
+    :pause => @stop()
     :resume => {
-      expect @flight.fire(@plan)
-      (@plan, @is_running) = (Burn {}, true)
+      @select(-1)
+      @fire_due()
+      @is_running = true
     }
     :wait(ticks) => for _ in 0..ticks {
       if not @is_running { return }
@@ -54,15 +134,31 @@ fn Model.follow(edit self, step: Step) {
         @follow(:end)
       } else if @flight.samples.size > @docked.samples.size {
         self = at_rest(@flight)
+      } else {
+        @fire_due()
       }
     }
   }
+}
+
+fn entries(plan: Plan) -> List<Entry> {
+  List.filled_by(plan.burns.size, i => Entry {
+    tick: plan.burns[i].tick,
+    burn: plan.burns[i].burn(),
+    is_selected: plan.selected == i,
+  })
 }
 
 fn follow(edit session: Session, step: Step) {
   match step {
     :nudge(ahead, up) => _ = session.nudge(Burn { ahead, up })
     :drag(ahead, up) => session.add_to_plan(Burn { ahead, up })
+    :later(presses) => for _ in 0..presses.abs() {
+      session.shift_burn(if presses > 0 { plan.step } else { -plan.step })
+    }
+    :add(pass_in) => session.add_burn(pass_in.map(ticks => session.mission.flight.tick + ticks))
+    :select(at) => session.select_burn(at)
+    :remove => session.remove_burn()
     :clear => session.clear_plan()
     :pause => session.pause()
     :resume => _ = session.resume()
@@ -74,11 +170,32 @@ fn follow(edit session: Session, step: Step) {
   }
 }
 
+fn after(steps: [Step]) -> Session {
+  var session = Session()
+  for step in steps { follow(edit session, step) }
+  session
+}
+
 // Random burns seldom dock, so a test begins with some of these, which visit A, B and C.
 const whole_mission: List<Step> = [
-  :launch(:seed_pearls), :nudge(-4, 0), :resume, :wait(1500),
-  :nudge(-7, 0), :resume, :wait(1440), :nudge(7, 0), :wait(1),
-  :nudge(-5, 0), :resume, :wait(1400), :wait(100),
+  :launch(:seed_pearls),
+  :nudge(-4, 0),
+  :add(pass_in: 1287),
+  :nudge(0, -3),
+  :resume,
+  :wait(1500),
+  :nudge(-7, 0),
+  :add(pass_in: 1440),
+  :nudge(3, 0),
+  :resume,
+  :wait(1400),
+  :wait(40),
+  :nudge(4, 0),
+  :wait(1),
+  :nudge(-5, 0),
+  :resume,
+  :wait(1400),
+  :wait(100),
 ]
 
 test "a session agrees with a plain model, from any point of a mission" (
@@ -90,14 +207,13 @@ test "a session agrees with a plain model, from any point of a mission" (
     follow(edit session, step)
     model.follow(step)
     expect session.mission.flight == model.flight and session.checkpoint.flight == model.docked
-    expect session.plan == model.plan and session.phase == model.phase
+    expect entries(session.plan) == model.plan and session.phase == model.phase
     expect session.is_paused != model.is_running
   }
 }
 
 test "a retry of a complete mission goes back to before its last hop" {
-  var session = Session()
-  for step in whole_mission { follow(edit session, step) }
+  var session = after(whole_mission)
   expect session.phase == :ended and session.mission.flight.ending() == :complete
 
   session.retry_hop()
@@ -113,6 +229,87 @@ test "a session that's taken up from its text is the same, with the clock stoppe
     follow(edit session, step)
     text = json.encode(record_of(session) else continue)
     expect json.decode<Record>(text).replay()
-      == Session { ..session, plan: Burn {}, is_paused: true }
+      == Session { ..session, plan: blank(session.mission.flight.tick), is_paused: true }
   }
+}
+
+fn forecast_of(session: Session) -> Forecast {
+  Forecast(session.planned_flight(), waiting: session.waiting())
+}
+
+// Starts the clock, and lets it run to this tick or the end of the hop.
+fn run_to(edit session: Session, tick: Int) -> Flight {
+  _ = session.resume()
+  while not session.is_paused and session.mission.flight.tick < tick { _ = session.tick() }
+  session.mission.flight
+}
+
+type Draft = List<(Puffs, Puffs, Presses)> where it.size <= 5
+
+test "a plan that's left alone is flown as it was forecast, however often the clock stops" (
+  lead: u8,
+  draft: Draft,
+  stops_every: Ticks,
+) {
+  var session = after(whole_mission[..=Int(lead) % (whole_mission.size - 1)])
+  for (ahead, up, presses) in draft {
+    for step in [Step.add(pass_in: none), :nudge(ahead, up), :later(presses)] {
+      follow(edit session, step)
+    }
+  }
+
+  (forecast, start) = (forecast_of(session), session.mission)
+  reached =
+    session.plan.burns.filter(timed => forecast.reaches(timed.tick) and timed.burn() != Burn {})
+  for ticks, point in forecast.path {
+    expect run_to(edit session, forecast.start_tick + ticks).probe.position == point
+    if ticks % stops_every == 0 { session.pause() }
+  }
+
+  expect burns_of(session.mission) == burns_of(start) + reached
+  docking = session.mission.flight.samples.get(start.flight.samples.size)?.arrival
+  expect docking == if forecast.will_dock { forecast.pass } else { none }
+}
+
+test "a later burn's fuel goes at its tick, and the mission is the one that firing by hand gives" {
+  var session = after([:launch(:loose_strand), :nudge(-4, 0), :later(7)])
+  expect run_to(edit session, 503).fuel == 280
+  expect not session.tick() and session.mission.flight.fuel == 276 and not session.is_paused
+  expect run_to(edit session, 3000).tick == 2082
+  expect session.mission == fly(:loose_strand, [(504, -4, 0)])
+}
+
+test "a docking drops a burn for that very tick, and one that's a step earlier fires" {
+  (presses, tick, fuel) = each((0, 1287, 116), (-1, 1216, 113))
+  var session = after([
+    :launch(:seed_pearls),
+    :nudge(-4, 0),
+    :add(pass_in: 1287),
+    :nudge(0, -3),
+    :later(presses),
+  ])
+  flight = run_to(edit session, 3000)
+  expect flight.docked_at() == 0 and flight.tick == tick and flight.fuel == fuel
+  expect session.plan == blank(tick)
+}
+
+test "a puff by hand can't take the fuel that a waiting burn needs" {
+  var session = after([:launch(:seed_pearls)])
+  session.add_to_plan(Burn { up: 118 })
+  for step in [Step.later(10), :resume] { follow(edit session, step) }
+  expect [1, 2, 3].map(_ => session.nudge(Burn { ahead: -1 })) == [true, true, false]
+  expect run_to(edit session, 719).fuel == 118 and run_to(edit session, 720).fuel == 0
+}
+
+test "one timed burn for each hop flies Loose Strand for gold" {
+  var session = after([:launch(:loose_strand)])
+  for (puffs, presses, tick) in [
+    (6, 3, 1418), (7, 16, 3552), (8, 19, 5899), (4, 2, 7680), (7, 13, 9683), (8, 16, 11_851),
+    (7, 0, 12_803),
+  ] {
+    for step in [Step.nudge(-puffs, 0), :later(presses)] { follow(edit session, step) }
+    expect forecast_of(session).will_dock and run_to(edit session, 20_000).tick == tick
+  }
+
+  expect session.mission.flight.ending() == :complete and session.mission.flight.fuel == 233
 }
