@@ -64,7 +64,10 @@ pub fn add_to_plan(burn: Burn) {
   keep()
 }
 
-pub fn clear_plan() { @session.clear_plan() }
+pub fn clear_plan() {
+  @session.clear_plan()
+  keep()
+}
 
 pub fn pause() {
   @session.pause()

@@ -16,12 +16,15 @@ fn cockpit(tab: BrowserTab) -> List<Text> {
   ]
 }
 
-test "a reload keeps the mission and the place for a retry, and drops the plan" {
+test "a reload keeps the mission, the place for a retry and a plan for now" {
   set_time_limit(120s)
   tab = begin()
   tab.press("f")
   fly_hop(tab, 4)
   tap_key(tab, "left", 7)
+  tab.reload()
+  expect tab.is_visible("Fire 7 puffs") and text_of(tab, ".thruster-back .count") == "7"
+  tab.click("Clear")
   tab.reload()
   expect text_of(tab, ".collected") == "A"
   expect fuel(tab) == "116 puffs" and battery(tab) == "7.11 orbits"
@@ -143,9 +146,21 @@ fn open_with(text: Str) -> BrowserTab {
   tab
 }
 
-test "a mission that's written as this page writes them today still opens" {
+test "a mission that was kept before there were plans still opens, and isn't written again" {
   tab = open_with(kept_text)
-  expect fuel(tab) == "109 puffs" and battery(tab) == "6.96 orbits"
+  expect fuel(tab) == "109 puffs" and battery(tab) == "6.96 orbits" and tab.is_visible("Coast")
+  tab.hide()
+  expect tab.stored(:unsent, key) == kept_text
+}
+
+const planned_text = kept_text.replace(
+  `"samples"`,
+  `"plan":{"burns":[{"tick":1500,"ahead":0,"up":2},{"tick":2840,"ahead":3,"up":0}],"selected":1},"samples"`,
+)
+
+test "a plan that's written as this page writes them today still opens" {
+  tab = open_with(planned_text)
+  expect tab.is_visible("Fire 2 puffs") and text_of(tab, ".thruster-forward .count") == "3"
 }
 
 test "what a crash took is taken up when it comes back, unless the player has gone on" {
@@ -172,6 +187,9 @@ test "a spoiled mission is ignored, the bests still show, and a new one is kept"
       kept_text.replace("1500", "9223372036854775807"),
       kept_text.replace("-7", "-9223372036854775808"),
       kept_text.replace("-7", "1e999"),
+      planned_text.replace(`1500,"ahead"`, `1499,"ahead"`),
+      planned_text.replace("2840", "5821"),
+      planned_text.replace(`"ahead":3`, `"ahead":108`),
       "[".repeat(100_000),
       "null",
       "",

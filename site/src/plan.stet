@@ -44,6 +44,21 @@ pub fn Plan.waiting(self, now: Int) -> List<TimedBurn> {
   @burns.filter(timed => timed.tick > now and timed.burn() != Burn {})
 }
 
+// Whether this could be the plan of that flight, with its clock stopped.
+pub fn Plan.suits(self, flight: Flight) -> Bool {
+  at = @selected else return false
+  var earliest = flight.tick, spare = flight.fuel
+  for timed in @burns {
+    if not (earliest <= timed.tick <= flight.tick + horizon) { return false }
+
+    // Puffs that are far beyond the tank couldn't even be added up.
+    if not (-spare <= timed.ahead <= spare and -spare <= timed.up <= spare) { return false }
+    (earliest, spare) = (timed.tick, spare - timed.burn().cost())
+  }
+
+  spare >= 0 and 0 <= at < @burns.size
+}
+
 // Selects a burn for now, adding an empty one if there's none.
 pub fn Plan.select_now(edit self, now: Int) {
   if @burns.first()?.tick != now { @burns.insert(0, empty_burn(now)) }

@@ -4,12 +4,22 @@ import json { Json }
 import ./comets { Comet }
 import ./flight { Burn }
 import ./mission { Mission }
-import ./plan { TimedBurn }
-import ./session { Session }
+import ./plan { Plan, TimedBurn, blank }
+import ./session { Session, stopped }
 
-// The comet, the burns and the tick settle everything. The fuel and the sampled fragments are there
+// The comet, the burns and the tick settle the flight. The fuel and the sampled fragments are there
 // to check the flight by, so a record that's damaged is refused and doesn't become another mission.
-pub data Record { comet: Comet, burns: List<TimedBurn>, tick: Int, fuel: Int, samples: List<Int> }
+pub data Record {
+  comet: Comet,
+  burns: List<TimedBurn>,
+  tick: Int,
+  fuel: Int,
+  samples: List<Int>,
+  // The plan as a stop of the clock leaves it. It's none if it's blank, as in an older page's
+  // record.
+  plan: Plan? = none,
+}
+
 pub Record is Json
 
 pub fn burns_of(mission: Mission) -> List<TimedBurn> {
@@ -52,20 +62,22 @@ pub fn record_of(session: Session) -> Record? {
 
   if session.phase != :flying { return none }
   flight = session.mission.flight
+  var stopped_plan = session.plan
+  if not session.is_paused { stopped_plan.select_now(flight.tick) }
+
   Record {
     comet: flight.comet,
     burns: burns_of(session.mission),
     tick: flight.tick,
     fuel: flight.fuel,
     samples: flight.samples.map(sample => sample.arrival.fragment),
+    plan: if stopped_plan == blank(flight.tick) { none } else { stopped_plan },
   }
 }
 
 // Returns none unless this is the record of a mission that's under way.
 pub fn Record.replay(self) -> Session? {
-  claim if result is some(session) {
-    record_of(session) == self and session.is_paused and session.plan == plan.blank(@tick)
-  }
+  claim if result is some(session) { record_of(session) == self and session.is_paused }
 
   var session = Session()
   session.launch(@comet)
@@ -79,15 +91,13 @@ pub fn Record.replay(self) -> Session? {
   }
 
   if not coast_to(edit session, @tick) { return none }
-  session.pause()
+  session.restore_plan(@plan else blank(@tick))
   if record_of(session) == self { session } else { none }
 }
 
-// Taking up a mission changes nothing, except that it stops the clock and drops the plan.
+// Taking up a mission changes nothing, except that it stops the clock.
 pub proof fn a_replay_is_the_same_session(session: Session) {
-  claim if record_of(session)?.replay() is some(again) {
-    identical(again.mission, session.mission) and identical(again.checkpoint, session.checkpoint)
-  }
+  claim if record_of(session)?.replay() is some(again) { identical(again, stopped(session)) }
 }
 
 // Returns whether the mission gets to that tick.

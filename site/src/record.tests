@@ -40,6 +40,32 @@ test "a record that no mission under way could have is refused" {
   expect spoiled.replay() is none
 }
 
+fn planning(burns: List<TimedBurn>, selected: Int? = 0) -> Record {
+  Record { ..second_hop, plan: Plan { burns, selected } }
+}
+
+test "a plan may take the whole tank, from now to three orbits ahead" {
+  record = planning([burn(1500, -9, 0), burn(1500, 0, 0), burn(1500 + 4320, 60, -40)], selected: 2)
+  expect record.replay()?.plan == record.plan
+}
+
+test "a record whose plan breaks a rule is refused" {
+  spoiled = each(
+    planning([burn(1499, 1, 0)]),
+    planning([burn(1500 + 4321, 1, 0)]),
+    planning([burn(Int.max_value(), 1, 0)]),
+    planning([burn(1700, 1, 0), burn(1600, 1, 0)]),
+    planning([burn(1600, 55, -55)]),
+    planning([burn(1600, 55, 0), burn(1700, -55, 0)]),
+    planning([burn(1600, 55, -55), burn(1700, 0, 0)]),
+    planning([burn(1600, Int.min_value(), 0)]),
+    planning([burn(1600, 1, Int.max_value())]),
+    planning([burn(1600, 1, 0)], selected: each(some(-1), some(1), none)),
+    planning([]),
+  )
+  expect spoiled.replay() is none
+}
+
 test "no record makes a replay panic or run for ever" (record: Record) {
   expect record.replay() is none or 0 <= record.fuel <= record.comet.fuel
 }

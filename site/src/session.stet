@@ -186,6 +186,12 @@ pub fn Session.select_burn(edit self, at: Int) {
   if 0 <= at < listed { @plan.selected = at + @plan.burns.size - listed }
 }
 
+// Stops the clock and takes up a plan that was kept, unless that one breaks a rule.
+pub fn Session.restore_plan(edit self, kept: Plan) {
+  @pause()
+  if @phase == :flying and kept.suits(@mission.flight) { @plan = kept }
+}
+
 // A clock that's running runs on.
 pub fn Session.clear_plan(edit self) {
   claim identical(self, Session { ..old self, plan: @plan })

@@ -220,7 +220,7 @@ test "a retry of a complete mission goes back to before its last hop" {
   expect session.mission.flight.docked_at() == 1 and session.mission.flight.fuel == 120 - 18
 }
 
-test "a session that's taken up from its text is the same, with the clock stopped and no plan" (
+test "a session that's taken up from its text is the same, plan and all, with the clock stopped" (
   lead: u8,
   steps: List<Step>,
 ) {
@@ -228,8 +228,7 @@ test "a session that's taken up from its text is the same, with the clock stoppe
   for step in whole_mission[..=Int(lead) % whole_mission.size].list() + steps {
     follow(edit session, step)
     text = json.encode(record_of(session) else continue)
-    expect json.decode<Record>(text).replay()
-      == Session { ..session, plan: blank(session.mission.flight.tick), is_paused: true }
+    expect json.decode<Record>(text).replay() == stopped(session)
   }
 }
 
