@@ -29,8 +29,8 @@ clock stops or starts, the help opens, Command is pressed or you leave the windo
 
 While the advice says "Brake now", every tick takes 150 ms, six times as long as usual, whether or not
 Fast is on. A path that barely grazes a ring may still be out again before you've tapped enough. You
-can always stop the clock in the ring, and plan the whole brake. If a tap in one ring happens to put the
-dots on course to dock with another fragment, the advice says so, and still says "Brake now" for 20 ticks.
+can always stop the clock in the ring, and plan the whole brake. If a puff by hand in one ring happens to put
+the dots on course to dock with another fragment, the advice says so, and still says "Brake now" for 20 ticks.
 
 To dock, be within 300 m of a fragment, at no more than 5 cm/s relative to it. Exactly at a limit is
 enough. So that rounding can't spoil that, each limit has a leeway of half a millionth: 0.0000005 m

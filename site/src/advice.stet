@@ -3,6 +3,7 @@ import ./comets { letter }
 import ./flight { Approach, Flight, is_near_enough, one_tick_later }
 import ./forecast { Forecast, followed, horizon }
 import ./orbit
+import ./plan { TimedBurn }
 import ./thruster { Thruster }
 
 // It's only worth waiting to brake if the probe will lose at least this much speed by itself, and
@@ -22,10 +23,13 @@ pub type Advice =
   | receding(target: Int, is_ahead: Bool)
   | on_course(target: Int)
   | hold_on
+  | hold_for_burn
+  | too_fast(target: Int)
   | brake(Thruster)
   | brake_or_pass(thruster: Thruster, passing: Int, target: Int)
   | docking(target: Int)
   | docking_later(Thruster)
+  | fuel_set_aside
   | adrift
   | stranded
   | marooned
@@ -35,7 +39,12 @@ pub fn Advice.brake_with(self) -> Thruster? {
   if self is :brake(thruster) | :brake_or_pass(thruster, _, _) { thruster } else { none }
 }
 
-pub fn advise(flight: Flight, forecast: Forecast, has_just_fired: Bool = false) -> Advice? {
+// What a tap would be if the player made one: a first puff for now, the next of several that are
+// being fired, or a change to a later burn that's selected.
+pub type Tap = first | repeated | for_later
+
+// `flight` is the one that the forecast starts from.
+pub fn advise(flight: Flight, forecast: Forecast, tap: Tap = :first) -> Advice? {
   // It promises a docking just when the forecast does, and names the forecast's fragment.
   claim (result is some(:docking(_) | :docking_later(_) | :brake_or_pass(_, _, _)))
     == (forecast.will_dock and forecast.pass is not none)
@@ -48,20 +57,31 @@ pub fn advise(flight: Flight, forecast: Forecast, has_just_fired: Bool = false) 
     one_tick_later(flight.after(thruster.puff())).samples.size > flight.samples.size
   }
 
+  // It never calls for a tap that would be refused, or that would only change a later burn.
+  claim if result is some(:brake(_) | :brake_or_pass(_, _, _) | :docking_later(_)) {
+    tap != :for_later and forecast.waiting.sum(timed => timed.burn().cost()) < flight.fuel
+  }
+
   // It only puts off braking if the forecast has a slower moment in the ring.
-  claim if result == :hold_on {
+  claim if result is some(:hold_on | :hold_for_burn) {
     forecast.pass is some(slowest)
       and slowest.is_near()
       and slowest.speed() < flight.approach(slowest.fragment).speed()
   }
 
+  // And it only calls that free if no burn comes first.
+  claim if result == :hold_on and forecast.pass is some(slowest) {
+    every timed in forecast.waiting { timed.tick > slowest.tick }
+  }
+
   pass = try forecast.pass
   now = flight.approach(pass.fragment)
+  has_spare_fuel = flight.fuel > plan.cost(forecast.waiting)
   if forecast.will_dock {
     // Partway through a brake, the dots can happen to end on another fragment. "Hands off" would
     // then cost the player the one that they're braking for.
-    if has_just_fired
-        and flight.fuel > 0
+    if tap == :repeated
+        and has_spare_fuel
         and flight.nearest_unsampled() is some(here)
         and here.is_near()
         and here.fragment != pass.fragment {
@@ -74,32 +94,45 @@ pub fn advise(flight: Flight, forecast: Forecast, has_just_fired: Bool = false) 
 
     brake = best_brake(now)
     can_hurry = now.is_near()
+      and has_spare_fuel
+      and tap != :for_later
       and pass.tick - now.tick > long_wait
       and one_tick_later(flight.after(brake.puff())).samples.size > flight.samples.size
       and leaves_ring(now, forecast)
     return if can_hurry { :docking_later(brake) } else { :docking(pass.fragment) }
   }
 
-  if flight.fuel == 0 { return advise_on_empty_tank(flight, forecast) }
-  if flight.fuel_used() == 0 or flight.docked_at() is not none {
+  if not has_spare_fuel { return advise_on_empty_tank(forecast) }
+  planned = forecast.after_burns
+  if planned.fuel_used() == 0 or planned.docked_at() is not none {
     return :set_out(target: pass.fragment, is_ahead: now.offset().x < 0.0)
   }
 
-  if not pass.is_near() { return advise_on_miss(now) }
+  if not pass.is_near() { return advise_on_miss(planned.approach(pass.fragment)) }
   if not now.is_near() { return :on_course(pass.fragment) }
-  if pays_to_wait(now, pass) { :hold_on } else { :brake(best_brake(now)) }
+  if pays_to_wait(now, pass) {
+    return if forecast.waiting.any(timed => timed.tick <= pass.tick) {
+      :hold_for_burn
+    } else {
+      :hold_on
+    }
+  }
+
+  if tap == :for_later { :too_fast(pass.fragment) } else { :brake(best_brake(now)) }
 }
 
-// The player is only told to give up on a hop if coasting would end the mission with no other
+// The player is only told to give up on a hop if going on would end the mission with no other
 // sample, and if there's a burn for a retry to take back.
-pub proof fn gives_up_only_on_a_lost_hop(flight: Flight) {
-  spec ahead = Forecast(flight)
-  spec last = followed(flight, [], ahead.path.size - 1)
-  claim if advise(flight, ahead) == :stranded {
+pub proof fn gives_up_only_on_a_lost_hop(flight: Flight, waiting: List<TimedBurn>, tap: Tap) {
+  spec ahead = Forecast(flight, waiting: waiting)
+  spec last = followed(flight, waiting, ahead.path.size - 1)
+  spec is_stranded = advise(flight, ahead, tap: tap) == :stranded
+  claim if is_stranded {
     last.ending() is not none and last.samples.size <= flight.samples.size
   }
 
-  claim if advise(flight, ahead) == :stranded { flight.docked_at() is none }
+  // With a burn waiting, it only says what the plan would do.
+  claim if is_stranded and waiting.is_empty() { flight.docked_at() is none }
 }
 
 // Whether the probe is ever outside this fragment's ring, from now until the forecast ends.
@@ -115,8 +148,9 @@ fn leaves_ring(now: Approach, forecast: Forecast) -> Bool {
 
 // A forecast that runs its full length says nothing of what comes after, and a slow hop may yet
 // dock.
-fn advise_on_empty_tank(flight: Flight, forecast: Forecast) -> Advice {
-  if flight.docked_at() is not none { return :marooned }
+fn advise_on_empty_tank(forecast: Forecast) -> Advice {
+  if forecast.after_burns.fuel > 0 { return :fuel_set_aside }
+  if forecast.after_burns.docked_at() is not none { return :marooned }
   if forecast.path.size > horizon { :adrift } else { :stranded }
 }
 
@@ -142,7 +176,7 @@ fn best_brake(now: Approach) -> Thruster {
     else panic("no thrusters")
 }
 
-pub fn Advice.words(self, has_plan: Bool) -> Text {
+pub fn Advice.words(self, has_plan: Bool, is_running: Bool = false) -> Text {
   match self {
     :set_out(target, true) =>
       "{letter(target)} lies ahead. To get ahead, slow down: tap Back ← and watch the dots."
@@ -154,12 +188,20 @@ pub fn Advice.words(self, has_plan: Bool) -> Text {
     :on_course(target) =>
       "On course for {letter(target)}, but too fast to dock. Brake once you're in its ring."
     :hold_on => "Hold on. The probe will slow down by itself, and that's free."
+    :hold_for_burn => "Hold on. The probe will be slower after its next burn, but still too fast."
+    :too_fast(target) =>
+      "That's too fast to dock with {letter(target)}. Plan more braking in its ring."
     :brake(thruster) => "Brake now: tap {thruster.label} {thruster.arrow}"
     :brake_or_pass(thruster, passing, target) => "Brake now, or you'll pass {letter(passing)} and dock with {letter(target)}: tap {thruster.label} {thruster.arrow}"
+    :docking(target) if has_plan and is_running =>
+      "Hands off. The probe will fly its plan and dock with {letter(target)}."
     :docking(target) if has_plan => "That will dock with {letter(target)}. Press Space or Fire."
     :docking(target) => "Hands off. The probe will coast in and dock with {letter(target)}."
     :docking_later(thruster) =>
       "It will dock next time round. To dock now, tap {thruster.label} {thruster.arrow}"
+    :fuel_set_aside => "The last of the fuel is set aside for a burn that won't fire."
+    :adrift | :stranded if has_plan and is_running =>
+      "The plan will empty the tank, with no docking in sight."
     :adrift if has_plan => "That would empty the tank, with no docking in sight."
     :adrift => "The tank is empty, with no docking in sight. Coast on in hope, or retry the hop."
     :stranded if has_plan => "That would empty the tank without docking."

@@ -160,3 +160,42 @@ test "an empty tank isn't called the end, when the probe will dock beyond the la
   expect planned == "That would empty the tank, with no docking in sight."
   expect fired == "The tank is empty, with no docking in sight. Coast on in hope, or retry the hop."
 }
+
+fn burn(tick: Int, ahead: Int, up: Int = 0) -> TimedBurn { TimedBurn { tick, ahead, up } }
+
+fn advice_with(flight: Flight, waiting: List<TimedBurn>, tap: Tap = :first) -> Advice? {
+  advise(flight, Forecast(flight, waiting: waiting), tap: tap)
+}
+
+fn coasted_to(take flight: Flight, tick: Int) -> Flight {
+  while flight.tick < tick { flight.coast() }
+  flight
+}
+
+test "a probe that's waiting on a fragment is advised by the burns that it will make" {
+  at_a = fly(:seed_pearls, [(0, -4, 0)]).flight
+  expect advice_with(at_a, [burn(1431, -1)]) == :missing(1)
+  expect advice_with(at_a, [burn(1431, 1)]) == :receding(target: 1, is_ahead: true)
+  expect advice_with(at_a, [burn(1431, -7)]) == :on_course(1)
+  expect advice_with(at_a, [burn(1431, -7), burn(2871, 3)]) == :docking(1)
+  expect advice_with(at_a, [burn(1431, 0, up: 116)]) == :adrift
+}
+
+test "a planned brake is counted on, and isn't called free" {
+  in_ring = coasted_to(Flight(:seed_pearls).after(Burn { ahead: -11 }), 1430)
+  expect advice_with(in_ring, []) == :brake(:forward)
+  expect advice_with(in_ring, [burn(1440, 3)]) == :hold_for_burn
+  expect advice_with(in_ring, [burn(1440, 7)]) == :docking(1)
+}
+
+test "no tap is called for if it would be refused, or would go into a later burn" {
+  in_ring = coasted_to(Flight(:seed_pearls).after(Burn { ahead: -11 }), 1440)
+  expect advice_with(in_ring, [burn(5000, 0, up: 108)]) == :brake(:forward)
+  expect advice_with(in_ring, [burn(5000, 0, up: 109)]) == :adrift
+  expect advice_with(in_ring, [], tap: :for_later) == :too_fast(1)
+}
+
+test "a burn that comes after the battery's end isn't said to empty the tank" {
+  late = coasted_to(Flight(:seed_pearls), 7 * 1440)
+  expect advice_with(late, [burn(8 * 1440, 120)]) == :fuel_set_aside
+}

@@ -39,7 +39,7 @@ pub view Cockpit() {
     <div class="stage">
       <Sky mission={game.mission} camera={viewport.camera}>
         <Dots forecast={game.forecast} camera={viewport.camera} is_planned={game.has_plan}/>
-        if game.forecast.pass is some(pass) and game.advice is not some(:set_out(_, _)) {
+        if game.marked_pass is some(pass) {
           <Pass
             pass={pass}
             will_dock={game.forecast.will_dock}
@@ -59,7 +59,7 @@ pub view Cockpit() {
     <div class="console" on.mousedown.prevent={}>
       <div class="panel orbit">
         <OrbitPanel
-          probe={game.planned_flight.probe}
+          probe={game.forecast.after_burns.probe}
           forecast={game.forecast}
           is_planned={game.has_plan}
         />
@@ -79,11 +79,11 @@ view Radio() {
     class="radio"
     role="status"
     class.gentle={game.advice is some(:docking(_) | :docking_later(_))}
-    class.urgent={game.advice is some(:brake(_) | :brake_or_pass(_, _, _) | :adrift | :stranded | :marooned)}
+    class.urgent={game.advice is some(:brake(_) | :brake_or_pass(_, _, _) | :fuel_set_aside | :adrift | :stranded | :marooned)}
   >
-    if game.planned_flight.docked_at() is some(fragment) {
+    if not game.has_plan and game.flight.docked_at() is some(fragment) {
       <b>"Sample {letter(fragment)} is aboard. "</b>
     }
-    if game.advice is some(advice) { {advice.words(game.has_plan)} }
+    if game.advice is some(advice) { {advice.words(game.has_plan, is_running: not game.is_paused)} }
   </p>
 }

@@ -1,7 +1,7 @@
 // The session that's being played, with what its rules leave out: real time, sound and what's
 // saved.
 import storage
-import ./advice { advise }
+import ./advice { Tap, advise }
 import ./bests { Bests }
 import ./comets { Comet }
 import ./flight { Burn }
@@ -18,9 +18,15 @@ import ./thruster { Thruster }
 // A stalled page gets no frames for a while, and the probe mustn't leap ahead when they come back.
 const longest_frame_ms = 250.0
 
+// While the clock is slowed for braking, this many ticks take three seconds.
+const ticks_between_taps = 20
+
 var session = kept_session()
 pub var is_fast = false
 pub var is_new_best = false
+
+// The tick of the latest puff by hand, since the clock last started.
+var tapped_at: Int? = none
 
 live saved_bests = storage.slot("string-of-pearls.bests", Bests {})
 pub live bests = @saved_bests.value
@@ -42,9 +48,19 @@ live waiting = @session.waiting()
 
 pub live forecast = Forecast(@planned_flight, waiting: @waiting)
 pub live target = @forecast.pass.map(pass => @flight.approach(pass.fragment))
-live has_just_fired = not @is_paused and @mission.has_just_fired()
-pub live advice = advise(@planned_flight, @forecast, has_just_fired: @has_just_fired)
-live tick_ms = pace.tick_ms(@flight, @is_fast, has_just_fired: @has_just_fired)
+pub live advice = advise(@planned_flight, @forecast, tap: @next_tap)
+live tick_ms = pace.tick_ms(@flight, @is_fast, waiting: @waiting, tap: @next_tap)
+
+live next_tap: Tap = if @plan.selected_burn() is some(selected) {
+  if selected.tick > @flight.tick { :for_later } else { :first }
+} else if @tapped_at is some(tick) and @flight.tick - tick <= ticks_between_taps {
+  :repeated
+} else {
+  :first
+}
+
+// There's no pass to mark until the probe has set out, or is planned to.
+pub live marked_pass = if @advice is some(:set_out(_, _)) { none } else { @forecast.pass }
 
 fn kept_session() -> Session { keeping.read()?.replay() else Session() }
 
@@ -55,7 +71,11 @@ fn recover() {
 fn keep() { keeping.keep(record_of(@session)) }
 
 pub fn nudge(thruster: Thruster) {
-  if @session.nudge(thruster.puff()) { sound.puff() }
+  if @session.nudge(thruster.puff()) {
+    sound.puff()
+    @tapped_at = @flight.tick
+  }
+
   keep()
 }
 
@@ -76,6 +96,7 @@ pub fn pause() {
 
 pub fn toggle_pause() {
   if not @is_paused { return pause() }
+  @tapped_at = none
   if @session.resume() { sound.puff() }
   keep()
 }

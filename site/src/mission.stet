@@ -6,9 +6,6 @@ import ./vector { Vector }
 // The route keeps one position in this many, which is enough for a smooth line.
 pub const ticks_per_waypoint = 8
 
-// While the clock is slowed for braking, this many ticks take three seconds.
-const ticks_between_taps = 20
-
 // `leg` is the number of samples that were aboard at the time.
 pub data Waypoint { position: Vector, leg: Int, tick: Int }
 pub data Firing { position: Vector, leg: Int, tick: Int, burn: Burn }
@@ -108,11 +105,6 @@ pub fn Mission.coast(edit self) {
   } else if @flight.tick % ticks_per_waypoint == 0 {
     @route.push(waypoint(@flight))
   }
-}
-
-// Whether the latest burn is so recent that the player may still be tapping.
-pub fn Mission.has_just_fired(self) -> Bool {
-  @firings.last() is some(latest) and @flight.tick - latest.tick <= ticks_between_taps
 }
 
 fn waypoint(flight: Flight) -> Waypoint {

@@ -37,9 +37,10 @@ fn describe(probe: Body) -> (Text, Text) {
   ("{height} lower", "Faster: gains {gain} each orbit")
 }
 
+// `probe` is as it will be after its last burn.
 pub view OrbitPanel(probe: Body, forecast: Forecast, is_planned: Bool) {
   live comet = from_afar(Vector {}, forecast.start_tick)
-  live here = from_afar(probe.position, forecast.start_tick)
+  live here = from_afar(forecast.path[0], forecast.start_tick)
   live description = describe(probe)
 
   <div class="orbit" class.planned={is_planned}>

@@ -1,8 +1,9 @@
 // How fast the game's clock runs. This changes how long a flight takes to watch, and nothing else.
-import ./advice { advise }
+import ./advice { Tap, advise }
 import ./flight { Flight, docking_distance }
 import ./forecast { Forecast }
 import ./orbit
+import ./plan { TimedBurn }
 
 const usual_tick_ms = 25.0
 const slowest_tick_ms = 150.0
@@ -12,19 +13,21 @@ pub const fast_factor = 4
 const arrival_meters = 60.0
 
 // How many real milliseconds the next tick takes. An arrival is never hurried.
-pub fn tick_ms(flight: Flight, is_fast: Bool, has_just_fired: Bool = false) -> F64 {
+pub fn tick_ms(
+  flight: Flight,
+  is_fast: Bool,
+  waiting: List<TimedBurn> = [],
+  tap: Tap = :first,
+) -> F64 {
   // Whenever the player is told to brake, the clock is at its slowest, even at fast forward.
-  claim if advise(flight, Forecast(flight), has_just_fired: has_just_fired)
-      is some(:brake(_) | :brake_or_pass(_, _, _)) {
-    result == 150.0
-  }
+  spec advice = advise(flight, Forecast(flight, waiting: waiting), tap: tap)
+  claim if advice is some(:brake(_) | :brake_or_pass(_, _, _)) { result == 150.0 }
 
   if flight.nearest_unsampled() is some(nearest) and nearest.distance() < 1.5 * docking_distance {
     // A forecast takes a while, so it's only made where the advice could be to brake.
-    if nearest.is_near()
-        and advise(flight, Forecast(flight), has_just_fired: has_just_fired)?.brake_with()
-          is not none {
-      return slowest_tick_ms
+    if nearest.is_near() {
+      said = advise(flight, Forecast(flight, waiting: waiting), tap: tap)
+      if said?.brake_with() is not none { return slowest_tick_ms }
     }
 
     meters_a_tick = nearest.speed() * F64(orbit.tick_seconds)

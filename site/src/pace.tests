@@ -52,6 +52,13 @@ test "a slow pass has 167 ticks of braking, and the rest are at the usual pace" 
   expect braking_ticks == 167
 }
 
+test "the clock isn't slowed for a brake that's already planned" {
+  var flight = Flight(:seed_pearls).after(Burn { ahead: -11 })
+  for _ in 0..1430 { flight.coast() }
+  expect tick_ms(flight, true) == 150.0
+  expect tick_ms(flight, true, waiting: [TimedBurn { tick: 1440, ahead: 7, up: 0 }]) == 25.0
+}
+
 fn says(tab: BrowserTab, words: Str) -> Bool { text_of(tab, ".radio").starts_with(words) }
 
 fn wait_to_hear(tab: BrowserTab, words: Str) {
