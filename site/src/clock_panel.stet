@@ -5,16 +5,19 @@ import ./pace
 import ./words
 
 pub view ClockPanel() {
+  live will_fire = game.is_paused and game.has_plan
+  live puffs_now = game.flight.fuel - game.planned_flight.fuel
+
   <div class="clock">
     <button
       class="go"
-      class.primary={not game.has_plan}
-      class.planned={game.has_plan}
+      class.primary={not @will_fire}
+      class.planned={@will_fire}
       on.click={game.toggle_pause()}
     >
-      if game.has_plan {
+      if @will_fire {
         <Icon name={icons.flame}/>
-        "Fire {words.puffs(game.flight.fuel - game.planned_flight.fuel)}"
+        if @puffs_now > 0 { "Fire {words.puffs(@puffs_now)}" } else { "Fire as planned" }
       } else if game.is_paused {
         <Icon name={icons.play}/>
         "Coast"
@@ -27,7 +30,7 @@ pub view ClockPanel() {
       <Icon name={icons.fast_forward}/>
       "Fast ×{pace.fast_factor}"
     </button>
-    <button disabled={not game.has_plan} on.click={game.clear_plan()}>
+    <button disabled={not game.can_clear} on.click={game.clear_plan()}>
       <Icon name={icons.eraser}/>
       "Clear"
     </button>

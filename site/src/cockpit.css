@@ -2,12 +2,15 @@
   --dial: 120px;
   position: relative;
   display: grid;
-  grid-template: "orbit approach thrusters time" 148px / 290px 300px 240px 240px;
+  grid-template:
+    "burns burns burns burns" auto
+    "orbit approach thrusters time" 148px / 290px 300px 240px 240px;
   justify-content: center;
   gap: 10px;
   padding: 0 16px 16px;
 }
 
+.panel.burns { grid-area: burns; padding: 5px; }
 .orbit { grid-area: orbit; }
 .approach { grid-area: approach; }
 .thrusters { grid-area: thrusters; }
@@ -41,14 +44,17 @@
 }
 
 @media (max-width: 1140px) {
-  .console { grid-template: "approach thrusters time" 148px / minmax(0, 300px) 1fr 1fr; }
+  .console {
+    grid-template: "burns burns burns" auto "approach thrusters time" 148px / minmax(0, 300px) 1fr 1fr;
+  }
+
   .orbit { display: none; }
 }
 
 @media (max-width: 760px) and (orientation: portrait) {
   .console {
     --dial: 76px;
-    grid-template: "approach approach" auto "thrusters time" 124px / 1fr 1fr;
+    grid-template: "approach approach" auto "burns burns" auto "thrusters time" 124px / 1fr 1fr;
     gap: 6px;
     padding: 0 8px 8px;
   }
@@ -68,8 +74,9 @@
 }
 
 @media (max-height: 520px) {
-  .console { --dial: 84px; grid-template-rows: 108px; gap: 6px; padding: 0 8px 6px; }
+  .console { --dial: 84px; grid-template-rows: auto 108px; gap: 6px; padding: 0 8px 6px; }
   .panel { padding: 6px; }
+  .panel.burns { padding: 2px 5px; }
   .radio { margin-bottom: 4px; padding: 3px 14px; font-size: 13px; }
   .stopped { inset: 0 10px auto; font-size: 10px; text-align: left; }
 }

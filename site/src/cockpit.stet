@@ -1,7 +1,8 @@
 // The screen on which a mission is flown.
 import icons
-import ./aiming { AimingArea, PlanArrow }
+import ./aiming { AimingArea }
 import ./approach_panel { ApproachPanel }
+import ./burn_marks { BurnMarks }
 import ./clock_panel { ClockPanel }
 import ./comets { letter }
 import ./commands
@@ -11,6 +12,7 @@ import ./game
 import ./help { Help }
 import ./orbit_panel { OrbitPanel }
 import ./pass { Pass }
+import ./plan_panel { PlanPanel }
 import ./scenery { Scenery }
 import ./sky { Sky }
 import ./sound
@@ -47,9 +49,7 @@ pub view Cockpit() {
             camera={viewport.camera}
           />
         }
-        if game.has_plan {
-          <PlanArrow plan={game.selected_burn} from={viewport.camera.place(game.flight.probe.position)}/>
-        }
+        <BurnMarks plan={game.plan} forecast={game.forecast} camera={viewport.camera}/>
       </Sky>
       if game.is_paused { <p class="stopped">"Clock stopped · planning is free"</p> }
       <AimingArea/>
@@ -57,6 +57,7 @@ pub view Cockpit() {
     <Radio/>
     // A click leaves the focus alone, so that Space still works the clock and not that button.
     <div class="console" on.mousedown.prevent={}>
+      <div class="panel burns"><PlanPanel/></div>
       <div class="panel orbit">
         <OrbitPanel
           probe={game.forecast.after_burns.probe}

@@ -4,10 +4,18 @@ import ./game
 import ./pace
 import ./viewport
 
-pub type Order = toggle_pause | clear_plan | toggle_fast | retry_hop | toggle_close_up | open_help
+pub type Order =
+  | toggle_pause
+  | add_burn
+  | clear_plan
+  | toggle_fast
+  | retry_hop
+  | toggle_close_up
+  | open_help
 
 pub const commands: List<Command<Order>> = [
   Command { id: :toggle_pause, label: "Pause to plan, or fire and go", keys: "space" },
+  Command { id: :add_burn, label: "Add a burn to the plan", keys: "n" },
   Command { id: :clear_plan, label: "Clear the plan", keys: "escape" },
   Command { id: :toggle_fast, label: "Run {pace.fast_factor} times as fast", keys: "f" },
   Command { id: :retry_hop, label: "Retry this hop", keys: "r" },
@@ -32,6 +40,7 @@ pub fn key_down(event: KeyEvent) {
 
   match order {
     :toggle_pause => game.toggle_pause()
+    :add_burn => game.add_burn()
     :clear_plan => game.clear_plan()
     :toggle_fast => game.toggle_fast()
     :retry_hop => game.retry_hop()

@@ -34,7 +34,7 @@ test "on any keyboard, a key does just what the help says of it, or else goes by
       place = "{there}"
       for key in [letter, letter.upper_ascii()] {
         event = KeyEvent { key, code: "Key{place.upper_ascii()}" }
-        is_shortcut = "frz?".contains(letter)
+        is_shortcut = "frzn?".contains(letter)
         expect (order_for(event) is not none) == is_shortcut
         if is_shortcut {
           expect thruster_for(event) is none

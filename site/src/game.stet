@@ -38,7 +38,9 @@ pub live mission = @session.mission
 pub live plan = @session.plan
 pub live is_paused = @session.is_paused
 pub live flight = @mission.flight
-pub live has_plan = plan.cost(@plan.burns) > 0
+pub live planned_puffs = plan.cost(@plan.burns)
+pub live has_plan = @planned_puffs > 0
+pub live can_clear = not @plan.burns.is_empty() and @plan != plan.blank(@flight.tick)
 pub live selected_burn = @plan.selected_burn()?.burn() else Burn {}
 pub live can_retry = @flight != @session.checkpoint.flight
 
@@ -81,6 +83,22 @@ pub fn nudge(thruster: Thruster) {
 
 pub fn add_to_plan(burn: Burn) {
   @session.add_to_plan(burn)
+  keep()
+}
+
+pub fn add_burn() {
+  pass = @marked_pass?.tick
+  @session.add_burn(pass)
+  keep()
+}
+
+pub fn select_burn(at: Int) {
+  @session.select_burn(at)
+  keep()
+}
+
+pub fn remove_burn() {
+  @session.remove_burn()
   keep()
 }
 

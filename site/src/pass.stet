@@ -35,9 +35,7 @@ pub view Pass(pass: Approach, will_dock: Bool, flight: Flight, camera: Camera) {
     <path class="marker" d="M 0 -6 L 6 0 L 0 6 L -6 0 Z" transform={moved_to(@probe_then)}/>
     <g transform={moved_to(caption_place(@rock_now, @ring))}>
       <text class="verdict">{verdict(pass, will_dock)}</text>
-      <text class="when" y="16">
-        if pass.tick == flight.tick { "now" } else { "in {words.orbits(pass.tick - flight.tick)}" }
-      </text>
+      <text class="when" y="16">{words.time_until(pass.tick - flight.tick)}</text>
     </g>
   </g>
 }

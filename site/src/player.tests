@@ -52,6 +52,9 @@ pub fn text_of(tab: BrowserTab, selector: Str) -> Text { tab.texts(css(selector)
 pub fn fuel(tab: BrowserTab) -> Text { text_of(tab, "[data-supply=Fuel] dd") }
 pub fn battery(tab: BrowserTab) -> Text { text_of(tab, "[data-supply=Battery] dd") }
 
+pub fn listed(tab: BrowserTab) -> Text { text_of(tab, ".burn") }
+pub fn selected(tab: BrowserTab) -> Text { text_of(tab, ".burn[aria-pressed=true]") }
+
 pub fn attribute_of(tab: BrowserTab, selector: Str, name: Str) -> Text {
   tab.attribute(css(selector), name) else panic("{selector} has no {name}")
 }

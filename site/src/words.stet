@@ -1,6 +1,7 @@
 // Figures as the page prints them.
-import ./flight { docking_distance, docking_speed, is_near_enough, is_slow_enough }
+import ./flight { Burn, docking_distance, docking_speed, is_near_enough, is_slow_enough }
 import ./orbit
+import ./thruster { Thruster }
 
 // Rounding never makes a distance that's too far look near enough.
 pub fn distance(meters: F64) -> Text {
@@ -17,6 +18,16 @@ pub fn speed(meters_a_second: F64) -> Text {
 
 pub fn orbits(ticks: Int) -> Text {
   "{(F64(ticks) / F64(orbit.ticks_per_orbit)).to_fixed(2)} orbits"
+}
+
+pub fn time_until(ticks: Int) -> Text {
+  if ticks == 0 { "now" } else { "in {orbits(ticks)}" }
+}
+
+pub fn burn(burn: Burn) -> Text {
+  used = Thruster.all.filter(thruster => thruster.share_of(burn) > 0)
+  if used.is_empty() { return "No puffs" }
+  used.map(thruster => "{thruster.share_of(burn)} {thruster.label}").join(", ")
 }
 
 pub fn puffs(count: Int) -> Text { count.with_noun("puff", "puffs") }

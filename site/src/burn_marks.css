@@ -1,0 +1,2 @@
+.burn-mark { fill: none; stroke: var(--plan); stroke-width: 1.5; }
+.burn-mark.selected { fill: #ffc86129; stroke-width: 2; }

@@ -1,0 +1,99 @@
+import test_tabs { BrowserTab, becomes_true, css, wait }
+import ./player { battery, begin, fly_hop, fuel, listed, place_of, selected, tap_key, text_of }
+
+with test_tabs
+
+test "a planned brake docks by itself, and its fuel goes only when it fires" {
+  set_time_limit(300s)
+  tab = begin()
+  tab.press("f")
+  fly_hop(tab, 4)
+  tap_key(tab, "left", 7)
+  expect text_of(tab, ".verdict") == "Too fast: 7.0 cm/s"
+  tab.click("Add burn")
+  expect listed(tab) == "7 Back now | No puffs in 1.00 orbits"
+  tab.press("right")
+  expect text_of(tab, ".verdict") == "Too fast: 6.0 cm/s"
+  tap_key(tab, "right", 2)
+  expect text_of(tab, ".verdict") == "Will dock" and selected(tab) == "3 Forward in 1.00 orbits"
+  expect text_of(tab, ".total") == "10 puffs" and fuel(tab) == "116 puffs"
+  expect place_of(tab, ".burn-mark:not(.selected)") == place_of(tab, ".probe")
+  expect (place_of(tab, ".burn-mark.selected") - place_of(tab, ".marker")).length() < 0.2
+
+  tab.click("Fire 7 puffs")
+  expect listed(tab) == "3 Forward in 1.00 orbits" and selected(tab) == ""
+  while listed(tab).starts_with("3 Forward") {
+    expect fuel(tab) == "109 puffs"
+    expect text_of(tab, ".radio") == "Hands off. The probe will fly its plan and dock with B."
+    wait(200ms)
+  }
+
+  wait(200ms)
+  expect text_of(tab, ".collected") == "A | B"
+  expect fuel(tab) == "106 puffs" and battery(tab) == "6.11 orbits"
+}
+
+test "a burn at the tick of the docking won't fire, and is dropped at no cost" {
+  set_time_limit(120s)
+  tab = begin()
+  tap_key(tab, "left", 4)
+  tab.press("n")
+  tap_key(tab, "down", 3)
+  expect listed(tab) == "4 Back now | 3 Down won't fire in 0.89 orbits"
+  expect text_of(tab, ".total") == "7 puffs" and tab.count(css(".burn-mark")) == 1
+
+  tab.press("f")
+  fly_hop(tab, 0)
+  expect fuel(tab) == "116 puffs" and battery(tab) == "7.11 orbits"
+  expect listed(tab) == "No puffs now" and selected(tab) == "No puffs now"
+}
+
+// With no plan, Loose Strand has a nearest miss that isn't marked, so the burn mustn't go there.
+fn two_later_burns() -> BrowserTab {
+  tab = begin(comet: "Loose Strand")
+  tap_key(tab, "n", 2)
+  for key in ["left", "left", "up"] { tab.press(key) }
+  tab.click("No puffs in 0.05 orbits")
+  tab.press("down")
+  expect listed(tab) == "No puffs now | 1 Down in 0.05 orbits | 2 Back, 1 Up in 0.10 orbits"
+  tab
+}
+
+test "the thrusters change the burn that was clicked, and Remove and Clear go back to now" {
+  tab = two_later_burns()
+  expect text_of(tab, ".count") == "1" and text_of(tab, ".total") == "4 puffs"
+  expect tab.count(css(".burn-mark")) == 3 and tab.count(css(".plan-arrow")) == 2
+
+  tab.click("Remove")
+  expect listed(tab) == "No puffs now | 2 Back, 1 Up in 0.10 orbits"
+  expect selected(tab) == "No puffs now"
+  tab.click("Clear")
+  expect listed(tab) == "No puffs now" and selected(tab) == "No puffs now"
+  expect tab.is_disabled("Remove") and tab.is_disabled("Clear") and fuel(tab) == "280 puffs"
+}
+
+test "the help, another window and a reload leave the selection alone" {
+  tab = two_later_burns()
+  tab.press("?")
+  tab.click("Got it")
+  tab.hide()
+  tab.show()
+  tab.reload()
+  expect selected(tab) == "1 Down in 0.05 orbits"
+}
+
+test "while the clock runs, a click on a burn or Add burn stops it, and Clear doesn't" {
+  tab = two_later_burns()
+  tab.click("Fire as planned")
+  expect listed(tab) == "1 Down in 0.05 orbits | 2 Back, 1 Up in 0.10 orbits"
+  expect tab.is_disabled("Remove")
+
+  control = each("2 Back, 1 Up in 0.10 orbits", "Add burn", "Clear")
+  tab.click(control)
+  expect tab.is_visible("Pause and plan") == (control == "Clear")
+  match control {
+    "Clear" => expect listed(tab) == "" and tab.is_visible("No burn is waiting")
+    "Add burn" => expect tab.count(css(".burn")) == 4 and selected(tab).starts_with("No puffs in")
+    else => expect tab.count(css(".burn")) == 3 and selected(tab) == control
+  }
+}
