@@ -1,11 +1,14 @@
 // The keyboard shortcuts, apart from the thrusters' own keys.
 import widgets/shortcuts { Command }
+import ./controls
 import ./game
 import ./pace
 import ./viewport
 
 pub type Order =
   | toggle_pause
+  | earlier
+  | later
   | add_burn
   | clear_plan
   | toggle_fast
@@ -15,6 +18,8 @@ pub type Order =
 
 pub const commands: List<Command<Order>> = [
   Command { id: :toggle_pause, label: "Pause to plan, or fire and go", keys: "space" },
+  Command { id: :earlier, label: "Move the burn earlier", keys: "," },
+  Command { id: :later, label: "Move the burn later", keys: "." },
   Command { id: :add_burn, label: "Add a burn to the plan", keys: "n" },
   Command { id: :clear_plan, label: "Clear the plan", keys: "escape" },
   Command { id: :toggle_fast, label: "Run {pace.fast_factor} times as fast", keys: "f" },
@@ -40,6 +45,8 @@ pub fn key_down(event: KeyEvent) {
 
   match order {
     :toggle_pause => game.toggle_pause()
+    :earlier => controls.press(:earlier, key: event.code)
+    :later => controls.press(:later, key: event.code)
     :add_burn => game.add_burn()
     :clear_plan => game.clear_plan()
     :toggle_fast => game.toggle_fast()

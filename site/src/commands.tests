@@ -17,6 +17,10 @@ test "R only retries on a Colemak keyboard, where it's in the place of S" {
   expect order_for(r) == :retry_hop and thruster_for(r) is none
 }
 
+test "a full stop moves the burn on a French keyboard, where it's typed with Shift" {
+  expect order_for(KeyEvent { key: ".", code: "Comma", shift: true }) == :later
+}
+
 const letters = "abcdefghijklmnopqrstuvwxyz"
 
 table named_by(letter: Str) -> Thruster? {
@@ -28,13 +32,13 @@ table named_by(letter: Str) -> Thruster? {
 }
 
 test "on any keyboard, a key does just what the help says of it, or else goes by its place" {
-  for typed in "{letters}?,ц".chars {
+  for typed in "{letters}?,.;ц".chars {
     letter = "{typed}"
     for there in letters.chars {
       place = "{there}"
       for key in [letter, letter.upper_ascii()] {
         event = KeyEvent { key, code: "Key{place.upper_ascii()}" }
-        is_shortcut = "frzn?".contains(letter)
+        is_shortcut = "frzn?,.".contains(letter)
         expect (order_for(event) is not none) == is_shortcut
         if is_shortcut {
           expect thruster_for(event) is none

@@ -1,6 +1,6 @@
 .pad {
   display: grid;
-  grid-template: ". up ." 1fr "back down forward" 1fr / 1fr 1fr 1fr;
+  grid-template: "earlier up later" 1fr "back down forward" 1fr / 1fr 1fr 1fr;
   gap: 6px;
   height: 100%;
 }
@@ -24,6 +24,10 @@ button :global(svg) { width: 22px; height: 22px; }
 .thruster-back { grid-area: back; }
 .thruster-up { grid-area: up; }
 .thruster-down { grid-area: down; }
+
+.earlier { grid-area: earlier; }
+.later { grid-area: later; }
+.timing { box-shadow: inset 0 0 0 1px var(--line); color: var(--plan); }
 
 .count {
   position: absolute;

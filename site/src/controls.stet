@@ -1,23 +1,35 @@
-// The keys and buttons that work the thrusters. A press is one puff, and holding it repeats.
+// The keys and buttons that work the thrusters and move a burn in time. A press is one puff or one
+// step, and holding it repeats.
 import icons { Icon }
 import ./commands
 import ./game
+import ./plan
 import ./thruster { Thruster }
+
+pub type Control = thrust(Thruster) | earlier | later
 
 const repeat_delay = 300ms
 const repeat_interval = 100ms
 
 // Each has the place of the key that holds it, or none for a button. It isn't the key's letter,
 // since that can change before the key is let go.
-var held = Map<Thruster, Text?>()
+var held = Map<Control, Text?>()
 
-fn press(thruster: Thruster, key: Text? = none) {
-  if @held.has(thruster) { return }
-  @held[thruster] = key
-  game.nudge(thruster)
+fn work(control: Control) {
+  match control {
+    :thrust(thruster) => game.nudge(thruster)
+    :earlier => game.shift_burn(-plan.step)
+    :later => game.shift_burn(plan.step)
+  }
 }
 
-fn release(thruster: Thruster) { @held.swap_remove(thruster) }
+pub fn press(control: Control, key: Text? = none) {
+  if @held.has(control) { return }
+  @held[control] = key
+  work(control)
+}
+
+fn release(control: Control) { @held.swap_remove(control) }
 
 task repeat_held {
   run while not @held.is_empty()
@@ -25,7 +37,7 @@ task repeat_held {
 
   await sleep(repeat_delay)
   loop {
-    for thruster, _ in @held { game.nudge(thruster) }
+    for control, _ in @held { work(control) }
     await sleep(repeat_interval)
   }
 }
@@ -61,7 +73,7 @@ pub fn key_down(event: KeyEvent) {
 
   pressed = thruster_for(event) else return
   event.prevent_default()
-  if not event.repeat { press(pressed, key: event.code) }
+  if not event.repeat { press(:thrust(pressed), key: event.code) }
 }
 
 pub fn key_up(event: KeyEvent) { @held.retain((_, key) => key != event.code) }
@@ -74,27 +86,44 @@ table icon(thruster: Thruster) -> icons.Drawing {
 }
 
 pub view Pad() {
-  <div class="pad" role="group" aria-label="Thrusters">
+  <div class="pad" role="group" aria-label="Thrusters and timing">
     for thruster in Thruster.all {
-      <button
+      <HeldButton
+        control={:thrust(thruster)}
         class="thruster-{thruster.name}"
         aria-label={thruster.label}
         class.advised={game.advice?.brake_with() == thruster}
-        class.held={@held.has(thruster)}
-        on.pointerdown={if event.button == 0 { press(thruster) }}
-        on.pointerup={release(thruster)}
-        on.pointerleave={release(thruster)}
-        on.pointercancel={release(thruster)}
-        on.contextmenu.prevent={}
-        // A click that no pointer made comes from the keyboard or a screen reader.
-        on.click={if event.click_count == 0 { game.nudge(thruster) }}
       >
         <Icon name={icon(thruster)}/>
         {thruster.label}
         if thruster.share_of(game.selected_burn) > 0 {
           <b class="count">{thruster.share_of(game.selected_burn)}</b>
         }
-      </button>
+      </HeldButton>
     }
+    <HeldButton control={:earlier} class="ghost timing earlier" disabled={not game.is_paused}>
+      <Icon name={icons.history}/>
+      "Earlier"
+    </HeldButton>
+    <HeldButton control={:later} class="ghost timing later" disabled={not game.is_paused}>
+      <Icon name={icons.clock_plus}/>
+      "Later"
+    </HeldButton>
   </div>
+}
+
+view HeldButton(control: Control, children: view(), ...button) {
+  <button
+    class.held={@held.has(control)}
+    on.pointerdown={if event.button == 0 { press(control) }}
+    on.pointerup={release(control)}
+    on.pointerleave={release(control)}
+    on.pointercancel={release(control)}
+    on.contextmenu.prevent={}
+    // A click that no pointer made comes from the keyboard or a screen reader.
+    on.click={if event.click_count == 0 { work(control) }}
+    ...
+  >
+    children()
+  </button>
 }

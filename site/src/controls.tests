@@ -1,5 +1,5 @@
 import test_tabs { css, wait }
-import ./player { begin, begin_coasting, fuel, place_of, text_of }
+import ./player { begin, begin_coasting, fuel, listed, place_of, text_of }
 
 with test_tabs
 
@@ -92,4 +92,33 @@ test "the browser's own shortcuts fire nothing" {
   tab.press("ctrl+s")
   tab.press("alt+left")
   expect fuel(tab) == "120 puffs"
+}
+
+test "Later and Earlier repeat when they're held, and stop at three orbits and at now" {
+  set_time_limit(120s)
+  tab = begin()
+  tab.press("up")
+  tab.key_down(".")
+  wait(550ms)
+  tab.key_up(".")
+  wait(1s)
+  expect listed(tab) == "1 Up in 0.20 orbits"
+
+  for (label, expected) in [("Later", "1 Up in 3.00 orbits"), ("Earlier", "1 Up now")] {
+    tab.hover(label)
+    tab.pointer_down()
+    wait(7s)
+    tab.pointer_up()
+    expect listed(tab) == expected
+  }
+}
+
+test "Later does nothing while the clock runs, and is let go when it stops" {
+  tab = begin_coasting()
+  tab.key_down(".")
+  wait(500ms)
+  expect tab.is_disabled("Later") and tab.is_visible("Pause and plan")
+  tab.press("space")
+  wait(1s)
+  expect listed(tab) == "No puffs now"
 }

@@ -92,6 +92,11 @@ pub fn add_burn() {
   keep()
 }
 
+pub fn shift_burn(ticks: Int) {
+  @session.shift_burn(ticks)
+  keep()
+}
+
 pub fn select_burn(at: Int) {
   @session.select_burn(at)
   keep()

@@ -19,7 +19,7 @@ li { flex: none; margin: 0; }
 button { flex: none; height: 40px; font-size: 12px; outline-offset: -2px; }
 
 .burn { flex-direction: column; gap: 0; padding: 0 10px; line-height: 1.25; }
-.burn[aria-pressed="true"] { border-color: var(--plan); background: #ffc86129; }
+.burn[aria-pressed="true"] { background: #ffc86129; box-shadow: inset 0 0 0 1.5px var(--plan); }
 
 b, .total { color: var(--plan); font-size: 13px; font-weight: 600; }
 em { color: var(--too-fast); font-style: normal; }

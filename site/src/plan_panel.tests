@@ -1,4 +1,4 @@
-import test_tabs { BrowserTab, becomes_true, css, wait }
+import test_tabs { BrowserTab, css, open_tab, wait }
 import ./player { battery, begin, fly_hop, fuel, listed, place_of, selected, tap_key, text_of }
 
 with test_tabs
@@ -95,5 +95,71 @@ test "while the clock runs, a click on a burn or Add burn stops it, and Clear do
     "Clear" => expect listed(tab) == "" and tab.is_visible("No burn is waiting")
     "Add burn" => expect tab.count(css(".burn")) == 4 and selected(tab).starts_with("No puffs in")
     else => expect tab.count(css(".burn")) == 3 and selected(tab) == control
+  }
+}
+
+test "a burn is timed to a swaying fragment, and waits for its tick through any reload" {
+  set_time_limit(300s)
+  tab = begin(comet: "Loose Strand")
+  tap_key(tab, "left", 4)
+  for _ in 0..6 { tab.click("Later") }
+  expect text_of(tab, ".verdict") == "Too fast: 7.0 cm/s"
+  tab.click("Later")
+
+  // The reloads are at ticks 0, 200 and 800.
+  for (time, burns, tank) in [
+    (0s, "4 Back in 0.35 orbits", 280),
+    (5100ms, "No puffs now | 4 Back in 0.21 orbits", 280),
+    (15_100ms, "No puffs now", 276),
+  ] {
+    if time > 0s { tab.press("space") }
+    wait(time)
+    tab.reload()
+    expect listed(tab) == burns and fuel(tab) == "{tank} puffs"
+    expect text_of(tab, ".verdict") == "Will dock"
+  }
+
+  tab.press("f")
+  fly_hop(tab, 0)
+  expect text_of(tab, ".collected") == "A" and battery(tab) == "9.55 orbits"
+}
+
+test "one press of Earlier lets a burn fire before the docking" {
+  set_time_limit(120s)
+  tab = begin()
+  for key in ["left", "left", "left", "left", "n", "down", "down", "down", ",", "f"] {
+    tab.press(key)
+  }
+
+  expect listed(tab) == "4 Back now | 3 Down in 0.84 orbits"
+  fly_hop(tab, 0)
+  expect text_of(tab, ".collected") == "A"
+  expect fuel(tab) == "113 puffs" and battery(tab) == "7.16 orbits"
+}
+
+test "a tap that the plan leaves no fuel for is refused, and a retry drops the plan" {
+  set_time_limit(120s)
+  tab = begin()
+  tab.key_down("up")
+  wait(11_950ms)
+  tab.key_up("up")
+  tap_key(tab, ".", 10)
+  expect listed(tab) == "118 Up in 0.50 orbits"
+  tab.press("f")
+  tab.press("space")
+  tap_key(tab, "left", 3)
+  wait(4400ms)
+  expect fuel(tab) == "118 puffs" and listed(tab) == "118 Up in 0.01 orbits"
+  expect text_of(tab, ".radio") == "The plan will empty the tank, with no docking in sight."
+
+  if each(true, false) {
+    wait(300ms)
+    expect fuel(tab) == "0 puffs" and tab.is_visible("Pause and plan")
+
+    // A page that opens now gets what a crash would leave.
+    expect fuel(open_tab("/")) == "0 puffs"
+  } else {
+    tab.press("r")
+    expect fuel(tab) == "120 puffs" and listed(tab) == "No puffs now"
   }
 }
