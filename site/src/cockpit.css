@@ -73,10 +73,16 @@
   }
 }
 
+/* The sky is short here, and the caption needs more of it above the comet than the dots do below. */
+@media (max-height: 700px) {
+  .stage :global(.sky) { top: 9px; }
+  .stopped { top: 0; font-size: 10px; }
+}
+
 @media (max-height: 520px) {
   .console { --dial: 84px; grid-template-rows: auto 108px; gap: 6px; padding: 0 8px 6px; }
   .panel { padding: 6px; }
   .panel.burns { padding: 2px 5px; }
   .radio { margin-bottom: 4px; padding: 3px 14px; font-size: 13px; }
-  .stopped { inset: 0 10px auto; font-size: 10px; text-align: left; }
+  .stopped { inset: 0 10px auto; text-align: left; }
 }

@@ -1,5 +1,5 @@
 import test_tabs { css, open_blank_tab, wait }
-import ./player { begin, center_of, place_of, tap_key, text_of }
+import ./player { begin, center_of, fuel, listed, place_of, tap_key, text_of }
 
 with test_tabs
 
@@ -43,4 +43,58 @@ test "every screen fits the window, and no control needs scrolling to" {
 
   tab.click("End mission")
   expect not tab.overflows_horizontally(css("main"))
+}
+
+test "a hop with a planned brake is flown by touch on a phone, with all of it in view" {
+  set_time_limit(300s)
+  tab = open_blank_tab()
+  tab.resize(390, 800)
+  tab.add_touch_screen()
+  tab.set_frame_rate(4)
+  tab.visit("/")
+  tab.tap("Fly to Seed Pearls")
+  for (label, times) in [("Fast ×4", 1), ("Back", 4), ("Fire 4 puffs", 1)] {
+    for _ in 0..times { tab.tap(label) }
+  }
+
+  wait(20s)
+  for (label, times) in [
+    ("Back", 7), ("Add burn", 1), ("Forward", 3), ("Earlier", 2), ("7 Back now", 1),
+    ("3 Forward in 0.90 orbits", 1), ("Later", 2),
+  ] {
+    for _ in 0..times { tab.tap(label) }
+  }
+
+  wait(2s)
+  expect listed(tab) == "7 Back now | 3 Forward in 1.00 orbits"
+  expect text_of(tab, ".verdict") == "Will dock" and not tab.overflows_horizontally(css("ol"))
+  sky = tab.bounding_box(css(".stage"))
+  for part in [".probe", "[data-fragment=B] .ring", ".verdict", ".when"] {
+    box = tab.bounding_box(css(part))
+    expect box.x >= 0.0 and box.x + box.width <= 390.0
+    expect box.y >= sky.y and box.y + box.height <= sky.y + sky.height
+  }
+
+  tab.tap("Fire 7 puffs")
+  wait(25s)
+  expect text_of(tab, ".collected") == "A | B" and fuel(tab) == "106 puffs"
+}
+
+test "a long plan scrolls to its selected burn, and the caption is clear of the bar above it" {
+  set_time_limit(120s)
+  (width, height) = each((360, 640), (844, 390))
+  tab = open_blank_tab()
+  tab.resize(width, height)
+  tab.set_frame_rate(4)
+  tab.visit("/")
+  tab.click("Fly to Seed Pearls")
+  tap_key(tab, "left", 4)
+  tap_key(tab, "n", 12)
+  wait(2s)
+
+  (list, burn) = (tab.bounding_box(css("ol")), tab.bounding_box(css(".burn[aria-pressed=true]")))
+  expect burn.x >= list.x - 1.0 and burn.x + burn.width <= list.x + list.width + 1.0
+  remove = tab.bounding_box("Remove")
+  expect remove.x + remove.width <= F64(width) and not tab.overflows_horizontally(css("html"))
+  expect not tab.bounding_box(css(".verdict")).overlaps(tab.bounding_box(css("header dl")))
 }
