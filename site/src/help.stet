@@ -43,7 +43,22 @@ pub view Help(on.close) {
       for thruster in Thruster.all { <Effect thruster={thruster}/> }
     </div>
     <p>
-      "The arrow keys, or W, A, S and D, each fire one puff. The dots show where you'll coast. While the clock is stopped, puffs only go into a plan, which costs nothing until you fire it. You can also drag across the sky to plan."
+      "The arrow keys, or W, A, S and D, each fire one puff. The dots show where you'll go in the next three orbits. While the clock is stopped, puffs only go into the selected burn of a plan, which costs nothing until it fires. You can also drag across the sky to plan."
+    </p>
+    <p>
+      <b>"Earlier"</b>
+      " and "
+      <b>"Later"</b>
+      " move that burn in time. "
+      <b>"Add burn"</b>
+      " puts another at the marked pass, where you'd brake, or else just after the last. Choose a burn in the list to change it, "
+      <b>"Remove"</b>
+      " to drop it, or "
+      <b>"Clear"</b>
+      " to drop them all."
+    </p>
+    <p>
+      "Start the clock, and each burn fires by itself when its time comes. A puff is refused if the tank couldn't then pay for the whole plan. A docking drops the burns that are still waiting, at no cost, so one that the dots don't reach “won't fire”."
     </p>
     <p>
       "The clock slows while the advice says “Brake now”. If you need longer, stop the clock in the ring and plan the whole brake."

@@ -44,3 +44,16 @@ test "the help says that a brake can be planned" {
   tab.press("?")
   expect tab.has_text(css("dialog"), "stop the clock in the ring and plan the whole brake")
 }
+
+test "the help explains the plan, and lists its keys" {
+  tab = begin()
+  tab.press("?")
+  for words in [
+    "each burn fires by itself",
+    "Move the burn earlier",
+    "Move the burn later",
+    "Add a burn to the plan",
+  ] {
+    expect tab.has_text(css("dialog"), words)
+  }
+}
