@@ -148,3 +148,23 @@ test "the drawing can be saved as a file that stands by itself" {
 
   expect file.text().contains(attribute_of(tab, ".leg", "points"))
 }
+
+test "one timed burn for each hop wins gold on Loose Strand, at either pace" {
+  set_time_limit(600s)
+  tab = begin(comet: "Loose Strand")
+  tab.set_frame_rate(4)
+  if each(true, false) { tab.press("f") }
+  for (puffs, presses) in [(6, 3), (7, 16), (8, 19), (4, 2), (7, 13), (8, 16), (7, 0)] {
+    tap_key(tab, "left", puffs)
+    tap_key(tab, ".", presses)
+    expect text_of(tab, ".verdict") == "Will dock"
+    tab.press("space")
+    while tab.is_visible("Pause and plan") { wait(1s) }
+  }
+
+  expect text_of(tab, ".points, .award strong") == "233 | Gold pearl"
+
+  // These are the times between ticks 0, 1418, 3552, 5899, 7680, 9683, 11851 and 12803.
+  expect text_of(tab, "tbody td:nth-child(3)").replace(" orbits", "")
+    == "0.98 | 1.48 | 1.63 | 1.24 | 1.39 | 1.51 | 0.66"
+}
