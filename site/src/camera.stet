@@ -43,7 +43,7 @@ pub fn turned_to(direction: Vector) -> Text {
 pub fn whole_string(flight: Flight, room: Vector, path: [Vector] = []) -> Camera {
   probe = flight.probe.position
   length = half_length(flight.comet)
-  behind = (path.map(point => -point.x).max() else 0.0).clamp(length, 2.0 * length)
+  behind = (-(path.min_by(point => point.x)?.x else 0.0)).clamp(length, 2.0 * length)
   Camera { scale: scale_to_fit(Vector { x: max(behind, probe.x.abs()), y: probe.y.abs() }, room) }
 }
 

@@ -272,8 +272,8 @@ pub fn Flight.coast(edit self) {
   }
 
   @tick += 1
-  @probe = @probe.drifted()
-  for edit rock in @fragments { rock = rock.drifted() }
+  @probe.drift()
+  for edit rock in @fragments { rock.drift() }
 
   arrival = @gentle_approach() else return
   @samples.push(Sample { arrival, fuel: @fuel })
@@ -288,9 +288,12 @@ pub fn one_tick_later(flight: Flight) -> Flight {
 }
 
 fn Flight.gentle_approach(self) -> Approach? {
-  for fragment in 0..@fragments.size {
+  for fragment, rock in @fragments {
+    // A forecast gets here tens of thousands of times a frame, and nearly every fragment is far
+    // off.
+    if not is_near_enough((@probe.position - rock.position).length()) { continue }
     approach = @approach(fragment)
-    if approach.is_near() and approach.is_slow() and not @has_sampled(fragment) { return approach }
+    if approach.is_slow() and not @has_sampled(fragment) { return approach }
   }
 
   none

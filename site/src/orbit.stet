@@ -18,23 +18,23 @@ pub data Body { position: Vector = Vector {}, velocity: Vector = Vector {} }
 
 // Where gravity alone takes a body in one tick. This is the exact solution of the
 // Clohessy-Wiltshire equations, so errors don't build up from tick to tick, apart from rounding.
-pub fn Body.drifted(self) -> Body {
+pub fn Body.drift(edit self) {
   (x, y) = (@position.x, @position.y)
   (vx, vy) = (@velocity.x, @velocity.y)
   sag = 1.0 - cosine
 
-  Body {
-    position: Vector {
-      x: x
-        + 6.0 * (sine - turn) * y
-        + ((4.0 * sine - 3.0 * turn) * vx - 2.0 * sag * vy) / turn_rate,
-      y: y + 3.0 * sag * y + (2.0 * sag * vx + sine * vy) / turn_rate,
-    },
-    velocity: Vector {
-      x: vx - 4.0 * sag * vx - 2.0 * sine * vy - 6.0 * turn_rate * sag * y,
-      y: cosine * vy + 2.0 * sine * vx + 3.0 * turn_rate * sine * y,
-    },
-  }
+  // A forecast does this tens of thousands of times a frame, so it makes no new records.
+  @position.x =
+    x + 6.0 * (sine - turn) * y + ((4.0 * sine - 3.0 * turn) * vx - 2.0 * sag * vy) / turn_rate
+  @position.y = y + 3.0 * sag * y + (2.0 * sag * vx + sine * vy) / turn_rate
+  @velocity.x = vx - 4.0 * sag * vx - 2.0 * sine * vy - 6.0 * turn_rate * sag * y
+  @velocity.y = cosine * vy + 2.0 * sine * vx + 3.0 * turn_rate * sine * y
+}
+
+pub fn Body.drifted(self) -> Body {
+  var later = copy self
+  later.drift()
+  later
 }
 
 // How far the body's orbit is above the comet's, on average.
