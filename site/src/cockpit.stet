@@ -80,11 +80,17 @@ view Radio() {
     class="radio"
     role="status"
     class.gentle={game.advice is some(:docking(_) | :docking_later(_))}
-    class.urgent={game.advice is some(:brake(_) | :brake_or_pass(_, _, _) | :fuel_set_aside | :adrift | :stranded | :marooned)}
+    class.urgent={
+      game.advice is some(
+        :brake(_) | :brake_or_pass(_, _, _) | :fuel_set_aside | :adrift | :stranded | :marooned
+      )
+    }
   >
     if not game.has_plan and game.flight.docked_at() is some(fragment) {
       <b>"Sample {letter(fragment)} is aboard. "</b>
     }
-    if game.advice is some(advice) { {advice.words(game.has_plan, is_running: not game.is_paused)} }
+    if game.advice is some(advice) {
+      {advice.words(game.has_plan, is_running: not game.is_paused)}
+    }
   </p>
 }

@@ -52,15 +52,20 @@ spec fn is_on_the_way(pass: Approach, flight: Flight, waiting: [TimedBurn], tick
 // The forecast ends at the horizon, or sooner if the probe docks or the mission ends.
 pub fn Forecast.new(flight: Flight, waiting: List<TimedBurn> = []) -> Forecast {
   spec ticks = result.path.size - 1
-  claim result.start_tick == flight.tick and 0 <= ticks <= horizon
+  claim result.start_tick == flight.tick and 0 <= ticks <= 3 * 1440
   claim every i, point in result.path {
     identical(point, followed(flight, waiting, i).probe.position)
   }
 
   claim result.will_dock == (followed(flight, waiting, ticks).samples.size > flight.samples.size)
-  claim ticks == horizon
+  claim ticks == 3 * 1440
     or result.will_dock
     or followed(flight, waiting, ticks).ending() is not none
+
+  claim result.ends_hop
+    == (result.will_dock or followed(flight, waiting, ticks).ending() is not none)
+  claim result.waiting == waiting
+    and (not waiting.is_empty() or identical(result.after_burns, flight))
 
   // It never runs on past a docking or the mission's end, where the real probe would stop.
   claim every i in 0..ticks {
@@ -91,6 +96,9 @@ pub fn Forecast.new(flight: Flight, waiting: List<TimedBurn> = []) -> Forecast {
     invariant 1 <= path.size <= horizon + 1
       and identical(future, followed(flight, waiting, path.size - 1))
     invariant future.tick == flight.tick + path.size - 1
+    invariant future.samples.size >= flight.samples.size
+      and identical(future.samples[..flight.samples.size], flight.samples[..])
+    invariant if waiting.is_empty() { identical(after_burns, flight) }
     invariant if search.best is some(best) { is_on_the_way(best, flight, waiting, path.size - 1) }
 
     future.coast()

@@ -17,20 +17,40 @@ pub fn blank(now: Int) -> Plan { Plan { burns: [empty_burn(now)], selected: 0 } 
 
 fn empty_burn(tick: Int) -> TimedBurn { TimedBurn { tick, ahead: 0, up: 0 } }
 
-pub fn cost(burns: [TimedBurn]) -> Int { burns.sum(timed => timed.burn().cost()) }
+pub spec fn puffs_in(timed: TimedBurn) -> Int { timed.ahead.abs() + timed.up.abs() }
+
+pub spec fn is_in_order(burns: [TimedBurn]) -> Bool {
+  every later in 0..burns.size {
+    every earlier in 0..later { burns[earlier].tick <= burns[later].tick }
+  }
+}
+
+pub fn cost(burns: [TimedBurn]) -> Int {
+  claim result == burns.sum(puffs_in)
+
+  burns.sum(timed => timed.burn().cost())
+}
 
 // The flight once each burn that's set for its tick has been fired, one after another.
 pub spec fn with_due_fired(flight: Flight, burns: [TimedBurn]) -> Flight {
+  claim result.tick == flight.tick and result.comet == flight.comet
+  claim identical(result.samples, flight.samples) and identical(result.fragments, flight.fragments)
+  claim identical(result.probe.position, flight.probe.position)
+  claim if every timed in burns { timed.tick != flight.tick } { identical(result, flight) }
+
   last = burns.last() else return flight
   before = with_due_fired(flight, burns[..burns.size - 1])
-  if last.tick == flight.tick { before.after(Burn { ahead: last.ahead, up: last.up }) } else { before }
+  if last.tick != flight.tick or puffs_in(last) > before.fuel { return before }
+  before.after(Burn { ahead: last.ahead, up: last.up })
 }
 
 pub fn after_due(flight: Flight, burns: [TimedBurn]) -> Flight {
   claim identical(result, with_due_fired(flight, burns))
 
   var fired = copy flight
-  for timed in burns {
+  for i, timed in burns {
+    invariant identical(fired, with_due_fired(flight, burns[..i]))
+
     if timed.tick == flight.tick { _ = fired.fire(timed.burn()) }
   }
 
@@ -46,9 +66,23 @@ pub fn Plan.waiting(self, now: Int) -> List<TimedBurn> {
 
 // Whether this could be the plan of that flight, with its clock stopped.
 pub fn Plan.suits(self, flight: Flight) -> Bool {
+  claim result
+    == (@selected is some(at)
+      and 0 <= at < @burns.size
+      and @burns.sum(puffs_in) <= flight.fuel
+      and is_in_order(@burns)
+      and every timed in @burns { 0 <= timed.tick - flight.tick <= 3 * 1440 })
+
   at = @selected else return false
   var earliest = flight.tick, spare = flight.fuel
-  for timed in @burns {
+  for i, timed in @burns {
+    invariant spare == flight.fuel - @burns[..i].sum(puffs_in)
+    invariant is_in_order(@burns[..i])
+    invariant earliest == if i == 0 { flight.tick } else { @burns[i - 1].tick }
+    invariant every other in @burns[..i] {
+      flight.tick <= other.tick <= min(earliest, flight.tick + horizon)
+    }
+
     if not (earliest <= timed.tick <= flight.tick + horizon) { return false }
 
     // Puffs that are far beyond the tank couldn't even be added up.

@@ -4,7 +4,7 @@ import ./comets { Comet }
 import ./flight { Burn, Flight, one_tick_later }
 import ./forecast { followed }
 import ./mission { Mission }
-import ./plan { Plan, TimedBurn, after_due, blank, with_due_fired }
+import ./plan { Plan, TimedBurn, after_due, blank, is_in_order, puffs_in, with_due_fired }
 import ./record { burns_of, flown }
 
 pub type Phase = choosing | flying | ended
@@ -19,16 +19,13 @@ pub type Session {
   pub readonly is_paused: Bool,
 }
   // The tank can always pay for the plan.
-  claim @plan.burns.sum(timed => puffs(timed.burn())) <= @mission.flight.fuel
+  claim @plan.burns.sum(puffs_in) <= @mission.flight.fuel
   // The burns are in time order, from now to three orbits ahead.
   claim every timed in @plan.burns { 0 <= timed.tick - @mission.flight.tick <= 3 * 1440 }
-  claim every later in 0..@plan.burns.size {
-    every earlier in 0..later { @plan.burns[earlier].tick <= @plan.burns[later].tick }
-  }
+  claim is_in_order(@plan.burns)
   // While the clock runs, no burn is overdue or empty.
-  claim @is_paused or every timed in @plan.burns {
-    timed.tick > @mission.flight.tick and puffs(timed.burn()) > 0
-  }
+  claim @is_paused
+    or every timed in @plan.burns { timed.tick > @mission.flight.tick and puffs_in(timed) > 0 }
   // One burn is selected, just when the clock is stopped in the cockpit.
   claim (@plan.selected is not none) == (@is_paused and @phase == :flying)
   claim if @plan.selected is some(at) { 0 <= at < @plan.burns.size }
@@ -122,7 +119,7 @@ pub fn Session.waiting(self) -> List<TimedBurn> { @plan.waiting(@mission.flight.
 
 // Fires a burn at once if the clock is running, or else plans it. Returns whether it fired.
 pub fn Session.nudge(edit self, burn: Burn) -> Bool {
-  spec set_aside = old @plan.burns.sum(timed => puffs(timed.burn()))
+  spec set_aside = old @plan.burns.sum(puffs_in)
   claim result == (not old @is_paused and 0 < puffs(burn) <= old @mission.flight.fuel - set_aside)
   claim if result {
     identical(@mission.flight, (old @mission.flight).after(burn))
@@ -159,7 +156,7 @@ spec fn with_puffs(plan: Plan, burn: Burn, fuel: Int) -> Plan {
   at = plan.selected else return plan
   chosen = plan.burns.get(at) else return plan
   (ahead, up) = (chosen.ahead + burn.ahead, chosen.up + burn.up)
-  others = plan.burns.sum(timed => puffs(timed.burn())) - puffs(chosen.burn())
+  others = plan.burns.sum(puffs_in) - puffs_in(chosen)
   if others + ahead.abs() + up.abs() > fuel { return plan }
   Plan {
     ..plan,
@@ -269,10 +266,50 @@ pub fn Session.tick(edit self) -> Bool {
 
 // Fires each burn that's set for this tick, and leaves in the plan just those that wait.
 fn fire_due(edit mission: Mission, edit plan: Plan) {
+  spec tick = old mission.flight.tick
+  proved require plan.burns.sum(puffs_in) <= mission.flight.fuel
+  claim identical(mission.flight, with_due_fired(old mission.flight, old plan.burns))
+  claim plan.burns == (old plan).waiting(tick) and plan.selected is none
+  claim plan.burns.sum(puffs_in) <= mission.flight.fuel
+  claim burns_of(mission) == burns_of(old mission) + due(old plan.burns, tick)
+  claim mission.flight.fuel == old mission.flight.fuel - due(old plan.burns, tick).sum(puffs_in)
+  claim is_flown_on(old mission, mission)
+
   now = mission.flight.tick
-  for timed in plan.burns {
+  for i, timed in plan.burns {
+    invariant identical(mission.flight, with_due_fired(old mission.flight, plan.burns[..i]))
+    invariant burns_of(mission) == burns_of(old mission) + due(plan.burns[..i], now)
+    invariant mission.flight.fuel
+      == old mission.flight.fuel - due(plan.burns[..i], now).sum(puffs_in)
+    invariant is_flown_on(old mission, mission)
+
+    // The tank can pay for this burn, since it could pay for them all.
+    prove due(plan.burns[..i], now).sum(puffs_in) + puffs_in(timed) <= plan.burns.sum(puffs_in) by {
+      prove due(plan.burns[..i], now).sum(puffs_in) <= plan.burns[..i].sum(puffs_in)
+      prove plan.burns[..i + 1].sum(puffs_in) <= plan.burns.sum(puffs_in)
+    }
+
+    spec before = mission
     if timed.tick == now { _ = mission.fire(timed.burn()) }
+    prove burns_of(mission)
+      == burns_of(before) + (if timed.tick == now and puffs_in(timed) > 0 { [timed] } else { [] })
+    prove is_flown_on(before, mission)
   }
 
   plan = Plan { burns: plan.waiting(now) }
+}
+
+// The burns that fire at this tick.
+spec fn due(burns: [TimedBurn], tick: Int) -> [TimedBurn] {
+  burns.filter(timed => timed.tick == tick and puffs_in(timed) > 0)
+}
+
+// If a replay of its burns gives the first mission, it gives the second, with the same checkpoint.
+spec fn is_flown_on(before: Mission, after: Mission) -> Bool {
+  (replayed, checkpoint) = flown(before.flight.comet, burns_of(before), before.flight.tick)
+  if identical(replayed, before) {
+    identical((after, checkpoint), flown(after.flight.comet, burns_of(after), after.flight.tick))
+  } else {
+    true
+  }
 }
