@@ -164,18 +164,49 @@ spec fn with_puffs(plan: Plan, burn: Burn, fuel: Int) -> Plan {
   }
 }
 
-pub fn Session.shift_burn(edit self, ticks: Int) { @plan.shift(ticks, @mission.flight.tick) }
+pub fn Session.shift_burn(edit self, ticks: Int) {
+  spec now = old @mission.flight.tick
+  claim others(@plan) == others(old @plan)
+  claim if old @plan.selected_burn() is some(before) {
+    @plan.selected_burn() is some(after)
+      and after.burn() == before.burn()
+      and after.tick == min(max(before.tick + ticks, now), now + 3 * 1440)
+  }
 
-pub fn Session.remove_burn(edit self) { @plan.remove_burn(@mission.flight.tick) }
+  @plan.shift(ticks, @mission.flight.tick)
+}
+
+pub fn Session.remove_burn(edit self) {
+  spec empty = TimedBurn { tick: old @mission.flight.tick, ahead: 0, up: 0 }
+  claim @plan.burns == others(old @plan) or @plan.burns == [empty] + others(old @plan)
+  claim if @plan.selected_burn() is some(chosen) { chosen.tick == @mission.flight.tick }
+
+  @plan.remove_burn(@mission.flight.tick)
+}
+
+// Every burn but the selected one.
+spec fn others(plan: Plan) -> [TimedBurn] {
+  if plan.selected is some(at) and 0 <= at < plan.burns.size {
+    plan.burns[..at] + plan.burns[at + 1..]
+  } else {
+    plan.burns
+  }
+}
 
 // Stops the clock, and adds an empty burn. `pass` is the tick of the marked pass.
 pub fn Session.add_burn(edit self, pass: Int?) {
+  claim others(@plan) == stopped(old self).plan.burns
+  claim if @phase == :flying { @plan.selected_burn()?.burn() == Burn {} }
+
   @pause()
   if @phase == :flying { @plan.add_burn(pass, @mission.flight.tick) }
 }
 
 // Stops the clock, and selects the burn that's at this place in the plan.
 pub fn Session.select_burn(edit self, at: Int) {
+  claim @plan.burns == stopped(old self).plan.burns
+  claim if old @plan.burns.get(at) is some(clicked) { @plan.selected_burn() == clicked }
+
   listed = @plan.burns.size
   @pause()
 
@@ -185,6 +216,8 @@ pub fn Session.select_burn(edit self, at: Int) {
 
 // Stops the clock and takes up a plan that was kept, unless that one breaks a rule.
 pub fn Session.restore_plan(edit self, kept: Plan) {
+  claim @plan == kept or @plan == stopped(old self).plan
+
   @pause()
   if @phase == :flying and kept.suits(@mission.flight) { @plan = kept }
 }
@@ -222,6 +255,8 @@ pub fn Session.resume(edit self) -> Bool {
   claim result == (@mission.flight.fuel < old @mission.flight.fuel)
   claim identical(@mission.flight, with_due_fired(old @mission.flight, old @plan.burns))
   claim @plan.burns == (old self).waiting()
+  claim result or identical(@mission, old @mission)
+  claim burns_of(@mission) == burns_of(old @mission) + due(old @plan.burns, @mission.flight.tick)
   claim @phase == old @phase and @is_paused == (@phase != :flying)
 
   if @phase != :flying { return false }
@@ -242,6 +277,16 @@ pub fn Session.tick(edit self) -> Bool {
     identical(@mission.flight, followed(old @mission.flight, old @plan.burns, 1))
       and @phase == (if has_ended { :ended } else { :flying })
       and @is_paused == (has_ended or result)
+  }
+
+  // The fuel goes on just the burns that were set for this tick, and on none if it ends the hop.
+  spec coming = due(old @plan.burns, old @mission.flight.tick + 1)
+  claim if @is_paused {
+    burns_of(@mission) == burns_of(old @mission)
+      and @mission.flight.fuel == old @mission.flight.fuel
+  } else {
+    burns_of(@mission) == burns_of(old @mission) + coming
+      and @mission.flight.fuel == old @mission.flight.fuel - coming.sum(puffs_in)
   }
 
   claim if result and @phase == :flying { is_blank(@plan, @mission.flight.tick) }
@@ -274,6 +319,7 @@ fn fire_due(edit mission: Mission, edit plan: Plan) {
   claim burns_of(mission) == burns_of(old mission) + due(old plan.burns, tick)
   claim mission.flight.fuel == old mission.flight.fuel - due(old plan.burns, tick).sum(puffs_in)
   claim is_flown_on(old mission, mission)
+  claim if due(old plan.burns, tick).is_empty() { identical(mission, old mission) }
 
   now = mission.flight.tick
   for i, timed in plan.burns {
@@ -282,6 +328,7 @@ fn fire_due(edit mission: Mission, edit plan: Plan) {
     invariant mission.flight.fuel
       == old mission.flight.fuel - due(plan.burns[..i], now).sum(puffs_in)
     invariant is_flown_on(old mission, mission)
+    invariant if due(plan.burns[..i], now).is_empty() { identical(mission, old mission) }
 
     // The tank can pay for this burn, since it could pay for them all.
     prove due(plan.burns[..i], now).sum(puffs_in) + puffs_in(timed) <= plan.burns.sum(puffs_in) by {
@@ -300,7 +347,7 @@ fn fire_due(edit mission: Mission, edit plan: Plan) {
 }
 
 // The burns that fire at this tick.
-spec fn due(burns: [TimedBurn], tick: Int) -> [TimedBurn] {
+pub spec fn due(burns: [TimedBurn], tick: Int) -> [TimedBurn] {
   burns.filter(timed => timed.tick == tick and puffs_in(timed) > 0)
 }
 
