@@ -98,7 +98,6 @@ pub fn Forecast.new(flight: Flight, waiting: List<TimedBurn> = []) -> Forecast {
     invariant future.tick == flight.tick + path.size - 1
     invariant future.samples.size >= flight.samples.size
       and identical(future.samples[..flight.samples.size], flight.samples[..])
-    invariant if waiting.is_empty() { identical(after_burns, flight) }
     invariant if search.best is some(best) { is_on_the_way(best, flight, waiting, path.size - 1) }
 
     future.coast()

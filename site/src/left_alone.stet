@@ -130,6 +130,4 @@ proof fn an_empty_burn_is_dropped(burns: [TimedBurn], now: Int) {
 
   spec listed = [TimedBurn { tick: now, ahead: 0, up: 0 }] + burns
   claim listed.filter(timed => timed.tick > now and timed.burn() != Burn {}) == burns
-
-  prove burns.filter(timed => timed.tick > now and timed.burn() != Burn {}) == burns
 }

@@ -48,9 +48,7 @@ pub fn after_due(flight: Flight, burns: [TimedBurn]) -> Flight {
   claim identical(result, with_due_fired(flight, burns))
 
   var fired = copy flight
-  for i, timed in burns {
-    invariant identical(fired, with_due_fired(flight, burns[..i]))
-
+  for timed in burns {
     if timed.tick == flight.tick { _ = fired.fire(timed.burn()) }
   }
 

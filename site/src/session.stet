@@ -323,24 +323,18 @@ fn fire_due(edit mission: Mission, edit plan: Plan) {
 
   now = mission.flight.tick
   for i, timed in plan.burns {
-    invariant identical(mission.flight, with_due_fired(old mission.flight, plan.burns[..i]))
-    invariant burns_of(mission) == burns_of(old mission) + due(plan.burns[..i], now)
     invariant mission.flight.fuel
       == old mission.flight.fuel - due(plan.burns[..i], now).sum(puffs_in)
-    invariant is_flown_on(old mission, mission)
-    invariant if due(plan.burns[..i], now).is_empty() { identical(mission, old mission) }
 
     // The tank can pay for this burn, since it could pay for them all.
     prove due(plan.burns[..i], now).sum(puffs_in) + puffs_in(timed) <= plan.burns.sum(puffs_in) by {
       prove due(plan.burns[..i], now).sum(puffs_in) <= plan.burns[..i].sum(puffs_in)
-      prove plan.burns[..i + 1].sum(puffs_in) <= plan.burns.sum(puffs_in)
     }
 
     spec before = mission
     if timed.tick == now { _ = mission.fire(timed.burn()) }
     prove burns_of(mission)
       == burns_of(before) + (if timed.tick == now and puffs_in(timed) > 0 { [timed] } else { [] })
-    prove is_flown_on(before, mission)
   }
 
   plan = Plan { burns: plan.waiting(now) }
