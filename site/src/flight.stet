@@ -288,6 +288,9 @@ pub fn one_tick_later(flight: Flight) -> Flight {
 }
 
 fn Flight.gentle_approach(self) -> Approach? {
+  claim (result is none)
+    == every i, rock in @fragments { @has_sampled(i) or not is_gentle(@probe, rock) }
+
   for fragment, rock in @fragments {
     // A forecast gets here tens of thousands of times a frame, and nearly every fragment is far
     // off.
