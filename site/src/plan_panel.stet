@@ -6,7 +6,7 @@ import ./words
 pub view PlanPanel() {
   // The list scrolls sideways once it's longer than the panel.
   task show_selected {
-    restart on game.plan.selected
+    restart on game.plan
 
     at = game.plan.selected else return
     await next_draw()
