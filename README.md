@@ -101,15 +101,24 @@ them refused.
 ### Proved
 
 - **The forecast is the real motion.** Each point of its path is exactly where the probe will be at
-  that tick if its engines stay off, and it stops at a docking or the mission's end. It says "will
-  dock" just when the probe takes a sample along that path, and then its fragment, time and figures
-  are those of that very docking. Any other pass that it marks is a moment that the probe really has,
-  and is over a limit. Firing a plan gives exactly the flight that was previewed.
+  that tick if its engines stay off, apart from the plan's burns. It looks three orbits ahead, and stops
+  at a docking or the mission's end. It says "will dock" just when the probe takes a sample along that
+  path, and then its fragment, time and figures are those of that very docking. Any other pass that it
+  marks is a moment that the probe really has, and is over a limit.
+- **A plan that's left alone is flown as it was forecast.** The probe is on that path at every tick, docks
+  just when and as it said, and fires just the burns that it reached, once each and at their own ticks.
+  Starting the clock doesn't change the forecast. Stopping it and starting it again changes nothing at
+  all, with or without a reload in between.
+- **The plan keeps its rules.** Its burns are in time order, from now to three orbits ahead, and the tank
+  can always pay for them all. A puff is refused just when it couldn't. One burn is selected just when the
+  clock is stopped, and a puff, a move or Remove changes no other. A new burn is empty, and a puff by
+  hand leaves the plan alone. A docking, a retry, a launch and the mission's end leave no burn waiting.
 - **The advice promises a docking** just when the forecast does, and any fragment that it promises is
   the forecast's. If it offers a tap to dock now, that tap, made at that tick, takes a sample at the
-  next. It only says to hold on if the forecast has a slower moment in the ring. It only says to "retry
-  the hop, or end the mission" if the probe isn't docked, and would coast to the end with no more
-  samples.
+  next. It never says "Brake now", or offers that tap, if the plan leaves no fuel for it. It only says to
+  hold on if the forecast has a slower moment in the ring, and only calls that free if no later burn comes
+  first. It only says to "retry the hop, or end the mission" if the probe isn't docked, and would coast
+  to the end with no more samples.
 - **A tick is given 150 ms whenever the advice is to brake,** with Fast on or off. That the page's clock
   then waits so long is only tested.
 - **A sample takes both a small distance and a small speed.** One is awarded at a tick exactly when
@@ -121,9 +130,9 @@ them refused.
   that's slower than 1 km/s, rounding changes a burn by no more than a billionth of a cm/s on each axis.
   Short of a retry or a launch, only puffs and the passing of time move or steer the probe.
 - **Only firing lowers the fuel,** so coasting and planning are free. A burn costs its puffs, the tank
-  never goes below empty and can always pay for the plan, and the fuel that's gone equals the burns on
-  record. The log gives each docking the fuel and time used since the one before, adds up, and ends
-  where the probe is.
+  never goes below empty, and the fuel that's gone equals the burns on record. A tick spends fuel on just
+  the burns that were set for it, and on none if it brings a docking or the mission's end. The log gives
+  each docking the fuel and time used since the one before, adds up, and ends where the probe is.
 - **The route is where the probe was.** It begins at the launch, is in order, has every docking and
   at least every eighth tick, and is only ever added to, with the probe's place at that moment. Each
   burn is recorded where and when it was fired.
@@ -132,9 +141,9 @@ them refused.
 - **A retry restores** the whole mission, route and all, as it was at the latest docking that didn't
   end it, or else at the launch.
 - **The comet, the burns and the tick settle the whole mission,** and the place that a retry goes back
-  to. So the pace can't change a flight.
-- **A mission that's taken up is exactly the one that was recorded,** route, retry and all, with the
-  clock stopped and no plan. Every rule here holds of it, whatever was in storage. Each replay is checked
+  to. So the pace can't change a flight, and a burn does the same whether it's planned or fired by hand.
+- **A mission that's taken up is exactly the one that was recorded,** route, retry, plan and all, with
+  the clock stopped. Every rule here holds of it, whatever was in storage. Each replay is checked
   against its record, and is refused if they differ. That a true record is never refused is only tested.
 - **The score and the medals** are as given above, so there's no score without a sample, and none is
   more than the fuel that's left. A mission becomes a best just when it's complete and uses less fuel
@@ -147,10 +156,11 @@ them refused.
 - They show that the forecast and the flight share one law of motion, but not that it's the right one.
   They take each comet's fragments, tank, battery and par as they're given.
 - The page keeps its mission in one `Session`, which only the methods in session.stet can alter, so
-  those rules cover every handler. The compiler also checks that the page fires only by way of `nudge`
-  and `toggle_pause` in game.stet, passes time only by way of `step`, and never fires from the clock's
-  task. The one exception is the replay of a kept mission, which makes a new session. But no claim says
-  which control calls which of those, or stops game.stet from putting a whole other session in its place.
+  those rules cover every handler. The compiler also checks that the page fires only by way of `nudge`,
+  `toggle_pause` and `step` in game.stet, passes time only by way of `step`, and from the clock's task
+  fires only what a tick finds in the plan. The one exception is the replay of a kept mission, which
+  makes a new session. But no claim says which control calls which of those, or stops game.stet from
+  putting a whole other session in its place.
 - They're about calls that return. It isn't proved that the page never panics: an index or a sum that
   the compiler can't show to be safe is checked at run time. None of the rules relies on such a check.
 
@@ -163,16 +173,18 @@ them refused.
   The readings and their check marks agree.
 - Thrusting forward raises the orbit and falls behind, and the middle fragment stays put.
 - Each comet can be finished in time for gold.
-- That the forecast looks an orbit and a half ahead, which pass it marks if it won't dock, the rest
-  of the advice and all of its words, and the pace of the clock at other times.
+- Which pass the forecast marks if it won't dock, the rest of the advice and all of its words, and the
+  pace of the clock at other times.
+- Where Add burn puts a burn, and that Earlier and Later go by 72 ticks. A session is compared with a
+  plain model of the plan's rules.
 - On three hops, a player docks who starts braking half a second late, and taps four times a second.
 - When a mission is kept and forgotten, that its text reads back, that the page opens on spoiled or full
   storage, and that two tabs leave each other alone. The tests only imitate a crash.
 - What each key means on other keyboards, and that Command lets go of a thruster. Those tests make
   their own events, and no Mac has been tried.
-- Everything on the page: that the keys, buttons and drags call those rules, that the dots, captions,
-  letters, gauges, log and drawing show them, that scores are saved and read back, and that it fits a
-  phone. No test listens to the sound.
+- Everything on the page: that the keys, buttons and drags call those rules, that the dots, marks, list,
+  captions, letters, gauges, log and drawing show them, that scores are saved and read back, and that it
+  fits a phone. No test listens to the sound, or times the frames.
 
 ## The code
 
@@ -180,7 +192,8 @@ It's all in site/src, with each file's tests and styles beside it.
 
 | | |
 |-|-|
-| The rules, with no vars or views | orbit, comets, flight, forecast, mission, session, record, score, logbook, bests |
+| The rules, with no vars or views | orbit, comets, flight, plan, forecast, mission, session, record, score, logbook, bests |
+| Only a proof | left_alone |
 | Other plain functions | advice, pace, camera, thruster, tour, vector, words |
 | State and input | game, keeping, controls, commands, aiming, viewport, sound |
 | The screens | title, cockpit and debrief. The other files draw their parts |
@@ -189,6 +202,8 @@ It uses Stet's look, icons, dialog, shortcuts, data_table, zoomable and gestures
 parts that might have fitted:
 
 - The thrusters' keys don't use shortcuts, which doesn't hear a key being let go.
+- The plan's list isn't tabs, whose arrow keys would take over from the thrusters, or sortable, since its
+  order is that of time. It's one row of buttons, which leaves a phone more sky than a data_table would.
 - The live sky isn't zoomable, since there a drag and the arrow keys steer the probe.
 - The kept mission isn't a storage.slot, which is the same in every tab and can't be removed.
 - A sample isn't announced by a toast, which would cover the controls. The advice line says it.
