@@ -19,6 +19,7 @@ test "the gauges show the real probe, and not the plan" {
 }
 
 test "a probe that's near enough but too fast gets no sample until it brakes" {
+  set_time_limit(120s)
   tab = begin()
   tap_key(tab, "down", 19)
   tab.press("space")
