@@ -11,6 +11,13 @@ only been tried in Chromium.
     stet test           # some of the tests need Chromium
     stet prove
 
+## Questions for the owner
+
+- **Should a brake that's under way outrank a docking further on?** On Seed Pearls, the first tap of the
+  brake at A, after 3 Back, now shows a docking with B. "Hands off" would lose the hop that a player who
+  brakes when told to was promised. So while the taps go on, the advice is "Brake now, or you'll pass A
+  and dock with B".
+
 ## How to play
 
 You watch from the middle fragment. Ahead is to the right, and the planet is below.
@@ -29,8 +36,9 @@ clock stops or starts, the help opens, Command is pressed or you leave the windo
 
 While the advice says "Brake now", every tick takes 150 ms, six times as long as usual, whether or not
 Fast is on. A path that barely grazes a ring may still be out again before you've tapped enough. You
-can always stop the clock in the ring, and plan the whole brake. If a puff by hand in one ring happens to put
-the dots on course to dock with another fragment, the advice says so, and still says "Brake now" for 20 ticks.
+can always stop the clock in the ring, and plan the whole brake. If a puff by hand in one ring happens to
+aim the dots at a docking with another fragment, the advice says so, and still says "Brake now" for the
+next 20 ticks.
 
 To dock, be within 300 m of a fragment, at no more than 5 cm/s relative to it. Exactly at a limit is
 enough. So that rounding can't spoil that, each limit has a leeway of half a millionth: 0.0000005 m
