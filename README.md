@@ -13,10 +13,10 @@ only been tried in Chromium.
 
 ## Questions for the owner
 
-- **Should a brake that's under way outrank a docking further on?** On Seed Pearls, the first tap of the
-  brake at A, after 3 Back, now shows a docking with B. "Hands off" would lose the hop that a player who
-  brakes when told to was promised. So while the taps go on, the advice is "Brake now, or you'll pass A
-  and dock with B".
+- **Should a retry hand back a burn that's more than three orbits into the hop?** For now it doesn't.
+  You asked for every burn at its own tick, but a plan only goes three orbits ahead, as far as the dots
+  do. A later burn would fire without the dots having shown it, and a kept mission with such a plan is
+  refused. So those rules stand, and just those burns are left out. The help says so.
 
 ## How to play
 
@@ -28,7 +28,8 @@ You watch from the middle fragment. Ahead is to the right, and the planet is bel
 - **Space** stops and starts the clock. While it's stopped, puffs go into a plan, which is free until
   you fire it. Dragging across the sky plans too. The clock also stops at each docking.
 - **, and .** move the selected burn earlier and later, and **N** adds another.
-- **F** runs faster, **Z** gives a close-up, **R** retries the hop, and **?** opens the help.
+- **R** retries the hop, and gives you its burns back as the plan.
+- **F** runs faster, **Z** gives a close-up, and **?** opens the help.
 
 Those are the letters that the keys type, on any keyboard. A key with some other letter fires a
 thruster if it's where an American keyboard has W, A, S or D. A held key or button is let go when the
@@ -77,8 +78,21 @@ pass and the advice judge that whole path. A burn that the dots don't reach is l
   leaves it running. Earlier, Later and Remove do nothing then, since no burn is selected.
 - A puff, planned or fired, is refused if the tank couldn't then pay for the whole plan. That includes
   any burn that won't fire.
-- A docking drops every waiting burn at no cost, even one that's set for that very tick. So do a retry,
-  a launch and the mission's end.
+- A docking drops every waiting burn at no cost, even one that's set for that very tick. So do a launch
+  and the mission's end.
+
+### What a retry gives back
+
+R, "Retry hop" and "Retry last hop" stop the clock, and make a plan of the burns that you've fired since
+the place that they go back to, and any that are still in the plan. It's an ordinary plan, which costs
+nothing until it fires.
+
+- Each burn has the tick and the puffs that it had, and those at the same tick keep their order. Each
+  puff by hand is a burn of its own.
+- Empty burns don't come back, nor do those of earlier hops, nor waiting ones that a docking or the
+  mission's end had dropped. Nor does one that's more than three orbits after that place.
+- The first burn is selected, even if it's for later. If none comes back, an empty burn for now is.
+- A second retry straight after the first changes nothing, and a reload during the hop makes no difference.
 
 ## What the browser keeps
 
