@@ -1,6 +1,7 @@
 import test_tabs { BrowserTab, css, role, wait }
+import ./plan { TimedBurn }
 import ./player {
-  attribute_of, battery, begin, begin_coasting, center_of, fly_hop, fuel, place_of, tap_key,
+  attribute_of, battery, begin, begin_coasting, center_of, fly_hop, fuel, listed, place_of, tap_key,
   text_of,
 }
 
@@ -109,7 +110,7 @@ test "docking takes a sample and stops the clock, and a retry goes back to there
   tab.click("Retry hop")
   expect fuel(tab) == "116 puffs" and battery(tab) == "7.11 orbits"
   expect place_of(tab, ".probe") == place_of(tab, ".fragment.sampled")
-  expect tab.count(css(".collected")) == 1 and tab.is_visible("Coast")
+  expect tab.count(css(".collected")) == 1 and tab.is_visible("Fire 9 puffs")
 }
 
 test "a probe that docks with an empty tank isn't told to retry, which would change nothing" {
@@ -158,12 +159,13 @@ test "R goes back to the latest of two dockings, and so does a retry after the l
   tab.press("down")
   expect fuel(tab) == "97 puffs" and tab.is_visible("Fire 1 puff")
   tab.press("r")
-  expect progress(tab) == at_b and tab.is_visible("Coast")
+  expect progress(tab) == at_b and listed(tab) == "9 Up now | 1 Down in 0.11 orbits"
 
+  tab.click("Clear")
   fly_hop(tab, 5)
   expect text_of(tab, "h1") == "Every pearl visited"
   tab.click("Retry last hop")
-  expect progress(tab) == at_b and tab.is_visible("Coast")
+  expect progress(tab) == at_b and tab.is_visible("Fire 5 puffs")
 }
 
 test "an ended mission stays as it is, whatever is held or pressed, and however long it's left" {
@@ -184,48 +186,103 @@ test "an ended mission stays as it is, whatever is held or pressed, and however 
 type Control = left | right | space | escape | fast | close_up | retry | help | leave | wait
 type Controls = List<Control> where it.size <= 16
 
-test "whatever is pressed, the fuel falls only by the puffs that are fired" (controls: Controls) {
-  set_time_limit(300s)
+// What the controls should have done. While the clock is stopped, the plan's first burn is
+// selected.
+data Tally {
+  fired: List<TimedBurn> = [],
+  plan: List<TimedBurn> = [TimedBurn { tick: 0, ahead: 0, up: 0 }],
+  tick: Int = 0,
+  is_fast: Bool = false,
+  is_running: Bool = false,
+}
+
+fn Tally.burn_now(self, ahead: Int) -> TimedBurn { TimedBurn { tick: @tick, ahead, up: 0 } }
+
+fn Tally.stop(edit self) {
+  if @is_running { @plan.insert(0, @burn_now(0)) }
+  @is_running = false
+}
+
+fn Tally.fire_due(edit self) {
+  now = @tick
+  @fired += @plan.filter(timed => timed.tick <= now)
+  @plan.retain(timed => timed.tick > now and timed.ahead != 0)
+}
+
+fn press_and_tally(controls: [Control]) {
   tab = begin()
-  var tank = 120, ahead = 0, is_running = false
+  var tally = Tally {}
   for control in controls {
     match control {
       :left | :right => {
         tab.press(control.name)
-        if is_running {
-          tank -= 1
+        ahead = if control == :left { -1 } else { 1 }
+        if tally.is_running {
+          tally.fired.push(tally.burn_now(ahead))
         } else {
-          ahead += if control == :left { -1 } else { 1 }
+          tally.plan[0].ahead += ahead
         }
       }
       :space => {
         tab.press("space")
-        (tank, ahead, is_running) = (tank - ahead.abs(), 0, not is_running)
+        if tally.is_running {
+          tally.stop()
+        } else {
+          tally.is_running = true
+          tally.fire_due()
+        }
       }
       :escape => {
         tab.press("escape")
-        ahead = 0
+        tally.plan = if tally.is_running { [] } else { [tally.burn_now(0)] }
       }
-      :fast => tab.press("f")
+      :fast => {
+        tab.press("f")
+        tally.is_fast = not tally.is_fast
+      }
       :close_up => tab.press("z")
       :retry => {
         tab.press("r")
-        (tank, ahead, is_running) = (120, 0, false)
+        burns = (tally.fired + tally.plan).filter(timed => timed.ahead != 0)
+        tally = Tally { is_fast: tally.is_fast }
+        if not burns.is_empty() { tally.plan = burns }
       }
       :help => {
         tab.press("?")
         tab.click("Got it")
-        is_running = false
+        tally.stop()
       }
       :leave => {
         tab.hide()
         tab.show()
-        is_running = false
+        tally.stop()
       }
-      :wait => wait(200ms)
+      :wait => {
+        wait(200ms)
+        if tally.is_running {
+          tally.tick += if tally.is_fast { 32 } else { 8 }
+          tally.fire_due()
+        }
+      }
     }
 
-    expect fuel(tab) == "{tank} puffs" and tab.is_visible("Pause and plan") == is_running
-    expect text_of(tab, ".count") == if ahead == 0 { "" } else { "{ahead.abs()}" }
+    expect fuel(tab) == "{120 - tally.fired.sum(timed => timed.ahead.abs())} puffs"
+    expect tab.is_visible("Pause and plan") == tally.is_running
+    expect tab.count(css(".burn")) == tally.plan.size
+    count = if tally.is_running { 0 } else { tally.plan[0].ahead.abs() }
+    expect text_of(tab, ".count") == if count == 0 { "" } else { "{count}" }
   }
+}
+
+test "whatever is pressed, the fuel falls only by the puffs that are fired" (controls: Controls) {
+  set_time_limit(300s)
+  press_and_tally(controls)
+}
+
+test "a puff that a retry gives back is paid for once, when its tick comes again" {
+  press_and_tally([
+    :space, :wait, :left, :wait, :wait, :right, :fast, :wait, :left, :retry, :wait, :left, :fast,
+    :space, :wait, :wait, :space, :space, :wait, :leave, :space, :wait, :retry, :space, :fast,
+    :wait, :wait, :wait, :retry,
+  ])
 }

@@ -24,6 +24,7 @@ test "a reload keeps the mission, the place for a retry and a plan for now" {
   tap_key(tab, "left", 7)
   tab.reload()
   expect tab.is_visible("Fire 7 puffs") and text_of(tab, ".thruster-back .count") == "7"
+  as_planned = cockpit(tab)
   tab.click("Clear")
   tab.reload()
   expect text_of(tab, ".collected") == "A"
@@ -42,8 +43,10 @@ test "a reload keeps the mission, the place for a retry and a plan for now" {
   expect text_of(tab, ".radio").starts_with("On course for B")
 
   tab.press("r")
-  expect cockpit(tab) == at_a
+  expect cockpit(tab) == as_planned
   tab.reload()
+  expect cockpit(tab) == as_planned
+  tab.click("Clear")
   expect cockpit(tab) == at_a
 }
 

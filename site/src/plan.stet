@@ -15,6 +15,12 @@ pub data Plan { burns: List<TimedBurn> = [], selected: Int? = none }
 // The plan of a clock that has stopped with no burn waiting.
 pub fn blank(now: Int) -> Plan { Plan { burns: [empty_burn(now)], selected: 0 } }
 
+// The plan that a retry makes of a hop's burns. Like any plan, it goes no further than the dots do.
+pub fn handed_back(burns: [TimedBurn], now: Int) -> Plan {
+  kept = burns.filter(timed => timed.burn() != Burn {} and timed.tick <= now + horizon)
+  if kept.is_empty() { blank(now) } else { Plan { burns: kept, selected: 0 } }
+}
+
 fn empty_burn(tick: Int) -> TimedBurn { TimedBurn { tick, ahead: 0, up: 0 } }
 
 pub spec fn puffs_in(timed: TimedBurn) -> Int { timed.ahead.abs() + timed.up.abs() }

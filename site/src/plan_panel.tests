@@ -137,7 +137,7 @@ test "one press of Earlier lets a burn fire before the docking" {
   expect fuel(tab) == "113 puffs" and battery(tab) == "7.16 orbits"
 }
 
-test "a tap that the plan leaves no fuel for is refused, and a retry drops the plan" {
+test "a tap that the plan leaves no fuel for is refused, and a retry gives back the rest" {
   set_time_limit(120s)
   tab = begin()
   tab.key_down("up")
@@ -160,6 +160,7 @@ test "a tap that the plan leaves no fuel for is refused, and a retry drops the p
     expect fuel(open_tab("/")) == "0 puffs"
   } else {
     tab.press("r")
-    expect fuel(tab) == "120 puffs" and listed(tab) == "No puffs now"
+    expect fuel(tab) == "120 puffs"
+    expect listed(tab) == "1 Back now | 1 Back now | 118 Up in 0.50 orbits"
   }
 }

@@ -4,7 +4,9 @@ import ./comets { Comet }
 import ./flight { Burn, Flight, one_tick_later }
 import ./forecast { followed }
 import ./mission { Mission }
-import ./plan { Plan, TimedBurn, after_due, blank, is_in_order, puffs_in, with_due_fired }
+import ./plan {
+  Plan, TimedBurn, after_due, blank, handed_back, is_in_order, puffs_in, with_due_fired,
+}
 import ./record { burns_of, flown }
 
 pub type Phase = choosing | flying | ended
@@ -92,12 +94,14 @@ pub fn Session.launch(edit self, comet: Comet) {
   (@phase, @plan, @is_paused) = (:flying, blank(0), true)
 }
 
+// Goes back to the checkpoint, with a plan of the burns fired since then and those still planned.
 pub fn Session.retry_hop(edit self) {
   claim identical(@mission, old @checkpoint)
-  claim @phase == :flying and @is_paused and is_blank(@plan, @mission.flight.tick)
+  claim @phase == :flying and @is_paused
 
+  burns = burns_of(@mission)[@checkpoint.firings.size..] + @plan.burns
   @mission = @checkpoint
-  (@phase, @plan, @is_paused) = (:flying, blank(@mission.flight.tick), true)
+  (@phase, @plan, @is_paused) = (:flying, handed_back(burns, @mission.flight.tick), true)
 }
 
 pub fn Session.end_mission(edit self) {

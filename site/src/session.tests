@@ -27,10 +27,12 @@ type Step =
 
 data Entry { tick: Int, burn: Burn = Burn {}, is_selected: Bool = false }
 
-// A plain version of a session, written from the README. `docked` is where a retry goes.
+// A plain version of a session, written from the README. `docked` is where a retry goes, and
+// `fired` is what has been fired since.
 data Model {
   flight: Flight,
   docked: Flight,
+  fired: List<Entry> = [],
   plan: List<Entry> = [],
   phase: Phase = :flying,
   is_running: Bool = false,
@@ -61,8 +63,13 @@ fn Model.stop(edit self) {
   @is_running = false
 }
 
+fn Model.fire(edit self, burn: Burn) -> Bool {
+  @fired.push(Entry { tick: @flight.tick, burn })
+  @flight.fire(burn)
+}
+
 fn Model.fire_due(edit self) {
-  for entry in @plan.filter(entry => entry.tick == @flight.tick) { expect @flight.fire(entry.burn) }
+  for entry in @plan.filter(entry => entry.tick == @flight.tick) { expect @fire(entry.burn) }
   now = @flight.tick
   @plan.retain(entry => entry.tick != now and entry.burn != Burn {})
 }
@@ -71,13 +78,21 @@ fn Model.follow(edit self, step: Step) {
   (now, limit) = (@flight.tick, @flight.tick + 4320)
   match step {
     :launch(comet) => self = at_rest(Flight(comet))
-    :retry => self = at_rest(@docked)
-    :end => self = Model { flight: @flight, docked: @docked, phase: :ended }
-    :choose => self = Model { flight: @flight, docked: @docked, phase: :choosing }
+    :retry => {
+      var again = Model { flight: @docked, docked: @docked }
+      for entry in @fired + @plan {
+        if entry.burn != Burn {} and entry.tick - @docked.tick <= 4320 { again.plan.push(entry) }
+      }
+
+      if again.plan.is_empty() { again.select_now() } else { again.select(0) }
+      self = again
+    }
+    :end => self = Model { flight: @flight, docked: @docked, fired: @fired, phase: :ended }
+    :choose => self = Model { flight: @flight, docked: @docked, fired: @fired, phase: :choosing }
     _ if @phase != :flying => {}
     :nudge(ahead, up) if @is_running => {
       var tried = copy self
-      if tried.flight.fire(Burn { ahead, up }) and tried.can_pay() { self = tried }
+      if tried.fire(Burn { ahead, up }) and tried.can_pay() { self = tried }
     }
     :nudge(ahead, up) | :drag(ahead, up) => {
       @stop()
@@ -311,4 +326,56 @@ test "one timed burn for each hop flies Loose Strand for gold" {
   }
 
   expect session.mission.flight.ending() == :complete and session.mission.flight.fuel == 233
+}
+
+fn timed(tick: Int, ahead: Int, up: Int = 0) -> TimedBurn { TimedBurn { tick, ahead, up } }
+
+test "a retry keeps the order of burns at one tick, whether they were fired, tapped or planned" {
+  session = after([
+    :launch(:seed_pearls), :nudge(0, 2), :later(1), :add(pass_in: none), :nudge(3, 0), :later(-1),
+    :resume, :wait(72), :nudge(-1, 0), :nudge(0, -1), :drag(-4, 0), :add(pass_in: none), :retry,
+  ])
+  burns = [timed(72, 0, up: 2), timed(72, 3), timed(72, -1), timed(72, 0, up: -1), timed(72, -4)]
+  expect session.plan == Plan { burns, selected: 0 }
+}
+
+test "a retry of the last hop doesn't bring back a burn that the last docking dropped" {
+  var session = after(whole_mission[..whole_mission.size - 3])
+  for step in [Step.add(pass_in: 1500), :nudge(0, 9), :resume, :wait(1500)] {
+    follow(edit session, step)
+  }
+
+  expect session.mission.flight.ending() == :complete
+  session.retry_hop()
+  expect session.plan.burns == [timed(2728, -5)]
+}
+
+test "a retry brings back a burn from three orbits into the hop, and none from later" {
+  var session = after([:launch(:seed_pearls), :nudge(-4, 0), :resume, :wait(1287)])
+  _ = run_to(edit session, 1287 + 4320)
+  for step in [Step.nudge(0, 1), :wait(1), :nudge(0, 2), :drag(0, 3), :retry] {
+    follow(edit session, step)
+  }
+
+  expect session.plan == Plan { burns: [timed(1287 + 4320, 0, up: 1)], selected: 0 }
+  expect forecast_of(session).reaches(1287 + 4320) and record_of(session)?.replay() == session
+}
+
+test "a hop that's retried and left alone is flown again just as it was" (
+  lead: u8,
+  taps: List<(Puffs, Puffs, Ticks)>,
+) {
+  var session = after(whole_mission[..=Int(lead) % (whole_mission.size - 1)])
+  (hop, limit) = (session.checkpoint, session.checkpoint.flight.tick + 4320)
+  for (ahead, up, ticks) in taps {
+    _ = run_to(edit session, min(session.mission.flight.tick + ticks, limit))
+    if session.checkpoint != hop { return }
+    _ = session.nudge(Burn { ahead, up })
+  }
+
+  _ = session.resume()
+  first_time = session.mission
+  session.retry_hop()
+  _ = run_to(edit session, first_time.flight.tick)
+  expect session.mission == first_time
 }
