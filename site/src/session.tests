@@ -379,3 +379,29 @@ test "a hop that's retried and left alone is flown again just as it was" (
   _ = run_to(edit session, first_time.flight.tick)
   expect session.mission == first_time
 }
+
+test "hops that are mended after a retry dock at their exact ticks" {
+  var session = after([:launch(:seed_pearls), :nudge(-5, 0), :resume, :wait(1200), :retry])
+  follow(edit session, :nudge(1, 0))
+  expect run_to(edit session, 9000).tick == 1287
+
+  for step in [Step.nudge(-7, 0), :add(pass_in: 1440), :nudge(1, 0), :resume, :wait(713), :retry] {
+    follow(edit session, step)
+  }
+
+  for step in [Step.select(1), :nudge(2, 0)] { follow(edit session, step) }
+  expect run_to(edit session, 9000).tick == 2728
+  follow(edit session, :nudge(-5, 0))
+  expect run_to(edit session, 9000).tick == 4165
+
+  session = after([
+    :launch(:loose_strand), :nudge(-4, 0), :later(6), :resume, :wait(1000), :retry, :later(1),
+  ])
+  expect run_to(edit session, 9000).tick == 2082
+
+  session = after([
+    :launch(:seed_pearls), :resume, :wait(144), :nudge(-1, 0), :nudge(-1, 0), :wait(144),
+    :nudge(0, 1), :wait(112), :retry, :retry,
+  ])
+  expect run_to(edit session, 9000).tick == 2793 and session.mission.flight.fuel == 117
+}
