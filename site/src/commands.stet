@@ -23,7 +23,7 @@ pub const commands: List<Command<Order>> = [
   Command { id: :add_burn, label: "Add a burn to the plan", keys: "n" },
   Command { id: :clear_plan, label: "Clear the plan", keys: "escape" },
   Command { id: :toggle_fast, label: "Run {pace.fast_factor} times as fast", keys: "f" },
-  Command { id: :retry_hop, label: "Retry this hop", keys: "r" },
+  Command { id: :retry_hop, label: "Retry this hop, with its burns", keys: "r" },
   Command { id: :toggle_close_up, label: "Close-up, or the whole string", keys: "z" },
   Command { id: :open_help, label: "How to fly", keys: "?" },
 ]

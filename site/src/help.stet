@@ -61,6 +61,10 @@ pub view Help(on.close) {
       "Start the clock, and each burn fires by itself when its time comes. A puff is refused if the tank couldn't then pay for the whole plan. A docking drops the burns that are still waiting, at no cost, so one that the dots don't reach “won't fire”."
     </p>
     <p>
+      <b>"Retry hop"</b>
+      " is free. It goes back to your last docking, or the launch, and gives you the hop's burns back as the plan: those that you've fired, by hand too, and any that are still planned. Each keeps its time and its puffs. A plan only goes three orbits ahead, so any later burn is left out."
+    </p>
+    <p>
       "The clock slows while the advice says “Brake now”. If you need longer, stop the clock in the ring and plan the whole brake."
     </p>
     <shortcuts.Sheet commands={commands.commands}/>

@@ -57,3 +57,10 @@ test "the help explains the plan, and lists its keys" {
     expect tab.has_text(css("dialog"), words)
   }
 }
+
+test "the help says what a retry gives back, and what it leaves out" {
+  tab = begin()
+  tab.press("?")
+  expect tab.has_text(css("dialog"), "gives you the hop's burns back as the plan")
+  expect tab.has_text(css("dialog"), "three orbits ahead, so any later burn is left out")
+}
