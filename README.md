@@ -134,7 +134,7 @@ them refused.
 - **The plan keeps its rules.** Its burns are in time order, from now to three orbits ahead, and the tank
   can always pay for them all. A puff is refused just when it couldn't. One burn is selected just when the
   clock is stopped, and a puff, a move or Remove changes no other. A new burn is empty, and a puff by
-  hand leaves the plan alone. A docking, a retry, a launch and the mission's end leave no burn waiting.
+  hand leaves the plan alone. A docking, a launch and the mission's end leave no burn waiting.
 - **The advice promises a docking** just when the forecast does, and any fragment that it promises is
   the forecast's. If it offers a tap to dock now, that tap, made at that tick, takes a sample at the
   next. It never says "Brake now", or offers that tap, if the plan leaves no fuel for it. It only says to
@@ -162,6 +162,11 @@ them refused.
   beyond 30 km. An ended mission stays just as it is until you retry or launch another.
 - **A retry restores** the whole mission, route and all, as it was at the latest docking that didn't
   end it, or else at the launch.
+- **A retry gives back the hop's burns:** those fired since then, and then those still in the plan, once
+  each and in order, with their ticks and puffs. It leaves out just the empty ones and any that are more
+  than three orbits into the hop. The clock is stopped and the first is selected, and every rule of a plan
+  holds of them. A second retry changes nothing. Stopping the clock, starting it, a reload and a tick that
+  doesn't end the hop all leave what a retry would give just as it was.
 - **The comet, the burns and the tick settle the whole mission,** and the place that a retry goes back
   to. So the pace can't change a flight, and a burn does the same whether it's planned or fired by hand.
 - **A mission that's taken up is exactly the one that was recorded,** route, retry, plan and all, with
@@ -199,6 +204,7 @@ them refused.
   pace of the clock at other times.
 - Where Add burn puts a burn, and that Earlier and Later go by 72 ticks. A session is compared with a
   plain model of the plan's rules.
+- A hop that's retried and then left alone is flown just as it was, if its burns were within three orbits.
 - On three hops, a player docks who starts braking half a second late, and taps four times a second.
 - When a mission is kept and forgotten, that its text reads back, that the page opens on spoiled or full
   storage, and that two tabs leave each other alone. The tests only imitate a crash.
@@ -215,7 +221,7 @@ It's all in site/src, with each file's tests and styles beside it.
 | | |
 |-|-|
 | The rules, with no vars or views | orbit, comets, flight, plan, forecast, mission, session, record, score, logbook, bests |
-| Only a proof | left_alone |
+| Only a proof | left_alone, retry |
 | Other plain functions | advice, pace, camera, thruster, tour, vector, words |
 | State and input | game, keeping, controls, commands, aiming, viewport, sound |
 | The screens | title, cockpit and debrief. The other files draw their parts |

@@ -6,7 +6,7 @@ import ./plan { TimedBurn, is_in_order, puffs_in, with_due_fired }
 import ./record { burns_of }
 import ./session { Session, due, stopped }
 
-fn started(take session: Session) -> Session {
+pub fn started(take session: Session) -> Session {
   _ = session.resume()
   session
 }

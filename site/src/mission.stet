@@ -16,9 +16,13 @@ pub type Mission {
   pub readonly firings: List<Firing>,
 }
   // Every puff that has left the tank is on record as a firing.
-  claim @flight.fuel + @firings.sum(firing => firing.burn.cost()) == @flight.comet.fuel
-  // No burn is on record before its time.
+  claim @flight.fuel + @firings.sum(firing => firing.burn.ahead.abs() + firing.burn.up.abs())
+    == @flight.comet.fuel
+  // No burn is on record before its time, or out of order.
   claim every firing in @firings { firing.tick <= @flight.tick }
+  claim every later in 0..@firings.size {
+    every earlier in 0..later { @firings[earlier].tick <= @firings[later].tick }
+  }
   // The route is in order, skips no leg, and never goes more than eight ticks without a waypoint.
   claim every i in 1..@route.size {
     0 <= @route[i].tick - @route[i - 1].tick <= 8 and 0 <= @route[i].leg - @route[i - 1].leg <= 1

@@ -15,9 +15,21 @@ pub data Plan { burns: List<TimedBurn> = [], selected: Int? = none }
 // The plan of a clock that has stopped with no burn waiting.
 pub fn blank(now: Int) -> Plan { Plan { burns: [empty_burn(now)], selected: 0 } }
 
+// Those of a mission's burns that a retry to this tick gives back.
+pub spec fn coming_back(burns: [TimedBurn], start: Int) -> [TimedBurn] {
+  burns.filter(timed => puffs_in(timed) > 0 and 0 <= timed.tick - start <= 3 * 1440)
+}
+
 // The plan that a retry makes of a hop's burns. Like any plan, it goes no further than the dots do.
 pub fn handed_back(burns: [TimedBurn], now: Int) -> Plan {
+  proved require every timed in burns { timed.tick >= now }
+  spec back = coming_back(burns, now)
+  claim if back.is_empty() { result == blank(now) } else { result.burns == back }
+  claim result.burns.sum(puffs_in) <= burns.sum(puffs_in)
+  claim if is_in_order(burns) { is_in_order(result.burns) }
+
   kept = burns.filter(timed => timed.burn() != Burn {} and timed.tick <= now + horizon)
+  prove kept == back
   if kept.is_empty() { blank(now) } else { Plan { burns: kept, selected: 0 } }
 }
 

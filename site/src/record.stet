@@ -4,7 +4,7 @@ import json { Json }
 import ./comets { Comet }
 import ./flight { Burn }
 import ./mission { Mission }
-import ./plan { Plan, TimedBurn, blank }
+import ./plan { Plan, TimedBurn, blank, puffs_in }
 import ./session { Session, stopped }
 
 // The comet, the burns and the tick settle the flight. The fuel and the sampled fragments are there
@@ -23,6 +23,8 @@ pub data Record {
 pub Record is Json
 
 pub fn burns_of(mission: Mission) -> List<TimedBurn> {
+  claim result.sum(puffs_in) == mission.flight.comet.fuel - mission.flight.fuel
+
   mission.firings.map(firing => TimedBurn {
     tick: firing.tick,
     ahead: firing.burn.ahead,

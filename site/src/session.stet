@@ -5,7 +5,8 @@ import ./flight { Burn, Flight, one_tick_later }
 import ./forecast { followed }
 import ./mission { Mission }
 import ./plan {
-  Plan, TimedBurn, after_due, blank, handed_back, is_in_order, puffs_in, with_due_fired,
+  Plan, TimedBurn, after_due, blank, coming_back, handed_back, is_in_order, puffs_in,
+  with_due_fired,
 }
 import ./record { burns_of, flown }
 
@@ -44,6 +45,12 @@ pub type Session {
   claim @checkpoint.flight.samples.size == @mission.flight.samples.size
     or (@checkpoint.flight.samples.size == @mission.flight.samples.size - 1
       and @mission.flight.ending() is not none)
+  // The checkpoint has the burns of the earlier hops, and all that come after them are this hop's.
+  claim @checkpoint.firings.size <= @mission.firings.size
+    and burns_of(@mission)[..@checkpoint.firings.size] == burns_of(@checkpoint)
+  claim every i, timed in burns_of(@mission) {
+    (i < @checkpoint.firings.size) == (timed.tick < @checkpoint.flight.tick)
+  }
   // The comet, the burns and the tick settle all the rest, however the clock was stopped or paced.
   claim identical(
     (@mission, @checkpoint),
@@ -97,9 +104,19 @@ pub fn Session.launch(edit self, comet: Comet) {
 // Goes back to the checkpoint, with a plan of the burns fired since then and those still planned.
 pub fn Session.retry_hop(edit self) {
   claim identical(@mission, old @checkpoint)
-  claim @phase == :flying and @is_paused
+  claim @phase == :flying and @is_paused and @plan.selected == 0
+
+  spec back = coming_back(burns_of(old @mission) + old @plan.burns, old @checkpoint.flight.tick)
+  claim if back.is_empty() { is_blank(@plan, @mission.flight.tick) } else { @plan.burns == back }
 
   burns = burns_of(@mission)[@checkpoint.firings.size..] + @plan.burns
+  prove burns_of(@mission) == burns_of(@checkpoint) + burns_of(@mission)[@checkpoint.firings.size..]
+  prove burns.sum(puffs_in) <= @checkpoint.flight.fuel
+  prove is_in_order(burns)
+  prove every timed in burns { timed.tick >= @checkpoint.flight.tick }
+  prove coming_back(burns_of(@checkpoint), @checkpoint.flight.tick).is_empty()
+  prove burns_of(@mission) + @plan.burns == burns_of(@checkpoint) + burns
+  prove back == coming_back(burns, @checkpoint.flight.tick)
   @mission = @checkpoint
   (@phase, @plan, @is_paused) = (:flying, handed_back(burns, @mission.flight.tick), true)
 }
