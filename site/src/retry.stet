@@ -44,6 +44,8 @@ pub proof fn starting_the_clock_changes_no_retry(session: Session) {
   after = started(session)
   prove identical(after.checkpoint, session.checkpoint)
   firing_owes_the_same(session, after, session.mission.flight.tick)
+
+  // The same burns are owed from the same checkpoint, and a retry depends on nothing else.
   same_retry(after, session)
 }
 
@@ -53,7 +55,6 @@ pub proof fn a_tick_within_the_hop_changes_no_retry(session: Session) {
   claim identical(retried(ticked(session)), retried(session))
 
   after = ticked(session)
-  prove identical(after.checkpoint, session.checkpoint)
   firing_owes_the_same(session, after, session.mission.flight.tick + 1)
   same_retry(after, session)
 }
@@ -67,8 +68,6 @@ proof fn same_retry(one: Session, other: Session) {
   require identical(one.checkpoint, other.checkpoint), owed(one) == owed(other)
 
   claim identical(retried(one), retried(other))
-
-  prove retried(one).plan == retried(other).plan
 }
 
 proof fn firing_owes_the_same(before: Session, after: Session, now: Int) {

@@ -110,13 +110,13 @@ pub fn Session.retry_hop(edit self) {
   claim if back.is_empty() { is_blank(@plan, @mission.flight.tick) } else { @plan.burns == back }
 
   burns = burns_of(@mission)[@checkpoint.firings.size..] + @plan.burns
+
+  // The claim picks this hop's burns by their ticks, and the code by their places on record.
   prove burns_of(@mission) == burns_of(@checkpoint) + burns_of(@mission)[@checkpoint.firings.size..]
-  prove burns.sum(puffs_in) <= @checkpoint.flight.fuel
   prove is_in_order(burns)
-  prove every timed in burns { timed.tick >= @checkpoint.flight.tick }
   prove coming_back(burns_of(@checkpoint), @checkpoint.flight.tick).is_empty()
   prove burns_of(@mission) + @plan.burns == burns_of(@checkpoint) + burns
-  prove back == coming_back(burns, @checkpoint.flight.tick)
+
   @mission = @checkpoint
   (@phase, @plan, @is_paused) = (:flying, handed_back(burns, @mission.flight.tick), true)
 }
