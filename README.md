@@ -129,20 +129,21 @@ them refused.
   marks is a moment that the probe really has, and is over a limit.
 - **A plan that's left alone is flown as it was forecast.** The probe is on that path at every tick, docks
   just when and as it said, and fires just the burns that it reached, once each and at their own ticks.
-  Starting the clock doesn't change the forecast. Stopping it and starting it again changes nothing at
-  all, with or without a reload in between.
+  Starting the clock doesn't change the forecast. Stopping it and starting it again changes neither the
+  mission nor the plan, with or without a reload in between.
 - **The plan keeps its rules.** Its burns are in time order, from now to three orbits ahead, and the tank
   can always pay for them all. A puff is refused just when it couldn't. One burn is selected just when the
   clock is stopped, and a puff, a move or Remove changes no other. A new burn is empty, and a puff by
   hand leaves the plan alone. A docking, a launch and the mission's end leave no burn waiting.
-- **The advice promises a docking** just when the forecast does, and any fragment that it promises is
-  the forecast's. If it offers a tap to dock now, that tap, made at that tick, takes a sample at the
-  next. It never says "Brake now", or offers that tap, if the plan leaves no fuel for it. It only says to
-  hold on if the forecast has a slower moment in the ring, and only calls that free if no later burn comes
-  first. It only says to "retry the hop, or end the mission" if the probe isn't docked, and would coast
-  to the end with no more samples.
-- **A tick is given 150 ms whenever the advice is to brake,** with Fast on or off. That the page's clock
-  then waits so long is only tested.
+- **The advice promises a docking** just when the forecast does, and with the same fragment. If it offers
+  a tap to dock now, that tap, made at once, takes a sample at the next tick.
+- **The advice never says "Brake now", or offers a tap to dock, if the plan leaves no fuel for it.** It
+  only says to hold on if the forecast has a slower moment in the ring, and only calls that free if no
+  waiting burn fires first. It only says "Retry the hop, or end the mission" if the probe isn't docked,
+  and would coast to the mission's end with no more samples.
+- **Whenever the advice says "Brake now", a tick is given 150 ms,** with Fast on or off. It's only tested
+  that the advice says so when you need to brake, that it names the right thruster, and that the page's
+  clock really waits that long.
 - **A sample takes both a small distance and a small speed.** One is awarded at a tick exactly when
   the probe is within 300 m of a fragment that it hasn't sampled, at no more than 5 cm/s relative to it.
   Those are the figures as the game works them out, with the leeway above. The probe then rides on
@@ -162,24 +163,28 @@ them refused.
   beyond 30 km. An ended mission stays just as it is until you retry or launch another.
 - **A retry restores** the whole mission, route and all, as it was at the latest docking that didn't
   end it, or else at the launch.
-- **A retry gives back the hop's burns:** those fired since then, and then those still in the plan, once
-  each and in order, with their ticks and puffs. It leaves out just the empty ones and any that are more
-  than three orbits into the hop. The clock is stopped and the first is selected, and every rule of a plan
-  holds of them. A second retry changes nothing. Stopping the clock, starting it, a reload and a tick that
-  doesn't end the hop all leave what a retry would give just as it was.
+- **A retry gives back the hop's burns, as far as three orbits into the hop.** Those that you fired come
+  first, and then those still in the plan, once each and in order, with their ticks and puffs. Later
+  burns and empty ones are left out. The clock is stopped, and the first burn is selected.
+- **Waiting doesn't change a retry.** You get the same burns back after stopping or starting the clock,
+  reloading or letting the plan fly on, so long as the hop hasn't ended. A second retry changes nothing.
 - **The comet, the burns and the tick settle the whole mission,** and the place that a retry goes back
   to. So the pace can't change a flight, and a burn does the same whether it's planned or fired by hand.
-- **A mission that's taken up is exactly the one that was recorded,** route, retry, plan and all, with
-  the clock stopped. Every rule here holds of it, whatever was in storage. Each replay is checked
-  against its record, and is refused if they differ. That a true record is never refused is only tested.
+- **A mission that opens after a reload is exactly the one that was kept,** with its route, its plan and
+  its place for a retry, and with the clock stopped. The page flies the kept burns again, checks each time
+  that they give what was kept, and refuses the mission if they don't. So every rule here holds of it,
+  whatever was in storage.
 - **The score and the medals** are as given above, so there's no score without a sample, and none is
-  more than the fuel that's left. A mission becomes a best just when it's complete and uses less fuel
-  than any best before. A best is always between no puffs and a full tank, whatever was saved.
+  more than the fuel that's left. A mission counts as a new best just when it's complete and uses less
+  fuel than that comet's saved best, if it has one. A best is always between no puffs and a full tank,
+  whatever was saved.
 
 ### Where the proofs stop
 
-- They're about the functions that work these things out, and no claim says what a view draws or
-  prints.
+- They're about the functions that work these things out. No claim says that the page hands those the
+  right mission and plan, or what it then draws or prints.
+- What they say of a reload holds only if the mission comes back. It's only tested that your latest
+  mission and your best scores get saved, and that a good mission is never refused.
 - They show that the forecast and the flight share one law of motion, but not that it's the right one.
   They take each comet's fragments, tank, battery and par as they're given.
 - The page keeps its mission in one `Session`, which only the methods in session.stet can alter, so
@@ -212,7 +217,7 @@ them refused.
   their own events, and no Mac has been tried.
 - Everything on the page: that the keys, buttons and drags call those rules, that the dots, marks, list,
   captions, letters, gauges, log and drawing show them, that scores are saved and read back, and that it
-  fits a phone. No test listens to the sound, or times the frames.
+  fits a phone of 360×640, or 844×390 on its side. No test listens to the sound, or times the frames.
 
 ## The code
 
