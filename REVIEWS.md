@@ -1,5 +1,52 @@
 # Reviews
 
+## 2027-01-09, at 50e7804
+
+I played the built page in headless Chromium 156, looking where the review below didn't, and found no new
+bug. The code hasn't changed since that review, so its bug and its questions still stand.
+
+### For the owner to decide
+
+I saw each of these on the page. None breaks a rule in SPEC.md or README.md, but each could hurt a player.
+
+- **In the middle of a brake, the gauges can switch to another fragment, and show the speed as slow
+  enough.** On Loose Strand, fire 8 Back and 5 Down. At "Brake now", tap as advised, four times a second.
+  After nine taps the advice is "Brake now, or you'll pass C and dock with D", and the gauges read "Distance
+  to D 2.55 km" and "Relative speed 4.3 cm/s", with a check mark. The probe is still in C's ring, at over
+  11 cm/s, which isn't shown. The gauges went to D and back twice in that brake.
+- **A brake that's planned with the clock stopped loses its advice after one tap.** README.md says that you
+  can always stop in the ring and plan the whole brake. On Seed Pearls, fire 3 Back, stop the clock at
+  "Brake now: tap Back", and tap Back once. It says "That will dock with B. Press Space or Fire", and the
+  gauges go to B. That's true, but nothing says that it gives up A, as it does after the same tap by hand.
+- **Obeying "Hold on" can cost the docking.** On Loose Strand, fire 13 Back and 8 Up. In G's ring it says
+  "Hold on. The probe will slow down by itself, and that's free", which saves 2 cm/s of 34. Start half a
+  second after "Brake now", at four taps a second, and the probe leaves the ring at 9.5 cm/s with 27 puffs
+  spent. The same taps, begun during "Hold on", dock. It's the same at C with 14 Back and 15 Down. README.md
+  warns only of a path that barely grazes a ring. It's rare: in my model, a slightly slower player
+  missed 10 of 767 fast arrivals.
+- **A finger that slides off a thruster goes on firing it.** With the clock running, touch Back, slide 200
+  pixels away, and lift after a second and a half. That spent 14 puffs. With a mouse it spent one.
+- **A reload on the score screen loses the drawing and "Retry last hop".** On Seed Pearls, dock with A and
+  B, let the battery run out, and reload. It opens on the choice of comets, so both hops have to be flown
+  again. README.md says that an ended mission isn't kept, but the page doesn't.
+
+### What else I tried
+
+- The advice, against a separate model, on some 2,000 first burns across the three comets. I flew seven of
+  the doubtful arrivals on the page, in real time.
+- Drags that leave the sky, fill the tank or meet Space, a pinch, two thumbs, and taps at a button's edge.
+- The order of Tab, keys after the focused button is disabled, Caps Lock, and a Russian R, which does
+  nothing, as README.md says.
+- The cockpit at 30 window sizes, from 280×650 to 3840×2000. It fitted all but those that were 280 wide,
+  or 340 high or less. On a phone, the log has to be scrolled sideways for the time of a hop to open space.
+- The score, log and drawing for all four endings, and saving the drawing while it's zoomed.
+- A retry of 280 single puffs. It ran at 60 frames a second, or 12 with the processor slowed six times, and
+  a reload near the battery's end brought it back in 0.2 seconds.
+- Storage that the browser blocks, leaving the page with a key held and coming back, a worse win in a second
+  tab, and how many notes are played with the sound on and off.
+
+I didn't try a real phone, another browser or a screen reader, or listen to the sound.
+
 ## 2027-01-09, at 9094a9a
 
 I played the built page in headless Chromium 156, by keys, mouse and touch, and found one bug.
