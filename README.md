@@ -11,13 +11,6 @@ only been tried in Chromium.
     stet test           # some of the tests need Chromium
     stet prove
 
-## Questions for the owner
-
-- **Should a retry hand back a burn that's more than three orbits into the hop?** For now it doesn't.
-  You asked for every burn at its own tick, but a plan only goes three orbits ahead, as far as the dots
-  do. A later burn would fire without the dots having shown it, and a kept mission with such a plan is
-  refused. So those rules stand, and just those burns are left out. The help says so.
-
 ## How to play
 
 You watch from the middle fragment. Ahead is to the right, and the planet is below.
@@ -90,7 +83,8 @@ nothing until it fires.
 - Each burn has the tick and the puffs that it had, and those at the same tick keep their order. Each
   puff by hand is a burn of its own.
 - Empty burns don't come back, nor do those of earlier hops, nor waiting ones that a docking or the
-  mission's end had dropped. Nor does one that's more than three orbits after that place.
+  mission's end had dropped. Nor does one that's more than three orbits after that place, since a plan
+  only goes as far as the dots do.
 - The first burn is selected, even if it's for later. If none comes back, an empty burn for now is.
 - A second retry straight after the first changes nothing, and a reload during the hop makes no difference.
 
