@@ -1,5 +1,5 @@
 import test_tabs { BrowserTab, css, open_blank_tab, open_tab, wait }
-import ./player { battery, begin, fly_seed_pearls, fuel, place_of, text_of }
+import ./player { battery, begin, fly_hop, fly_seed_pearls, fuel, place_of, tap_key, text_of }
 
 with test_tabs
 
@@ -40,6 +40,24 @@ test "a best score is kept after a reload, and an unfinished mission doesn't rep
   tab.reload()
   expect tab.texts(css(".best"))
     == ["Gold pearl · best score 101", "Visit 5 fragments →", "Visit 7 fragments →"]
+}
+
+test "a best score outlasts a crash two seconds after the win" {
+  set_time_limit(120s)
+  tab = begin()
+  tab.press("f")
+  fly_hop(tab, 4)
+  tap_key(tab, "left", 7)
+  tab.click("Add burn")
+  tap_key(tab, "right", 3)
+  fly_hop(tab, 0)
+  fly_hop(tab, 5)
+  expect tab.is_visible("New best") and text_of(tab, ".points") == "101"
+
+  // A killed browser can lose the last minute of what was saved in `:local`.
+  wait(2s)
+  for key in tab.stored_keys(:local) { tab.store(:local, key, none, is_heard: false) }
+  expect text_of(open_tab("/"), "nav button:first-child .best") == "Gold pearl · best score 101"
 }
 
 test "saved scores that can't be read are ignored" {
