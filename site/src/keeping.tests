@@ -1,6 +1,7 @@
 import test_tabs { BrowserTab, css, open_tab, wait }
 import ./player {
-  attribute_of, battery, begin, begin_coasting, fly_hop, fuel, place_of, tap_key, text_of,
+  attribute_of, battery, begin, begin_coasting, fly_hop, fly_seed_pearls, fuel, place_of, tap_key,
+  text_of,
 }
 
 with test_tabs
@@ -172,6 +173,35 @@ test "what a crash took is taken up when it comes back, unless the player has go
   if has_gone_on { tab.click("Fly to The Necklace") }
   tab.store(:unsent, key, kept_text)
   expect fuel(tab) == if has_gone_on { "200 puffs" } else { "109 puffs" }
+}
+
+// A killed browser can lose a minute of saves from any area but `:unsent`.
+fn keys_that_a_crash_can_take(tab: BrowserTab) -> List<Text> {
+  tab.stored_keys(:local) + tab.stored_keys(:device) + tab.stored_keys(:session)
+}
+
+test "at no moment of a visit is anything but the choice of sound kept where a crash can take it" {
+  set_time_limit(300s)
+  tab = begin()
+  always(
+    () => keys_that_a_crash_can_take(tab).all(name => name == "string-of-pearls.sound"),
+    () => {
+      fly_seed_pearls(tab)
+      expect tab.is_visible("New best")
+      wait(1s)
+      tab.click("Retry last hop")
+      tab.click("End mission")
+      tab.click("All comets")
+      tab.click("Fly to The Necklace")
+      tab.press("up")
+      tab.reload()
+    },
+  )
+
+  expect tab.is_visible("Fire 1 puff")
+  tab.click("End mission")
+  tab.click("All comets")
+  expect text_of(tab, "nav button:first-child .best") == "Gold pearl · best score 101"
 }
 
 test "a mission that ended just before a crash doesn't stay open" {
