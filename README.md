@@ -90,8 +90,12 @@ nothing until it fires.
 
 ## What the browser keeps
 
-**Your best scores.** Any saved best within the tank is believed. One whose count of puffs is negative,
-or more than the tank holds, is ignored until a complete mission replaces it.
+**Your best scores.** They outlast a crash as a mission does, and come back a moment after the page opens.
+
+- Those that earlier pages saved still count, and each comet shows the better of the two.
+- One that can't be saved gets a warning, and is tried again when the next mission ends.
+- Any saved best within the tank is believed. One whose count of puffs is negative, or more than the tank
+  holds, is ignored until a complete mission replaces it.
 
 **One mission that's under way.** The page opens straight on it, as it was when the page was reloaded
 or closed, with the same place for a retry and the whole plan. The clock is stopped, and Fast is off. If
@@ -170,8 +174,8 @@ them refused.
   whatever was in storage.
 - **The score and the medals** are as given above, so there's no score without a sample, and none is
   more than the fuel that's left. A mission counts as a new best just when it's complete and uses less
-  fuel than that comet's saved best, if it has one. A best is always between no puffs and a full tank,
-  whatever was saved.
+  fuel than that comet's saved best, if it has one, whether this page saved it or an earlier one. Entering
+  a mission never makes a best worse. A best is always between no puffs and a full tank, whatever was saved.
 
 ### Where the proofs stop
 
@@ -206,7 +210,8 @@ them refused.
 - A hop that's retried and then left alone is flown just as it was, if its burns were within three orbits.
 - On three hops, a player docks who starts braking half a second late, and taps four times a second.
 - When a mission is kept and forgotten, that its text reads back, that the page opens on spoiled or full
-  storage, and that two tabs leave each other alone. The tests only imitate a crash.
+  storage, and that two tabs leave each other alone. That missions and bests are kept where they outlast
+  a crash. The tests only imitate one.
 - What each key means on other keyboards, and that Command lets go of a thruster. Those tests make
   their own events, and no Mac has been tried.
 - Everything on the page: that the keys, buttons and drags call those rules, that the dots, marks, list,

@@ -17,11 +17,27 @@ pub fn Bests.of(self, comet: Comet) -> Int? {
   if 0 <= puffs <= comet.fuel { puffs } else { none }
 }
 
-// Returns whether the flight was a new best.
-pub fn Bests.enter(edit self, flight: Flight) -> Bool {
+// The better of this best and the other's, or the only one that there is.
+pub fn Bests.best_with(self, other: Bests, comet: Comet) -> Int? {
+  claim result == @of(comet) or result == other.of(comet)
+  claim if @of(comet) is some(puffs) { result is some(best) and best <= puffs }
+  claim if other.of(comet) is some(puffs) { result is some(best) and best <= puffs }
+
+  mine = @of(comet) else return other.of(comet)
+  min(mine, other.of(comet) else mine)
+}
+
+pub fn beats(flight: Flight, best: Int?) -> Bool {
+  flight.ending() == :complete and not (best is some(puffs) and puffs <= flight.fuel_used())
+}
+
+// Returns whether the flight was a new best. It has to beat the `older` bests too, which are kept
+// elsewhere.
+pub fn Bests.enter(edit self, flight: Flight, older: Bests = Bests {}) -> Bool {
   spec used = flight.comet.fuel - flight.fuel
   spec is_beaten = (old self).of(flight.comet) is some(best) and best <= used
-  claim result == (flight.ending() == :complete and not is_beaten)
+  spec was_beaten = older.of(flight.comet) is some(best) and best <= used
+  claim result == (flight.ending() == :complete and not is_beaten and not was_beaten)
   claim if result { @of(flight.comet) == used } else { identical(self, old self) }
 
   // No best is ever lost or made worse, and nothing that's saved under another name is touched.
@@ -33,8 +49,7 @@ pub fn Bests.enter(edit self, flight: Flight) -> Bool {
     name == flight.comet.name or @puffs.get(name) == old @puffs.get(name)
   }
 
-  if flight.ending() != :complete { return false }
-  if @of(flight.comet) is some(best) and best <= flight.fuel_used() { return false }
+  if not beats(flight, @best_with(older, flight.comet)) { return false }
   @puffs[flight.comet.name] = flight.fuel_used()
   true
 }

@@ -7,7 +7,7 @@ pub const key = "string-of-pearls.mission"
 
 // A crash can take a minute of saves from `:local`. This area puts them back, a moment after the
 // next page opens.
-const area = page.StorageArea.unsent
+pub const area = page.StorageArea.unsent
 
 // When a mission ends, this is written with none, so that the ending has a time too.
 data Kept { at: Moment, mission: Record? }

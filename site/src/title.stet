@@ -72,7 +72,7 @@ view CometCard(comet: Comet) {
     <strong>{comet.title}</strong>
     <span>{invitation(comet)}</span>
     <span class="best">
-      if game.bests.of(comet) is some(puffs) {
+      if game.best(comet) is some(puffs) {
         medal = score.medal_for(puffs, comet.par)
         <span class="medal medal-{medal.name}"></span>
         "{medal.title} · best score {comet.fuel - puffs}"

@@ -63,7 +63,7 @@ test "a best score outlasts a crash two seconds after the win" {
 test "saved scores that can't be read are ignored" {
   tab = open_blank_tab()
   tab.visit("/")
-  tab.store(:local, "string-of-pearls.bests", "\{oops")
+  tab.store(each(:local, :unsent), "string-of-pearls.bests", "\{oops")
   tab.reload()
   expect text_of(tab, "nav button:first-child .best") == "Visit 3 fragments →"
 }
@@ -103,4 +103,48 @@ test "a complete mission replaces a negative count, which it could never beat" {
   player.reload()
   expect player.texts(css(".best"))
     == ["Gold pearl · best score 101", "Silver pearl · best score 159", "Visit 7 fragments →"]
+}
+
+test "a best that an earlier page saved still shows, and a worse mission doesn't replace it" {
+  set_time_limit(120s)
+  tab = open_with_best("19")
+  expect text_of(tab, "nav button:first-child .best") == "Gold pearl · best score 101"
+  tab.close()
+
+  // No time passes between these two burns, so they only waste fuel.
+  player = begin()
+  for key in ["up", "space", "space", "down", "space", "space"] { player.press(key) }
+  fly_seed_pearls(player)
+  expect text_of(player, ".points") == "99" and not player.is_visible("New best")
+  player.reload()
+  expect player.texts(css(".best"))
+    == ["Gold pearl · best score 101", "Silver pearl · best score 159", "Visit 7 fragments →"]
+}
+
+test "a best that comes back after a crash shows at once, unless an older one is better" {
+  (older, score) = each(("21", 101), ("16", 104), ("-1", 101))
+  tab = open_with_best(older)
+  tab.store(:unsent, "string-of-pearls.bests", `{"puffs":{"seed_pearls":19}}`)
+  expect tab.texts(css(".best"))
+    == ["Gold pearl · best score {score}", "Silver pearl · best score 159", "Visit 7 fragments →"]
+}
+
+test "only a best that can't be saved gets a warning, and it's saved at an ending once there's room" {
+  set_time_limit(120s)
+  open_with_best("21").close()
+  tab = begin()
+  tab.set_storage_full(true)
+  tab.click("End mission")
+  expect text_of(tab, "[role=alert]") == ""
+  tab.click("Fly again")
+  fly_seed_pearls(tab)
+  expect text_of(tab, "[role=alert]") == "Your changes couldn't be saved on this device. Dismiss"
+
+  tab.set_storage_full(false)
+  wait(1s)
+  tab.click("Fly again")
+  tab.click("End mission")
+  expect not tab.is_visible("New best")
+  tab.reload()
+  expect text_of(tab, "nav button:first-child .best") == "Gold pearl · best score 101"
 }
