@@ -1,6 +1,6 @@
 import test_tabs { BrowserTab, wait }
 import ./flight { Burn }
-import ./player { begin, fuel, tap_as_advised, tap_key, text_of }
+import ./player { begin, fuel, says, tap_as_advised, tap_key, text_of, wait_to_hear }
 
 fn says_to_brake(flight: Flight) -> Bool {
   advise(flight, Forecast(flight)) is some(said) and said.words(false).starts_with("Brake now")
@@ -57,22 +57,6 @@ test "the clock isn't slowed for a brake that's already planned" {
   for _ in 0..1430 { flight.coast() }
   expect tick_ms(flight, true) == 150.0
   expect tick_ms(flight, true, waiting: [TimedBurn { tick: 1440, ahead: 7, up: 0 }]) == 25.0
-}
-
-fn says(tab: BrowserTab, words: Str) -> Bool { text_of(tab, ".radio").starts_with(words) }
-
-fn wait_to_hear(tab: BrowserTab, words: Str) {
-  // Fewer frames make the test quicker, and they're enough until the last kilometer.
-  tab.set_frame_rate(4)
-  while text_of(tab, ".reading").contains("km") { wait(250ms) }
-  tab.set_frame_rate(10)
-
-  for _ in 0..600 {
-    if says(tab, words) { return }
-    wait(100ms)
-  }
-
-  panic("the advice never said {words}")
 }
 
 // Starts half a second late, and taps four times a second for as long as "Brake now" shows.

@@ -23,6 +23,22 @@ pub fn tap_key(tab: BrowserTab, key: Str, times: Int) {
   for _ in 0..times { tab.press(key) }
 }
 
+pub fn says(tab: BrowserTab, words: Str) -> Bool { text_of(tab, ".radio").starts_with(words) }
+
+pub fn wait_to_hear(tab: BrowserTab, words: Str) {
+  // Fewer frames make the test quicker, and they're enough until the last kilometer.
+  tab.set_frame_rate(4)
+  while text_of(tab, ".reading").contains("km") { wait(250ms) }
+  tab.set_frame_rate(10)
+
+  for _ in 0..600 {
+    if says(tab, words) { return }
+    wait(100ms)
+  }
+
+  panic("the advice never said {words}")
+}
+
 // Taps the thruster that the advice ends by naming, if it does.
 pub fn tap_as_advised(tab: BrowserTab) {
   radio = text_of(tab, ".radio")
