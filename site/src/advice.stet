@@ -3,7 +3,7 @@ import ./comets { letter }
 import ./flight { Approach, Flight, is_near_enough, one_tick_later }
 import ./forecast { Forecast, followed, horizon }
 import ./orbit
-import ./plan { TimedBurn }
+import ./plan { Plan, TimedBurn, puffs_in }
 import ./thruster { Thruster }
 
 // It's only worth waiting to brake if the probe will lose at least this much speed by itself, and
@@ -16,6 +16,9 @@ const long_wait: Int = orbit.ticks_per_orbit / 4
 
 // A probe that loses this many meters in each orbit is plainly going the wrong way.
 const noticeable_drift = 200.0
+
+// While the clock is slowed for braking, this many ticks take three seconds.
+const ticks_between_taps = 20
 
 pub type Advice =
   | set_out(target: Int, is_ahead: Bool)
@@ -42,6 +45,15 @@ pub fn Advice.brake_with(self) -> Thruster? {
 // What a tap would be if the player made one: a first puff for now, the next of several that are
 // being fired, or a change to a later burn that's selected.
 pub type Tap = first | repeated | for_later
+
+// `tapped_at` is the tick of the latest puff by hand.
+pub fn next_tap(plan: Plan, now: Int, tapped_at: Int?) -> Tap {
+  if plan.selected_burn() is some(selected) {
+    return if selected.tick > now { :for_later } else { :first }
+  }
+
+  if tapped_at is some(tick) and now - tick <= ticks_between_taps { :repeated } else { :first }
+}
 
 // `flight` is the one that the forecast starts from.
 pub fn advise(flight: Flight, forecast: Forecast, tap: Tap = :first) -> Advice? {
@@ -133,6 +145,39 @@ pub proof fn gives_up_only_on_a_lost_hop(flight: Flight, waiting: List<TimedBurn
 
   // With a burn waiting, it only says what the plan would do.
   claim if is_stranded and waiting.is_empty() { flight.docked_at() is none }
+}
+
+// A player who's planning a brake in a ring is never just told to fire, if that would dock
+// somewhere else. `flight` is as it will be once the burns for now are fired.
+pub proof fn warns_before_a_plan_gives_up_a_ring(flight: Flight, plan: Plan, tapped_at: Int?) {
+  require plan.selected is some(at) and 0 <= at < plan.burns.size
+  require every timed in plan.burns { timed.tick >= flight.tick }
+
+  spec waiting = plan.waiting(flight.tick)
+  spec ahead = Forecast(flight, waiting: waiting)
+  spec said = advise(flight, ahead, tap: next_tap(plan, flight.tick, tapped_at))
+  spec can_brake_on = plan.selected_burn() is some(selected)
+    and selected.tick == flight.tick
+    and puffs_in(selected) > 0
+    and waiting.sum(puffs_in) < flight.fuel
+  spec docks_elsewhere = ahead.will_dock
+    and ahead.pass is some(docking)
+    and not flight.approach(docking.fragment).is_near()
+  claim every i in 0..flight.fragments.size {
+    if can_brake_on and docks_elsewhere and is_in_reach(flight, i) {
+      said is some(:brake_or_pass(_, _, _))
+    }
+  }
+
+  // With the clock stopped, that's the only time for the warning.
+  claim if said is some(:brake_or_pass(_, passing, target)) {
+    can_brake_on and is_in_reach(flight, passing) and passing != target
+  }
+}
+
+// Whether the probe is in the ring of this fragment, and hasn't sampled it.
+spec fn is_in_reach(flight: Flight, fragment: Int) -> Bool {
+  flight.approach(fragment).is_near() and not flight.has_sampled(fragment)
 }
 
 // Whether the probe is ever outside this fragment's ring, from now until the forecast ends.

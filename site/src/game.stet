@@ -1,7 +1,7 @@
 // The session that's being played, with what its rules leave out: real time, sound and what's
 // saved.
 import storage
-import ./advice { Tap, advise }
+import ./advice { advise, next_tap }
 import ./bests { Bests }
 import ./comets { Comet }
 import ./flight { Burn }
@@ -17,9 +17,6 @@ import ./thruster { Thruster }
 
 // A stalled page gets no frames for a while, and the probe mustn't leap ahead when they come back.
 const longest_frame_ms = 250.0
-
-// While the clock is slowed for braking, this many ticks take three seconds.
-const ticks_between_taps = 20
 
 var session = kept_session()
 pub var is_fast = false
@@ -54,16 +51,9 @@ live waiting = @session.waiting()
 
 pub live forecast = Forecast(@planned_flight, waiting: @waiting)
 pub live target = @forecast.pass.map(pass => @flight.approach(pass.fragment))
-pub live advice = advise(@planned_flight, @forecast, tap: @next_tap)
-live tick_ms = pace.tick_ms(@flight, @is_fast, waiting: @waiting, tap: @next_tap)
-
-live next_tap: Tap = if @plan.selected_burn() is some(selected) {
-  if selected.tick > @flight.tick { :for_later } else { :first }
-} else if @tapped_at is some(tick) and @flight.tick - tick <= ticks_between_taps {
-  :repeated
-} else {
-  :first
-}
+pub live advice = advise(@planned_flight, @forecast, tap: @tap)
+live tick_ms = pace.tick_ms(@flight, @is_fast, waiting: @waiting, tap: @tap)
+live tap = next_tap(@plan, @flight.tick, @tapped_at)
 
 // There's no pass to mark until the probe has set out, or is planned to.
 pub live marked_pass = if @advice is some(:set_out(_, _)) { none } else { @forecast.pass }
