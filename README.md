@@ -32,7 +32,8 @@ While the advice says "Brake now", every tick takes 150 ms, six times as long as
 Fast is on. A path that barely grazes a ring may still be out again before you've tapped enough. You
 can always stop the clock in the ring, and plan the whole brake. If a puff by hand in one ring happens to
 aim the dots at a docking with another fragment, the advice says so, and still says "Brake now" for the
-next 20 ticks.
+next 20 ticks. With the clock stopped, it does the same while the selected burn is for now and has a
+puff. Either way there has to be fuel for another, and you can still take that other docking.
 
 To dock, be within 300 m of a fragment, at no more than 5 cm/s relative to it. Exactly at a limit is
 enough. So that rounding can't spoil that, each limit has a leeway of half a millionth: 0.0000005 m
@@ -139,6 +140,10 @@ them refused.
   only says to hold on if the forecast has a slower moment in the ring, and only calls that free if no
   waiting burn fires first. It only says "Retry the hop, or end the mission" if the probe isn't docked,
   and would coast to the mission's end with no more samples.
+- **A planned brake doesn't give up its fragment unannounced.** With the clock stopped in the ring of an
+  unsampled fragment, the advice warns if the dots dock with one whose ring you aren't in, the selected
+  burn is for now and has a puff, and there's fuel for another. A stopped clock gives that warning at no
+  other time.
 - **Whenever the advice says "Brake now", a tick is given 150 ms,** with Fast on or off. It's only tested
   that the advice says so when you need to brake, that it names the right thruster, and that the page's
   clock really waits that long.

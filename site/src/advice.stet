@@ -1,6 +1,6 @@
 // What mission control says, going by the forecast.
 import ./comets { letter }
-import ./flight { Approach, Flight, is_near_enough, one_tick_later }
+import ./flight { Approach, Burn, Flight, is_near_enough, one_tick_later }
 import ./forecast { Forecast, followed, horizon }
 import ./orbit
 import ./plan { Plan, TimedBurn, puffs_in }
@@ -43,13 +43,14 @@ pub fn Advice.brake_with(self) -> Thruster? {
 }
 
 // What a tap would be if the player made one: a first puff for now, the next of several that are
-// being fired, or a change to a later burn that's selected.
+// being fired or planned for now, or a change to a later burn that's selected.
 pub type Tap = first | repeated | for_later
 
 // `tapped_at` is the tick of the latest puff by hand.
 pub fn next_tap(plan: Plan, now: Int, tapped_at: Int?) -> Tap {
   if plan.selected_burn() is some(selected) {
-    return if selected.tick > now { :for_later } else { :first }
+    if selected.tick > now { return :for_later }
+    return if selected.burn() == Burn {} { :first } else { :repeated }
   }
 
   if tapped_at is some(tick) and now - tick <= ticks_between_taps { :repeated } else { :first }
@@ -90,8 +91,8 @@ pub fn advise(flight: Flight, forecast: Forecast, tap: Tap = :first) -> Advice? 
   now = flight.approach(pass.fragment)
   has_spare_fuel = flight.fuel > plan.cost(forecast.waiting)
   if forecast.will_dock {
-    // Partway through a brake, the dots can happen to end on another fragment. "Hands off" would
-    // then cost the player the one that they're braking for.
+    // Partway through a brake, the dots can happen to end on another fragment. "Hands off" or
+    // "Press Space" would then cost the player the one that they're braking for.
     if tap == :repeated
         and has_spare_fuel
         and flight.nearest_unsampled() is some(here)
@@ -155,7 +156,7 @@ pub proof fn warns_before_a_plan_gives_up_a_ring(flight: Flight, plan: Plan, tap
 
   spec waiting = plan.waiting(flight.tick)
   spec ahead = Forecast(flight, waiting: waiting)
-  spec said = advise(flight, ahead, tap: next_tap(plan, flight.tick, tapped_at))
+  spec tap = next_tap(plan, flight.tick, tapped_at)
   spec can_brake_on = plan.selected_burn() is some(selected)
     and selected.tick == flight.tick
     and puffs_in(selected) > 0
@@ -163,14 +164,13 @@ pub proof fn warns_before_a_plan_gives_up_a_ring(flight: Flight, plan: Plan, tap
   spec docks_elsewhere = ahead.will_dock
     and ahead.pass is some(docking)
     and not flight.approach(docking.fragment).is_near()
-  claim every i in 0..flight.fragments.size {
-    if can_brake_on and docks_elsewhere and is_in_reach(flight, i) {
-      said is some(:brake_or_pass(_, _, _))
-    }
+  spec is_in_a_ring = any i in 0..flight.fragments.size { is_in_reach(flight, i) }
+  claim if advise(flight, ahead, tap: tap) returns given {
+    if is_in_a_ring and can_brake_on and docks_elsewhere { given is some(:brake_or_pass(_, _, _)) }
   }
 
   // With the clock stopped, that's the only time for the warning.
-  claim if said is some(:brake_or_pass(_, passing, target)) {
+  claim if advise(flight, ahead, tap: tap) is some(:brake_or_pass(_, passing, target)) {
     can_brake_on and is_in_reach(flight, passing) and passing != target
   }
 }

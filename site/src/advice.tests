@@ -199,3 +199,22 @@ test "a burn that comes after the battery's end isn't said to empty the tank" {
   late = coasted_to(Flight(:seed_pearls), 7 * 1440)
   expect advice_with(late, [burn(8 * 1440, 120)]) == :fuel_set_aside
 }
+
+test "a stopped clock warns of passing A just when a brake for now is selected, and can go on" {
+  var in_ring = Flight(:seed_pearls).after(Burn { ahead: -3 })
+  while advice_for(in_ring) is not some(:brake(_)) { in_ring.coast() }
+  now = in_ring.tick
+
+  // One puff back aims the dots at B, which they reach before the last of these burns.
+  (burns, selected, is_warned) = each(
+    ([burn(now, -1), burn(now, 0)], 0, true),
+    ([burn(now, -1), burn(now, 0)], 1, false),
+    ([burn(now, -1), burn(now + 4000, 115)], 0, true),
+    ([burn(now, -1), burn(now + 4000, 115)], 1, false),
+    ([burn(now, -1), burn(now + 4000, 116)], 0, false),
+  )
+  planned = Plan { burns, selected }
+  tap = next_tap(planned, now, now)
+  expect advice_with(plan.after_due(in_ring, burns), planned.waiting(now), tap: tap)
+    == if is_warned { :brake_or_pass(thruster: :back, passing: 0, target: 1) } else { :docking(1) }
+}

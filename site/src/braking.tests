@@ -20,7 +20,7 @@ test "a planned brake says that it would give up its fragment, and is advised to
   set_time_limit(120s)
   tab = plan_first_puff_of_brake()
   expect text_of(tab, ".radio") == "Brake now, or you'll pass A and dock with B: tap Back ←"
-  expect text_of(tab, ".advised") == "Back" and text_of(tab, ".verdict") == "Will dock"
+  expect text_of(tab, ".advised") == "Back 1" and text_of(tab, ".verdict") == "Will dock"
 
   while says(tab, "Brake now") { tap_as_advised(tab) }
   expect listed(tab) == "14 Back, 1 Up now"
