@@ -1,5 +1,5 @@
 // Brakes in one fragment's ring that happen to aim the dots at a docking with another.
-import test_tabs { BrowserTab, becomes_true, wait }
+import test_tabs { BrowserTab, becomes_true, css, wait }
 import ./player { begin, fuel, listed, says, tap_as_advised, tap_key, text_of, wait_to_hear }
 
 with test_tabs
@@ -45,4 +45,49 @@ test "a player who wants the other fragment can still fire, and is then left alo
   tab.press("space")
   expect becomes_true(60s, () => tab.is_visible("Coast"))
   expect text_of(tab, ".collected") == "B" and fuel(tab) == "116 puffs"
+}
+
+fn speed_shown(tab: BrowserTab) -> F64 {
+  reading = text_of(tab, ".gauge:last-child .reading")
+  reading.replace(" cm/s", "").to_float() else panic("{reading} isn't a speed")
+}
+
+// The gauges and their picture show a probe that's in this fragment's ring, and too fast.
+fn expect_braking_for(tab: BrowserTab, letter: Str) {
+  expect text_of(tab, ".gauge.met dt") == "Distance to {letter}"
+  expect tab.count(css(".reading svg")) == 1
+  expect tab.name_of(css(".scope")) == "A close-up of {letter}"
+  expect tab.count(css(".scope .ring.met")) == 1 and tab.count(css(".blip.met, .blip.far")) == 0
+}
+
+test "the gauges stay on the fragment that a planned brake is for" {
+  set_time_limit(120s)
+  tab = plan_first_puff_of_brake()
+  expect_braking_for(tab, "A")
+  expect 17.0 < speed_shown(tab) < 18.0
+}
+
+test "the gauges stay on C through a brake that aims the dots at D" {
+  set_time_limit(120s)
+  tab = begin(comet: "Loose Strand")
+  tap_key(tab, "left", 8)
+  tap_key(tab, "down", 5)
+  tab.press("f")
+  tab.press("space")
+  wait_to_hear(tab, "Brake now")
+
+  var speeds_when_warned = List<F64>()
+  while says(tab, "Brake now") {
+    expect_braking_for(tab, "C")
+    if says(tab, "Brake now, or you'll pass C and dock with D") {
+      speeds_when_warned.push(speed_shown(tab))
+    }
+
+    tap_as_advised(tab)
+    wait(250ms)
+  }
+
+  expect speeds_when_warned.first() is some(speed) and speed > 11.0
+  wait(2s)
+  expect text_of(tab, ".collected") == "C"
 }
