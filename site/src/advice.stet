@@ -3,7 +3,7 @@ import ./comets { letter }
 import ./flight { Approach, Burn, Flight, is_near_enough, one_tick_later }
 import ./forecast { Forecast, followed, horizon }
 import ./orbit
-import ./plan { Plan, TimedBurn, puffs_in }
+import ./plan { Plan, TimedBurn, after_due, puffs_in }
 import ./thruster { Thruster }
 
 // It's only worth waiting to brake if the probe will lose at least this much speed by itself, and
@@ -172,6 +172,24 @@ pub proof fn warns_before_a_plan_gives_up_a_ring(flight: Flight, plan: Plan, tap
   // With the clock stopped, that's the only time for the warning.
   claim if advise(flight, ahead, tap: tap) is some(:brake_or_pass(_, passing, target)) {
     can_brake_on and is_in_reach(flight, passing) and passing != target
+  }
+}
+
+// What the gauges show. `flight` is the real one, with none of its plan fired.
+pub fn gauged(flight: Flight, forecast: Forecast, advice: Advice?) -> Approach? {
+  flight.approach((try forecast.pass).fragment)
+}
+
+// While the player is told to brake, the gauges show the real probe and the fragment whose ring
+// it's in.
+pub proof fn gauges_follow_a_brake(flight: Flight, plan: Plan, tap: Tap) {
+  spec planned = after_due(flight, plan.burns)
+  spec ahead = Forecast(planned, waiting: plan.waiting(flight.tick))
+  spec said = advise(planned, ahead, tap: tap)
+  claim if said is some(:brake(_) | :brake_or_pass(_, _, _)) {
+    gauged(flight, ahead, said) is some(shown)
+      and is_in_reach(flight, shown.fragment)
+      and identical(shown, flight.approach(shown.fragment))
   }
 }
 

@@ -215,6 +215,6 @@ test "a stopped clock warns of passing A just when a brake for now is selected, 
   )
   planned = Plan { burns, selected }
   tap = next_tap(planned, now, now)
-  expect advice_with(plan.after_due(in_ring, burns), planned.waiting(now), tap: tap)
+  expect advice_with(after_due(in_ring, burns), planned.waiting(now), tap: tap)
     == if is_warned { :brake_or_pass(thruster: :back, passing: 0, target: 1) } else { :docking(1) }
 }

@@ -1,7 +1,7 @@
 // The session that's being played, with what its rules leave out: real time, sound and what's
 // saved.
 import storage
-import ./advice { advise, next_tap }
+import ./advice { advise, gauged, next_tap }
 import ./bests { Bests }
 import ./comets { Comet }
 import ./flight { Burn }
@@ -50,8 +50,8 @@ pub live planned_flight = @session.planned_flight()
 live waiting = @session.waiting()
 
 pub live forecast = Forecast(@planned_flight, waiting: @waiting)
-pub live target = @forecast.pass.map(pass => @flight.approach(pass.fragment))
 pub live advice = advise(@planned_flight, @forecast, tap: @tap)
+pub live target = gauged(@flight, @forecast, @advice)
 live tick_ms = pace.tick_ms(@flight, @is_fast, waiting: @waiting, tap: @tap)
 live tap = next_tap(@plan, @flight.tick, @tapped_at)
 
