@@ -35,6 +35,9 @@ aim the dots at a docking with another fragment, the advice says so, and still s
 next 20 ticks. With the clock stopped, it does the same while the selected burn is for now and has a
 puff. Either way there has to be fuel for another, and you can still take that other docking.
 
+The gauges and their small picture show the fragment of the marked pass, except that whenever the advice
+says "Brake now", they show the one whose ring you're in.
+
 To dock, be within 300 m of a fragment, at no more than 5 cm/s relative to it. Exactly at a limit is
 enough. So that rounding can't spoil that, each limit has a leeway of half a millionth: 0.0000005 m
 and 0.0000005 cm/s. A reading that's over by more never shows as less than 301 m or 5.1 cm/s.
@@ -144,6 +147,8 @@ them refused.
   unsampled fragment, the advice warns if the dots dock with one whose ring you aren't in, the selected
   burn is for now and has a puff, and there's fuel for another. A stopped clock gives that warning at no
   other time.
+- **Whenever the advice says "Brake now", the gauges are given** the real probe and an unsampled fragment
+  whose ring it's in.
 - **Whenever the advice says "Brake now", a tick is given 150 ms,** with Fast on or off. It's only tested
   that the advice says so when you need to brake, that it names the right thruster, and that the page's
   clock really waits that long.

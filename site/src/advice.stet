@@ -177,6 +177,7 @@ pub proof fn warns_before_a_plan_gives_up_a_ring(flight: Flight, plan: Plan, tap
 
 // What the gauges show. `flight` is the real one, with none of its plan fired.
 pub fn gauged(flight: Flight, forecast: Forecast, advice: Advice?) -> Approach? {
+  if advice is some(:brake_or_pass(_, passing, _)) { return flight.approach(passing) }
   flight.approach((try forecast.pass).fragment)
 }
 

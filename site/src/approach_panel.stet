@@ -1,5 +1,5 @@
-// A close-up of the fragment that the probe is making for, with the two figures that decide a
-// docking.
+// A close-up of the fragment that the probe is making for or braking for, with the two figures that
+// decide a docking.
 import icons { Icon }
 import ./camera { Camera, moved_to }
 import ./comets { letter }

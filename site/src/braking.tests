@@ -77,8 +77,8 @@ test "the gauges stay on C through a brake that aims the dots at D" {
   wait_to_hear(tab, "Brake now")
 
   var speeds_when_warned = List<F64>()
-  while says(tab, "Brake now") {
-    expect_braking_for(tab, "C")
+  while tab.is_visible("Pause and plan") {
+    if says(tab, "Brake now") { expect_braking_for(tab, "C") }
     if says(tab, "Brake now, or you'll pass C and dock with D") {
       speeds_when_warned.push(speed_shown(tab))
     }
@@ -88,6 +88,5 @@ test "the gauges stay on C through a brake that aims the dots at D" {
   }
 
   expect speeds_when_warned.first() is some(speed) and speed > 11.0
-  wait(2s)
   expect text_of(tab, ".collected") == "C"
 }
