@@ -1,4 +1,4 @@
-import test_tabs { css, wait }
+import test_tabs { BrowserTab, css, open_blank_tab, wait }
 import ./player { begin, begin_coasting, fuel, listed, place_of, text_of }
 
 with test_tabs
@@ -121,4 +121,49 @@ test "Later does nothing while the clock runs, and is let go when it stops" {
   tab.press("space")
   wait(1s)
   expect listed(tab) == "No puffs now"
+}
+
+fn begin_by_touch() -> BrowserTab {
+  tab = open_blank_tab()
+  tab.add_touch_screen()
+  tab.set_frame_rate(4)
+  tab.visit("/")
+  tab.tap("Fly to Seed Pearls")
+  tab
+}
+
+test "a finger that slides off a thruster lets go of it, and presses nothing else" {
+  set_time_limit(120s)
+  tab = begin_by_touch()
+  tab.tap("Coast")
+  tab.finger_down("Back", 30.0, 30.0)
+  tab.finger_move("Back", 30.0, -170.0)
+  wait(1500ms)
+  tab.finger_up()
+  expect fuel(tab) == "119 puffs" and tab.is_visible("Pause and plan") and listed(tab) == ""
+
+  tab.finger_down("Back", 30.0, 30.0)
+  tab.finger_move("Down", 30.0, 30.0)
+  tab.finger_move("Back", 30.0, 30.0)
+  wait(1500ms)
+  tab.finger_up()
+  expect fuel(tab) == "118 puffs"
+
+  // That's one puff at once, and then one at each tenth of a second from 0.3 to 0.7.
+  tab.finger_down("Back", 30.0, 30.0)
+  tab.finger_move("Back", 33.0, 30.0)
+  wait(750ms)
+  tab.finger_up()
+  expect fuel(tab) == "112 puffs"
+}
+
+test "a finger that slides off Later lets go of it" {
+  set_time_limit(120s)
+  tab = begin_by_touch()
+  tab.tap("Back")
+  tab.finger_down("Later", 30.0, 30.0)
+  tab.finger_move("Later", 30.0, -170.0)
+  wait(1500ms)
+  tab.finger_up()
+  expect listed(tab) == "1 Back in 0.05 orbits"
 }
