@@ -167,3 +167,58 @@ test "a finger that slides off Later lets go of it" {
   tab.finger_up()
   expect listed(tab) == "1 Back in 0.05 orbits"
 }
+
+const held_buttons: List<Text> = ["Forward", "Back", "Up", "Down", "Earlier", "Later"]
+
+test "a finger or a mouse holds any button right up to each edge, and lets go just beyond it" {
+  set_time_limit(300s)
+  tab = begin_by_touch()
+  is_finger = each(true, false)
+  for _ in 0..20 { tab.press(".") }
+
+  for label in held_buttons {
+    box = tab.bounding_box(label)
+    (x, y) = (box.width / 2.0, box.height / 2.0)
+    for (across, down) in [(1.0, 0.0), (-1.0, 0.0), (0.0, 1.0), (0.0, -1.0)] {
+      if is_finger {
+        tab.finger_down(label, x, y)
+      } else {
+        tab.point_at(label, x, y)
+        tab.pointer_down()
+      }
+
+      for (beyond, is_held) in [(-2.0, true), (2.0, false), (-10.0, false)] {
+        (to_x, to_y) = (x + across * (x + beyond), y + down * (y + beyond))
+        if is_finger { tab.finger_move(label, to_x, to_y) } else { tab.point_at(label, to_x, to_y) }
+        before = listed(tab)
+        wait(350ms)
+        expect (listed(tab) != before) == is_held
+      }
+
+      before = listed(tab)
+      if is_finger { tab.finger_up() } else { tab.pointer_up() }
+      expect listed(tab) == before
+    }
+  }
+}
+
+test "a finger that has slid off doesn't disturb another finger or a key that holds on" {
+  set_time_limit(120s)
+  tab = begin_by_touch()
+  tab.finger_down("Back", 30.0, 30.0)
+  tab.finger_move("Back", 30.0, -170.0)
+  if each(true, false) {
+    tab.finger_down("Back", 30.0, 30.0, finger: 2)
+  } else {
+    tab.key_down("left")
+  }
+
+  for x in [60.0, 30.0, 60.0] {
+    tab.finger_move("Back", x, -170.0)
+    wait(150ms)
+  }
+
+  tab.finger_up()
+  wait(300ms)
+  expect listed(tab) == "7 Back now"
+}
