@@ -26,7 +26,8 @@ You watch from the middle fragment. Ahead is to the right, and the planet is bel
 
 Those are the letters that the keys type, on any keyboard. A key with some other letter fires a
 thruster if it's where an American keyboard has W, A, S or D. A held key or button is let go when the
-clock stops or starts, the help opens, Command is pressed or you leave the window.
+clock stops or starts, the help opens, Command is pressed or you leave the window. So is a button that
+the finger or the mouse slides off, and sliding back or onto anything else presses nothing.
 
 While the advice says "Brake now", every tick takes 150 ms, six times as long as usual, whether or not
 Fast is on. A path that barely grazes a ring may still be out again before you've tapped enough. You
@@ -224,6 +225,7 @@ them refused.
   a crash. The tests only imitate one.
 - What each key means on other keyboards, and that Command lets go of a thruster. Those tests make
   their own events, and no Mac has been tried.
+- That a finger or a mouse lets go of a button just as it leaves it. No real phone has been tried.
 - Everything on the page: that the keys, buttons and drags call those rules, that the dots, marks, list,
   captions, letters, gauges, log and drawing show them, that scores are saved and read back, and that it
   fits a phone of 360×640, or 844×390 on its side. No test listens to the sound, or times the frames.

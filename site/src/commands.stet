@@ -45,8 +45,8 @@ pub fn key_down(event: KeyEvent) {
 
   match order {
     :toggle_pause => game.toggle_pause()
-    :earlier => controls.press(:earlier, key: event.code)
-    :later => controls.press(:later, key: event.code)
+    :earlier => controls.press(:earlier, :key(event.code))
+    :later => controls.press(:later, :key(event.code))
     :add_burn => game.add_burn()
     :clear_plan => game.clear_plan()
     :toggle_fast => game.toggle_fast()

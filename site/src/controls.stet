@@ -11,9 +11,10 @@ pub type Control = thrust(Thruster) | earlier | later
 const repeat_delay = 300ms
 const repeat_interval = 100ms
 
-// Each has the place of the key that holds it, or none for a button. It isn't the key's letter,
-// since that can change before the key is let go.
-var held = Map<Control, Text?>()
+// A key is known by its place and not its letter, since that can change before the key is let go.
+pub type Holder = key(code: Text) | pointer(id: Int)
+
+var held = Map<Control, Holder>()
 
 fn work(control: Control) {
   match control {
@@ -23,13 +24,13 @@ fn work(control: Control) {
   }
 }
 
-pub fn press(control: Control, key: Text? = none) {
+pub fn press(control: Control, holder: Holder) {
   if @held.has(control) { return }
-  @held[control] = key
+  @held[control] = holder
   work(control)
 }
 
-fn release(control: Control) { @held.swap_remove(control) }
+fn release(holder: Holder) { @held.retain((_, other) => other != holder) }
 
 task repeat_held {
   run while not @held.is_empty()
@@ -73,10 +74,10 @@ pub fn key_down(event: KeyEvent) {
 
   pressed = thruster_for(event) else return
   event.prevent_default()
-  if not event.repeat { press(:thrust(pressed), key: event.code) }
+  if not event.repeat { press(:thrust(pressed), :key(event.code)) }
 }
 
-pub fn key_up(event: KeyEvent) { @held.retain((_, key) => key != event.code) }
+pub fn key_up(event: KeyEvent) { release(:key(event.code)) }
 
 table icon(thruster: Thruster) -> icons.Drawing {
   :forward => icons.arrow_right
@@ -112,13 +113,18 @@ pub view Pad() {
   </div>
 }
 
+fn is_inside(event: PointerEvent) -> Bool {
+  0.0 <= event.x <= event.width and 0.0 <= event.y <= event.height
+}
+
 view HeldButton(control: Control, children: view(), ...button) {
   <button
     class.held={@held.has(control)}
-    on.pointerdown={if event.button == 0 { press(control) }}
-    on.pointerup={release(control)}
-    on.pointerleave={release(control)}
-    on.pointercancel={release(control)}
+    on.pointerdown={if event.button == 0 { press(control, :pointer(event.id)) }}
+    // A pointer that's down stays with this button wherever it goes, so there's no pointerleave.
+    on.pointermove={if not is_inside(event) { release(:pointer(event.id)) }}
+    on.pointerup={release(:pointer(event.id))}
+    on.pointercancel={release(:pointer(event.id))}
     on.contextmenu.prevent={}
     // A click that no pointer made comes from the keyboard or a screen reader.
     on.click={if event.click_count == 0 { work(control) }}
