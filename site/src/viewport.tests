@@ -1,4 +1,4 @@
-import test_tabs { css, open_blank_tab, wait }
+import test_tabs { BoundingBox, BrowserTab, css, open_blank_tab, wait }
 import ./player { begin, center_of, fuel, listed, place_of, tap_key, text_of }
 
 with test_tabs
@@ -97,4 +97,48 @@ test "a long plan scrolls to its selected burn, and the caption is clear of the 
   remove = tab.bounding_box("Remove")
   expect remove.x + remove.width <= F64(width) and not tab.overflows_horizontally(css("html"))
   expect not tab.bounding_box(css(".verdict")).overlaps(tab.bounding_box(css("header dl")))
+}
+
+const small_phones: List<(Int, Int)> = [(667, 375), (740, 360), (640, 360), (375, 553), (320, 568)]
+
+fn fly_to_loose_strand(width: Int, height: Int) -> BrowserTab {
+  tab = open_blank_tab()
+  tab.resize(width, height)
+  tab.add_touch_screen()
+  tab.set_frame_rate(4)
+  tab.visit("/")
+  tab.click("Fly to Loose Strand")
+  tab
+}
+
+fn is_within(inner: BoundingBox, outer: BoundingBox) -> Bool {
+  outer.x <= inner.x
+    and outer.y <= inner.y
+    and inner.x + inner.width <= outer.x + outer.width
+    and inner.y + inner.height <= outer.y + outer.height
+}
+
+fn expect_all_in_view(tab: BrowserTab, width: Int, height: Int) {
+  window = BoundingBox { x: 0.0, y: 0.0, width: F64(width), height: F64(height) }
+  expect not tab.overflows_horizontally(css("html"))
+  for box in tab.bounding_boxes(css("html, button, .gauge, .scope, .radio, .supply, .stage")) {
+    expect is_within(box, window)
+  }
+}
+
+fn expect_caption_clear(tab: BrowserTab) {
+  for line in tab.bounding_boxes(css(".pass text")) {
+    expect not tab.bounding_boxes(css(".supply, .stopped")).any(box => box.overlaps(line))
+  }
+}
+
+test "the cockpit fits a small phone, with its caption clear of the supplies" {
+  set_time_limit(120s)
+  (width, height) = each(small_phones)
+  tab = fly_to_loose_strand(width, height)
+  tap_key(tab, "left", 12)
+  wait(2s)
+  expect text_of(tab, ".verdict") == "Misses by 561 m"
+  expect_all_in_view(tab, width, height)
+  expect_caption_clear(tab)
 }
