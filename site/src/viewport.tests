@@ -1,5 +1,5 @@
 import test_tabs { BoundingBox, BrowserTab, css, open_blank_tab, wait }
-import ./player { begin, center_of, fuel, listed, place_of, tap_key, text_of }
+import ./player { begin, center_of, fly_hop, fuel, listed, place_of, says, tap_key, text_of }
 
 with test_tabs
 
@@ -141,4 +141,56 @@ test "the cockpit fits a small phone, with its caption clear of the supplies" {
   expect text_of(tab, ".verdict") == "Misses by 561 m"
   expect_all_in_view(tab, width, height)
   expect_caption_clear(tab)
+}
+
+// No button's words spill out of it, the sky is worth steering by, and the caption is within it.
+fn expect_cockpit_fits(tab: BrowserTab, width: Int, height: Int) {
+  expect_all_in_view(tab, width, height)
+  expect not tab.overflows_horizontally(css(".clock button, .approach, .supply"))
+  sky = tab.bounding_box(css(".stage"))
+  expect sky.height >= 130.0
+  if tab.count(css(".pass")) == 0 { return }
+  expect_caption_clear(tab)
+  expect tab.bounding_boxes(css(".pass text")).all(line => is_within(line, sky))
+}
+
+// These are each side of every size at which the layout changes.
+const window_sizes: List<(Int, Int)> = small_phones + [
+  (760, 360), (761, 360), (844, 390), (901, 360), (1141, 360), (1241, 360), (640, 520), (640, 521),
+  (1141, 521), (554, 553), (320, 553), (320, 620), (320, 621), (360, 621), (360, 640), (320, 701),
+  (1280, 720),
+]
+
+test "from the smallest sizes up, the cockpit fits whatever it says and wherever its caption is" {
+  set_time_limit(300s)
+  tab = fly_to_loose_strand(1280, 720)
+
+  // These give the longest advice, the widest labels, and a fragment at the top of the close-up.
+  match each("sample", "receding", "far below") {
+    "sample" => {
+      tab.press("f")
+      tap_key(tab, ".", 3)
+      fly_hop(tab, 6)
+      expect says(tab, "Sample A is aboard. B lies ahead.")
+    }
+    "receding" => {
+      tap_key(tab, "right", 10)
+      tab.press(".")
+      expect says(tab, "This orbit is higher") and tab.is_visible("Fire as planned")
+    }
+    else => {
+      for key in ["z", "f"] { tab.press(key) }
+      tap_key(tab, "left", 40)
+      tab.press("space")
+      wait(3s)
+      tab.press("space")
+      expect tab.count(css(".pass")) == 1
+    }
+  }
+
+  for (width, height) in window_sizes {
+    tab.resize(width, height)
+    wait(2s)
+    expect_cockpit_fits(tab, width, height)
+  }
 }
