@@ -13,7 +13,9 @@ only been tried in Chromium.
 
 ## How to play
 
-You watch from the middle fragment. Ahead is to the right, and the planet is below.
+You watch from the middle fragment. Ahead is to the right, and the planet is below. The whole cockpit is in
+view, with no scrolling, on a screen of at least 320×553 upright, or 640×360 on its side. Only a long plan
+scrolls, sideways within its own row.
 
 - **The arrow keys,** W, A, S and D, or the buttons fire a puff of 1 cm/s. Hold one to repeat it.
 - **The dots** show where you'll go in the next three orbits. Steer them into a ring, and
@@ -227,8 +229,9 @@ them refused.
   their own events, and no Mac has been tried.
 - That a finger or a mouse lets go of a button just as it leaves it. No real phone has been tried.
 - Everything on the page: that the keys, buttons and drags call those rules, that the dots, marks, list,
-  captions, letters, gauges, log and drawing show them, that scores are saved and read back, and that it
-  fits a phone of 360×640, or 844×390 on its side. No test listens to the sound, or times the frames.
+  captions, letters, gauges, log and drawing show them, that scores are saved and read back, and that the
+  cockpit fits the sizes above, with its caption in the sky. No test listens to the sound, or times the
+  frames.
 
 ## The code
 

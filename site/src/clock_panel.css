@@ -19,3 +19,7 @@ button:not(.go) { flex-direction: column; gap: 3px; padding: 4px 0; font-size: 1
   .clock { grid-template-columns: auto auto auto; gap: 6px 4px; }
   button:not(.go) { font-size: 11px; }
 }
+
+@media (max-width: 359px), (max-width: 760px) and (max-height: 520px) {
+  .go { gap: 4px; padding: 0; font-size: 14px; }
+}

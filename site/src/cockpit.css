@@ -32,6 +32,9 @@
 .radio.urgent { border-color: currentColor; color: var(--too-fast); font-weight: 600; }
 .radio b { color: var(--gentle); }
 
+/* The caption of the marked pass stays this far below the top of the sky, to be clear of .stopped. */
+.stage { --headroom: 42px; }
+
 .stopped {
   position: absolute;
   inset: 8px 0 auto;
@@ -51,7 +54,8 @@
   .orbit { display: none; }
 }
 
-@media (max-width: 760px) and (orientation: portrait) {
+/* A window that's narrow, and upright or nearly square, has no room for three columns. */
+@media (max-width: 760px) and (max-aspect-ratio: 5/4) {
   .console {
     --dial: 76px;
     grid-template: "approach approach" auto "burns burns" auto "thrusters time" 124px / 1fr 1fr;
@@ -75,14 +79,36 @@
 
 /* The sky is short here, and the caption needs more of it above the comet than the dots do below. */
 @media (max-height: 700px) {
+  .stage { --headroom: 20px; }
   .stage :global(.sky) { top: 9px; }
   .stopped { top: 0; font-size: 10px; }
 }
 
-@media (max-height: 520px) {
-  .console { --dial: 84px; grid-template-rows: auto 108px; gap: 6px; padding: 0 8px 6px; }
-  .panel { padding: 6px; }
-  .panel.burns { padding: 2px 5px; }
-  .radio { margin-bottom: 4px; padding: 3px 14px; font-size: 13px; }
+/* A small phone, or any phone on its side. */
+@media (max-width: 359px), (max-width: 760px) and (max-height: 620px), (max-height: 520px) {
+  .console { --dial: 52px; gap: 4px; padding: 0 6px 6px; }
+  .panel { padding: 4px; }
+  .panel.burns { padding: 2px 4px; }
+  .radio { margin: 0 6px 4px; padding: 3px 10px; font-size: 13px; }
+}
+
+@media (max-width: 760px) and (max-height: 620px) and (max-aspect-ratio: 5/4) {
+  .radio { min-height: 47px; }
+}
+
+/* The plan goes beside the thrusters and not above them, which leaves more of the sky. */
+@media (max-height: 520px) and (orientation: landscape) {
+  .console {
+    grid-template: "burns thrusters time" auto "approach thrusters time" auto / 2fr 1fr 1fr;
+  }
+
   .stopped { inset: 0 10px auto; text-align: left; }
+}
+
+@media (max-height: 520px) and (min-width: 1141px) {
+  .console {
+    grid-template:
+      "orbit burns thrusters time" auto
+      "orbit approach thrusters time" auto / 250px 2fr 1fr 1fr;
+  }
 }

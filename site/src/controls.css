@@ -45,3 +45,8 @@ button :global(svg) { width: 22px; height: 22px; }
 button.advised { box-shadow: 0 0 0 2px var(--too-fast), 0 0 16px var(--too-fast); }
 
 button.held { background: var(--plan); color: var(--space); }
+
+@media (max-width: 359px), (max-width: 760px) and (max-height: 520px) {
+  .pad { gap: 4px; }
+  button { font-size: 11px; }
+}

@@ -10,5 +10,9 @@ line { stroke: currentColor; opacity: 0.3; }
 
 text { stroke: var(--space); stroke-width: 3; paint-order: stroke; text-anchor: middle; }
 
+/* The caption slides down rather than leave the sky. Its --y is from the middle, and 50% is half the
+   sky's height, which only the styles know. */
+text { translate: 0 max(0px, var(--headroom) - 50% - var(--y)); }
+
 .verdict { fill: currentColor; font-size: 14px; font-weight: 600; }
 .when { fill: var(--faint); font-size: 12px; }

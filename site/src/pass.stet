@@ -27,13 +27,14 @@ pub view Pass(pass: Approach, will_dock: Bool, flight: Flight, camera: Camera) {
   live rock_then = camera.place(pass.rock.position)
   live rock_now = camera.place(flight.fragments[pass.fragment].position)
   live ring = docking_distance * camera.scale
+  live caption = caption_place(@rock_now, @ring)
 
   <g class="pass" class.gentle={will_dock} class.too-fast={pass.is_near() and not will_dock}>
     // A swaying fragment will have moved by then, so its ring is drawn where it will be.
     <circle class="ring-then" r={@ring} transform={moved_to(@rock_then)}/>
     <line x1={@probe_then.x} y1={@probe_then.y} x2={@rock_then.x} y2={@rock_then.y}/>
     <path class="marker" d="M 0 -6 L 6 0 L 0 6 L -6 0 Z" transform={moved_to(@probe_then)}/>
-    <g transform={moved_to(caption_place(@rock_now, @ring))}>
+    <g transform={moved_to(@caption)} style.--y="{@caption.y}px">
       <text class="verdict">{verdict(pass, will_dock)}</text>
       <text class="when" y="16">{words.time_until(pass.tick - flight.tick)}</text>
     </g>

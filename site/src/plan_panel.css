@@ -28,7 +28,7 @@ small, dt { color: var(--faint); font-size: 11px; font-weight: 400; }
 dl { display: block; flex: none; margin: 0 6px; text-align: right; }
 dt, dd { margin: 0; line-height: 1.25; white-space: nowrap; }
 
-@media (max-width: 760px) and (orientation: portrait) {
+@media (max-width: 760px) and (max-aspect-ratio: 5/4), (max-height: 520px) {
   .plan, ol { gap: 4px; }
   .burn { padding: 0 7px; }
   .edit { flex-direction: column; gap: 1px; padding: 0 5px; font-size: 11px; }

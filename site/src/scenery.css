@@ -21,6 +21,10 @@ svg { position: absolute; width: 100%; max-width: none; }
   .planet { height: 390px; }
 }
 
+@media (max-width: 760px) and (max-height: 620px) {
+  .planet { height: 300px; }
+}
+
 @media (max-height: 520px) {
-  .planet { height: 170px; }
+  .planet { height: 140px; }
 }

@@ -52,7 +52,7 @@ dd {
   .tools span { display: none; }
 }
 
-@media (max-width: 900px) {
+@media (max-width: 900px), (max-height: 520px) {
   header { gap: 4px 14px; padding: 6px 10px; }
   h1 { font-size: 18px; }
   .samples { gap: 3px; }
@@ -61,9 +61,19 @@ dd {
   .supply { width: 80px; }
 }
 
-@media (max-width: 760px) {
+/* The bar has two rows, except on a phone that's on its side. */
+@media (max-width: 760px) and (min-height: 521px), (max-width: 619px) {
   header { flex-wrap: wrap; justify-content: space-between; column-gap: 6px; }
   h1 { flex: 1 0 40%; }
   .samples { order: 1; }
   dl { order: 2; }
+}
+
+@media (max-width: 359px), (max-width: 760px) and (max-height: 620px), (max-height: 520px) {
+  header { gap: 0 6px; padding: 2px 8px; }
+  .samples { gap: 2px; }
+  .samples span { width: 17px; height: 17px; font-size: 10px; }
+  dl { gap: 6px; }
+  dt, dd { line-height: 1.2; }
+  .supply { width: 78px; }
 }

@@ -154,11 +154,11 @@ fn expect_cockpit_fits(tab: BrowserTab, width: Int, height: Int) {
   expect tab.bounding_boxes(css(".pass text")).all(line => is_within(line, sky))
 }
 
-// These are each side of every size at which the layout changes.
+// These have the least room of each layout.
 const window_sizes: List<(Int, Int)> = small_phones + [
   (760, 360), (761, 360), (844, 390), (901, 360), (1141, 360), (1241, 360), (640, 520), (640, 521),
-  (1141, 521), (554, 553), (320, 553), (320, 620), (320, 621), (360, 621), (360, 640), (320, 701),
-  (1280, 720),
+  (652, 521), (1141, 521), (640, 621), (554, 553), (320, 553), (360, 620), (359, 621), (360, 621),
+  (360, 640), (320, 701), (1280, 720),
 ]
 
 test "from the smallest sizes up, the cockpit fits whatever it says and wherever its caption is" {
