@@ -148,8 +148,8 @@ them refused.
   and would coast to the mission's end with no more samples.
 - **A planned brake doesn't give up its fragment unannounced.** With the clock stopped in the ring of an
   unsampled fragment, the advice warns if the dots dock with one whose ring you aren't in, the selected
-  burn is for now and has a puff, and there's fuel for another. A stopped clock gives that warning at no
-  other time.
+  burn is for now and has a puff, and there's fuel for another. A stopped clock only gives that warning
+  in such a ring, with such a burn and that fuel, and of a docking with another fragment.
 - **Whenever the advice says "Brake now", the gauges are given** the real probe and an unsampled fragment
   whose ring it's in.
 - **Whenever the advice says "Brake now", a tick is given 150 ms,** with Fast on or off. It's only tested
