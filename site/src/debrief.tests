@@ -1,6 +1,7 @@
 import test_tabs { css, open_blank_tab, wait }
 import ./player {
   attribute_of, battery, begin, fly_hop, fly_seed_pearls, fuel, place_of, point, tap_key, text_of,
+  waste_fuel,
 }
 
 with test_tabs
@@ -31,6 +32,22 @@ test "a player who follows the advice visits every pearl, and gets a score and a
 
   tab.click("On to The Necklace")
   expect fuel(tab) == "200 puffs" and battery(tab) == "9.00 orbits" and tab.is_disabled("Retry hop")
+}
+
+test "a complete mission that's over par wins silver, and bronze beyond twice that" {
+  set_time_limit(120s)
+  (wasted, score, medal) = each((2, "97", "Silver pearl"), (13, "75", "Bronze pearl"))
+  tab = begin()
+  tab.press("f")
+  waste_fuel(tab, wasted)
+  fly_hop(tab, 4)
+  tap_key(tab, "left", 7)
+  tab.click("Add burn")
+  tap_key(tab, "right", 3)
+  fly_hop(tab, 0)
+  fly_hop(tab, 5)
+  expect text_of(tab, ".points") == score and text_of(tab, ".award strong") == medal
+  expect text_of(tab, ".award").ends_with("Gold takes every sample for 22 puffs or fewer.")
 }
 
 test "a mission that's ended early scores for its share of the samples, and not for an unfired plan" {
@@ -167,4 +184,8 @@ test "one timed burn for each hop wins gold on Loose Strand, at either pace" {
   // These are the times between ticks 0, 1418, 3552, 5899, 7680, 9683, 11851 and 12803.
   expect text_of(tab, "tbody td:nth-child(3)").replace(" orbits", "")
     == "0.98 | 1.48 | 1.63 | 1.24 | 1.39 | 1.51 | 0.66"
+
+  // There's no comet after this one to go on to.
+  expect text_of(tab, ".choices button")
+    == "Fly again | Retry last hop | Save the drawing | All comets"
 }

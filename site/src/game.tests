@@ -2,7 +2,7 @@ import test_tabs { BrowserTab, css, role, wait }
 import ./plan { TimedBurn }
 import ./player {
   attribute_of, battery, begin, begin_coasting, center_of, fly_hop, fuel, listed, place_of, tap_key,
-  text_of,
+  text_of, waste_fuel,
 }
 
 with test_tabs
@@ -117,13 +117,7 @@ test "a probe that docks with an empty tank isn't told to retry, which would cha
   set_time_limit(120s)
   tab = begin()
   tab.press("f")
-
-  // No time passes between these two burns, so they cancel out.
-  for key in ["up", "down"] {
-    tap_key(tab, key, 58)
-    tap_key(tab, "space", 2)
-  }
-
+  waste_fuel(tab, 58)
   fly_hop(tab, 4)
   expect fuel(tab) == "0 puffs" and tab.is_disabled("Retry hop")
   expect text_of(tab, ".radio")

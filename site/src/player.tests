@@ -57,6 +57,14 @@ pub fn fly_hop(tab: BrowserTab, puffs_back: Int) {
   }
 }
 
+// Fires this many puffs up, and as many down. No time passes between them, so they cancel out.
+pub fn waste_fuel(tab: BrowserTab, puffs_each_way: Int) {
+  for key in ["up", "down"] {
+    tap_key(tab, key, puffs_each_way)
+    tap_key(tab, "space", 2)
+  }
+}
+
 // Visits A, B and C in turn.
 pub fn fly_seed_pearls(tab: BrowserTab) {
   tab.press("f")

@@ -1,5 +1,7 @@
 import test_tabs { BrowserTab, css, open_blank_tab, open_tab, wait }
-import ./player { battery, begin, fly_hop, fly_seed_pearls, fuel, place_of, tap_key, text_of }
+import ./player {
+  battery, begin, fly_hop, fly_seed_pearls, fuel, place_of, tap_key, text_of, waste_fuel,
+}
 
 with test_tabs
 
@@ -111,9 +113,8 @@ test "a best that an earlier page saved still shows, and a worse mission doesn't
   expect text_of(tab, "nav button:first-child .best") == "Gold pearl · best score 101"
   tab.close()
 
-  // No time passes between these two burns, so they only waste fuel.
   player = begin()
-  for key in ["up", "space", "space", "down", "space", "space"] { player.press(key) }
+  waste_fuel(player, 1)
   fly_seed_pearls(player)
   expect text_of(player, ".points") == "99" and not player.is_visible("New best")
   player.reload()

@@ -26,6 +26,28 @@ test "a first push forward is seen to fall behind, and the radio says why" {
   expect text_of(tab, ".radio").starts_with("This orbit is higher and slower")
 }
 
+test "a page begins with the close-up on just if it's opened under 760 wide" {
+  (width, is_on) = each((759, "true"), (760, "false"))
+  tab = open_blank_tab()
+  tab.resize(width, 800)
+  tab.set_frame_rate(4)
+  tab.visit("/")
+  tab.click("Fly to Seed Pearls")
+  expect tab.attribute("Close-up", "aria-pressed") == is_on
+}
+
+test "the orbit's panel needs a window that's over 1140 wide, and the top bar's words one over 1240" {
+  tab = begin()
+  for (width, has_orbit, has_words) in [
+    (1140, false, false), (1141, true, false), (1240, true, false), (1241, true, true),
+  ] {
+    tab.resize(width, 800)
+    expect tab.is_visible("Your orbit") == has_orbit
+    expect text_of(tab, ".tools span")
+      == if has_words { "Close-up | Sound | How to fly | End mission" } else { "" }
+  }
+}
+
 test "every screen fits the window, and no control needs scrolling to" {
   set_time_limit(120s)
   (width, height) = each((360, 640), (844, 390), (820, 1100), (1280, 720))
