@@ -1,14 +1,12 @@
 import ./comets { Comet }
 import ./flight { Burn }
-import ./pilots { fly }
+import ./pilots { at_end_of_hop, burn, coasted, fly, launched }
 import ./words
 
 fn advice_for(flight: Flight) -> Advice? { advise(flight, Forecast(flight)) }
 
 fn advice_after(burn: Burn, ticks: Int) -> Advice? {
-  var flight = Flight(:seed_pearls).after(burn)
-  for _ in 0..ticks { flight.coast() }
-  advice_for(flight)
+  advice_for(coasted(Flight(:seed_pearls).after(burn), ticks))
 }
 
 expect advice_after(Burn {}, 0) == :set_out(target: 0, is_ahead: true)
@@ -32,19 +30,16 @@ test "on a hop that's too fast, it says to wait for the top of the loop and then
 }
 
 test "a probe that will speed up before it slows isn't said to be slowing" {
-  var flight = Flight(:seed_pearls).after(Burn { ahead: -5, up: 16 })
-  for _ in 0..1564 { flight.coast() }
+  flight = coasted(launched(-5, up: 16), 1564)
   expect advice_for(flight) == :hold_on
   expect one_tick_later(flight).approach(0).speed() > flight.approach(0).speed()
   expect radio(flight, false) == "Hold on. The probe will slow down by itself, and that's free."
 }
 
 test "it points back to a fragment that was skipped" {
-  flight = fly(:seed_pearls, [(0, -11, 0), (1440, 11, 0)]).flight
-  var at_c = flight.after(Burn { ahead: -5 })
-  for _ in 0..1303 { at_c.coast() }
-  at_c = at_c.after(Burn { up: -2 })
-  at_c.coast()
+  at_b = fly(:seed_pearls, [(0, -11, 0), (1440, 11, 0)]).flight
+  near_c = coasted(at_b.after(Burn { ahead: -5 }), 1303)
+  at_c = one_tick_later(near_c.after(Burn { up: -2 }))
   expect at_c.docked_at() == 2 and advice_for(at_c) == :set_out(target: 0, is_ahead: false)
   expect advice_for(at_c.after(Burn { ahead: -1 })) == :receding(target: 0, is_ahead: false)
 }
@@ -78,7 +73,7 @@ test "a pilot who brakes when told to docks" {
 fn try_coasting_in(start: Flight, fragment: Int, delay: Int) -> Bool {
   var flight = start
   while not flight.approach(fragment).is_near() and flight.tick < 3 * 1440 { flight.coast() }
-  for _ in 0..delay { flight.coast() }
+  flight = coasted(flight, delay)
   if not flight.approach(fragment).is_near() or not flight.samples.is_empty() { return false }
 
   advice = advice_for(flight)
@@ -102,15 +97,13 @@ fn try_coasting_in(start: Flight, fragment: Int, delay: Int) -> Bool {
 }
 
 test "a probe that will dock by itself is only told to brake if that saves a trip out of the ring" {
-  var at_b = Flight(:seed_pearls).after(Burn { ahead: -11 })
-  for _ in 0..1440 { at_b.coast() }
-
+  at_b = coasted(launched(-11), 1440)
   var taps = 0
   for ahead in -6..=6 {
     for up in -6..=6 {
       for delay in [0, 60, 240] {
         for comet in Comet.all {
-          if try_coasting_in(Flight(comet).after(Burn { ahead, up }), 0, delay) { taps += 1 }
+          if try_coasting_in(launched(ahead, up: up, comet: comet), 0, delay) { taps += 1 }
         }
 
         if try_coasting_in(at_b.after(Burn { ahead: 11 + ahead, up }), 1, delay) { taps += 1 }
@@ -123,15 +116,12 @@ test "a probe that will dock by itself is only told to brake if that saves a tri
 
 test "a probe that will dock next time round isn't talked out of it, with its last puff" {
   // Two burns that cancel out leave one puff, once the probe is on a small loop from B.
-  var flight = Flight(:seed_pearls).after(Burn { ahead: -11 })
-  for _ in 0..1440 { flight.coast() }
-  flight = flight.after(Burn { ahead: 11, up: -51 }).after(Burn { up: 46 })
-  for _ in 0..276 { flight.coast() }
+  at_b = coasted(launched(-11), 1440)
+  flight = coasted(at_b.after(Burn { ahead: 11, up: -51 }).after(Burn { up: 46 }), 276)
   expect flight.fuel == 1 and words.speed(flight.approach(1).speed()) == "9.5 cm/s"
 
   expect advice_for(flight) == :docking(1)
-  while flight.samples.is_empty() and flight.ending() is none { flight.coast() }
-  expect flight.has_sampled(1)
+  expect at_end_of_hop(flight).has_sampled(1)
 }
 
 expect Advice.docking_later(:back).words(false)
@@ -152,24 +142,17 @@ fn radio(flight: Flight, has_plan: Bool) -> Text {
 }
 
 test "an empty tank isn't called the end, when the probe will dock beyond the last dot" {
-  var flight = emptied_by(Burn { ahead: -1, up: -1 })
-  (planned, fired) = (radio(flight, true), radio(flight, false))
-  while flight.samples.is_empty() and flight.ending() is none { flight.coast() }
-  expect flight.fuel == 0 and flight.docked_at() == 0 and flight.tick == 5214
+  flight = emptied_by(Burn { ahead: -1, up: -1 })
+  end = at_end_of_hop(flight)
+  expect end.fuel == 0 and end.docked_at() == 0 and end.tick == 5214
 
+  (planned, fired) = (radio(flight, true), radio(flight, false))
   expect planned == "That would empty the tank, with no docking in sight."
   expect fired == "The tank is empty, with no docking in sight. Coast on in hope, or retry the hop."
 }
 
-fn burn(tick: Int, ahead: Int, up: Int = 0) -> TimedBurn { TimedBurn { tick, ahead, up } }
-
 fn advice_with(flight: Flight, waiting: List<TimedBurn>, tap: Tap = :first) -> Advice? {
   advise(flight, Forecast(flight, waiting: waiting), tap: tap)
-}
-
-fn coasted_to(take flight: Flight, tick: Int) -> Flight {
-  while flight.tick < tick { flight.coast() }
-  flight
 }
 
 test "a probe that's waiting on a fragment is advised by the burns that it will make" {
@@ -182,26 +165,26 @@ test "a probe that's waiting on a fragment is advised by the burns that it will 
 }
 
 test "a planned brake is counted on, and isn't called free" {
-  in_ring = coasted_to(Flight(:seed_pearls).after(Burn { ahead: -11 }), 1430)
+  in_ring = coasted(launched(-11), 1430)
   expect advice_with(in_ring, []) == :brake(:forward)
   expect advice_with(in_ring, [burn(1440, 3)]) == :hold_for_burn
   expect advice_with(in_ring, [burn(1440, 7)]) == :docking(1)
 }
 
 test "no tap is called for if it would be refused, or would go into a later burn" {
-  in_ring = coasted_to(Flight(:seed_pearls).after(Burn { ahead: -11 }), 1440)
+  in_ring = coasted(launched(-11), 1440)
   expect advice_with(in_ring, [burn(5000, 0, up: 108)]) == :brake(:forward)
   expect advice_with(in_ring, [burn(5000, 0, up: 109)]) == :adrift
   expect advice_with(in_ring, [], tap: :for_later) == :too_fast(1)
 }
 
 test "a burn that comes after the battery's end isn't said to empty the tank" {
-  late = coasted_to(Flight(:seed_pearls), 7 * 1440)
+  late = coasted(Flight(:seed_pearls), 7 * 1440)
   expect advice_with(late, [burn(8 * 1440, 120)]) == :fuel_set_aside
 }
 
 test "a stopped clock warns of passing A just when a brake for now is selected, and can go on" {
-  var in_ring = Flight(:seed_pearls).after(Burn { ahead: -3 })
+  var in_ring = launched(-3)
   while advice_for(in_ring) is not some(:brake(_)) { in_ring.coast() }
   now = in_ring.tick
 

@@ -4,7 +4,7 @@ import test_tabs { css, wait }
 import ./flight { Burn }
 import ./forecast { Forecast }
 import ./logbook { Hop }
-import ./pilots { fly }
+import ./pilots { coasted, fly }
 import ./player { battery, begin, fly_hop, fuel, tap_key, text_of }
 import ./words
 
@@ -63,12 +63,12 @@ test "one more puff, upward, is too fast by a tenth of a centimeter a second" wi
 }
 
 test "seven puffs back cross B's ring too fast" {
-  var flight = fly(:seed_pearls, [(0, -4, 0)]).flight.after(Burn { ahead: -7 })
+  flight = fly(:seed_pearls, [(0, -4, 0)]).flight.after(Burn { ahead: -7 })
   forecast = Forecast(flight)
   pass = forecast.pass else panic("no pass")
   expect not forecast.will_dock and pass.fragment == 1 and pass.is_near()
   expect words.speed(pass.speed()) == "7.0 cm/s"
 
-  for _ in 0..2000 { flight.coast() }
-  expect flight.approach(1).offset().x > 300.0 and not flight.has_sampled(1)
+  later = coasted(flight, 2000)
+  expect later.approach(1).offset().x > 300.0 and not later.has_sampled(1)
 }

@@ -1,4 +1,4 @@
-import ./flight { Burn }
+import ./pilots { coasted, launched }
 
 test "ahead is to the right, and away from the planet is up" {
   camera = Camera { center: Vector { x: 1000.0 }, scale: 0.1 }
@@ -8,9 +8,7 @@ test "ahead is to the right, and away from the planet is up" {
 
 test "the probe and every fragment stay in the picture" (comet: Comet, ahead: i8, up: i8) {
   room = each(Vector { x: 1280.0, y: 400.0 }, Vector { x: 320.0, y: 300.0 })
-  var flight = Flight(comet)
-  expect flight.fire(Burn { ahead: Int(ahead) / 3, up: Int(up) / 3 })
-  for _ in 0..900 { flight.coast() }
+  flight = coasted(launched(Int(ahead) / 3, up: Int(up) / 3, comet: comet), 900)
 
   for body in flight.fragments + [flight.probe] {
     place = whole_string(flight, room).place(body.position)

@@ -1,6 +1,5 @@
 import test_tabs
-import ./flight { Burn, Flight }
-import ./pilots { frugal_flight }
+import ./pilots { frugal_flight, launched }
 import ./player { attribute_of, begin, fly_hop, place_of, point, text_of }
 
 test "the drawing of a hop is the probe's real places, in the order that it had them"
@@ -12,7 +11,7 @@ test "the drawing of a hop is the probe's real places, in the order that it had 
 
   // The same hop, with no Mission to record it: the launch, the burn, every eighth tick, the
   // arrival and the fragment.
-  var flight = Flight(:seed_pearls).after(Burn { ahead: -4 })
+  var flight = launched(-4)
   var places: List<Vector> = [flight.probe.position, flight.probe.position]
   while flight.samples.is_empty() {
     flight.coast()

@@ -1,10 +1,9 @@
-import ./flight { Burn, Flight }
+import ./pilots { coasted, launched }
 
 test "each dot is where the probe will be at its tick, and those ticks don't move as it flies" {
   (scale, stride) = each((0.05, 40), (0.04, 80))
   (now, camera) = (each(0, 13, 80), Camera { scale })
-  var flight = Flight(:seed_pearls).after(Burn { ahead: 2, up: -7 })
-  for _ in 0..now { flight.coast() }
+  var flight = coasted(launched(2, up: -7), now)
   drawn = dots(Forecast(flight), camera)
 
   var expected = List<(Int, Vector)>()

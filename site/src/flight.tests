@@ -1,6 +1,7 @@
 import math { tau }
 import ./advice { advise }
 import ./forecast { Forecast }
+import ./pilots { coasted }
 import ./words
 
 type Degrees = Int where 0 <= it < 360
@@ -14,10 +15,6 @@ fn docks(position: Vector, velocity: Vector) -> Bool {
   var flight = beside_middle(position, velocity)
   flight.coast()
   flight.has_sampled(1)
-}
-
-fn coast_for(edit flight: Flight, ticks: Int) {
-  for _ in 0..ticks { flight.coast() }
 }
 
 test "a sample takes both a small distance and a small speed" {
@@ -55,13 +52,12 @@ test "the speed that counts is relative to the fragment" {
 
 test "a docked probe rides on its fragment, and gets no second sample" {
   start = Flight(:loose_strand)
-  var flight = Flight { ..start, probe: start.fragments[1] }
-  coast_for(edit flight, 2000)
+  var flight = coasted(Flight { ..start, probe: start.fragments[1] }, 2000)
   expect flight.samples.size == 1 and flight.probe == flight.fragments[1]
 
   // A puff outward makes a small loop, which comes gently back to the same fragment.
   expect flight.fire(Burn { up: 1 })
-  coast_for(edit flight, 1440)
+  flight = coasted(flight, 1440)
   expect flight.approach(1).is_near() and flight.approach(1).is_slow()
   expect flight.samples.size == 1 and flight.docked_at() is none
 }
@@ -81,8 +77,7 @@ test "the last puff can be fired, but no more" {
 }
 
 test "the battery runs out after eight orbits" {
-  var flight = Flight(:seed_pearls)
-  coast_for(edit flight, 8 * 1440 - 1)
+  var flight = coasted(Flight(:seed_pearls), 8 * 1440 - 1)
   expect flight.ending() is none
   flight.coast()
   expect flight.ending() == :out_of_time and flight.fuel == 120

@@ -1,16 +1,10 @@
 import ./comets { Comet }
 import ./flight { Burn }
-import ./pilots { fly }
+import ./pilots { at_end_of_hop, burn, coasted, fly, launched }
 import ./words
 
 type Puffs = Int where -30 <= it <= 30
 type Ticks = Int where 0 <= it <= 1500
-
-fn launched(ahead: Int, up: Int, comet: Comet = :seed_pearls) -> Flight {
-  var flight = Flight(comet)
-  expect flight.fire(Burn { ahead, up })
-  flight
-}
 
 test "the probe flies just where it was forecast to" (
   comet: Comet,
@@ -18,9 +12,7 @@ test "the probe flies just where it was forecast to" (
   up: Puffs,
   wait: Ticks,
 ) {
-  var flight = launched(ahead, up, comet: comet)
-  for _ in 0..wait { flight.coast() }
-
+  var flight = coasted(launched(ahead, up: up, comet: comet), wait)
   for point in Forecast(flight).path {
     expect flight.probe.position == point
     flight.coast()
@@ -28,19 +20,17 @@ test "the probe flies just where it was forecast to" (
 }
 
 test "a gentle hop is forecast to dock, and does so at that tick" {
-  var flight = launched(-4, 0)
+  flight = launched(-4)
   forecast = Forecast(flight)
   pass = forecast.pass else panic("no pass")
   expect forecast.will_dock and pass.fragment == 0 and forecast.path.size == pass.tick + 1
-
-  while flight.samples.is_empty() { flight.coast() }
-  expect flight.samples[0].arrival == pass
+  expect at_end_of_hop(flight).samples[0].arrival == pass
 }
 
 test "a fast crossing is marked at its slowest moment, and isn't a docking" {
   // Eleven puffs backward gain 4,752 m in an orbit, and end at B as fast as they began. The path
   // dips under A on the way.
-  forecast = Forecast(launched(-11, 0))
+  forecast = Forecast(launched(-11))
   pass = forecast.pass else panic("no pass")
   expect not forecast.will_dock and pass.fragment == 1 and pass.tick == 1440
   expect pass.distance().is_near(2.0, 0.01) and pass.speed().is_near(0.11, 0.0001)
@@ -48,8 +38,7 @@ test "a fast crossing is marked at its slowest moment, and isn't a docking" {
 
 test "a probe that's under the limit only until the next tick is marked when it's over" {
   // The second burn leaves it in B's ring at 4.98 cm/s, and gaining speed.
-  var flight = launched(-11, 0)
-  for _ in 0..1570 { flight.coast() }
+  var flight = coasted(launched(-11), 1570)
   expect flight.fire(Burn { up: 9 })
   expect flight.approach(1).is_near() and flight.approach(1).is_slow()
 
@@ -70,25 +59,20 @@ test "the first ring is the one marked, even if a later one is crossed more slow
 
 test "a miss is marked at its nearest point" {
   // Ten puffs inward make a loop that reaches 917 m of the 1,750 m to A.
-  pass = Forecast(launched(0, -10)).pass else panic("no pass")
+  pass = Forecast(launched(0, up: -10)).pass else panic("no pass")
   expect pass.fragment == 0 and pass.tick == 720 and pass.distance().is_near(833.3, 0.1)
 }
 
 test "a fragment that has given its sample isn't marked again" {
-  var flight = launched(-4, 0)
-  while flight.samples.is_empty() { flight.coast() }
-  forecast = Forecast(flight)
+  forecast = Forecast(at_end_of_hop(launched(-4)))
   expect not forecast.will_dock and forecast.pass?.fragment == 1
 }
 
 test "the forecast stops where the battery does" {
-  var flight = Flight(:seed_pearls)
+  flight = Flight(:seed_pearls)
   expect Forecast(flight).path.size == 4321
-  for _ in 0..8 * 1440 - 100 { flight.coast() }
-  expect Forecast(flight).path.size == 101
+  expect Forecast(coasted(flight, 8 * 1440 - 100)).path.size == 101
 }
-
-fn burn(tick: Int, ahead: Int, up: Int = 0) -> TimedBurn { TimedBurn { tick, ahead, up } }
 
 test "the path follows each waiting burn, and the pass is judged just after one" {
   flight = fly(:seed_pearls, [(0, -4, 0)]).flight.after(Burn { ahead: -7 })
@@ -101,15 +85,14 @@ test "the path follows each waiting burn, and the pass is judged just after one"
 }
 
 test "a burn is reached up to the horizon, but not at the tick of a docking or the mission's end" {
-  docking = Forecast(launched(-4, 0), waiting: [burn(1287, 0, up: -3)])
+  docking = Forecast(launched(-4), waiting: [burn(1287, 0, up: -3)])
   expect docking.pass?.tick == 1287 and docking.after_burns.fuel == 116
   expect docking.reaches(1286) and not docking.reaches(1287)
 
-  var flight = Flight(:seed_pearls)
+  flight = Flight(:seed_pearls)
   far = Forecast(flight, waiting: [burn(4320, 1)])
   expect far.reaches(4320) and far.after_burns.fuel == 119
 
-  for _ in 0..5 * 1440 { flight.coast() }
-  last = Forecast(flight, waiting: [burn(8 * 1440, 1)])
+  last = Forecast(coasted(flight, 5 * 1440), waiting: [burn(8 * 1440, 1)])
   expect last.reaches(8 * 1440 - 1) and not last.reaches(8 * 1440) and last.after_burns.fuel == 120
 }

@@ -1,4 +1,5 @@
 import test_tabs { BrowserTab, css, role, wait }
+import ./pilots { burn }
 import ./plan { TimedBurn }
 import ./player {
   attribute_of, battery, begin, begin_coasting, center_of, fly_hop, fuel, listed, place_of, tap_key,
@@ -184,16 +185,14 @@ type Controls = List<Control> where it.size <= 16
 // selected.
 data Tally {
   fired: List<TimedBurn> = [],
-  plan: List<TimedBurn> = [TimedBurn { tick: 0, ahead: 0, up: 0 }],
+  plan: List<TimedBurn> = [burn(0, 0)],
   tick: Int = 0,
   is_fast: Bool = false,
   is_running: Bool = false,
 }
 
-fn Tally.burn_now(self, ahead: Int) -> TimedBurn { TimedBurn { tick: @tick, ahead, up: 0 } }
-
 fn Tally.stop(edit self) {
-  if @is_running { @plan.insert(0, @burn_now(0)) }
+  if @is_running { @plan.insert(0, burn(@tick, 0)) }
   @is_running = false
 }
 
@@ -212,7 +211,7 @@ fn press_and_tally(controls: [Control]) {
         tab.press(control.name)
         ahead = if control == :left { -1 } else { 1 }
         if tally.is_running {
-          tally.fired.push(tally.burn_now(ahead))
+          tally.fired.push(burn(tally.tick, ahead))
         } else {
           tally.plan[0].ahead += ahead
         }
@@ -228,7 +227,7 @@ fn press_and_tally(controls: [Control]) {
       }
       :escape => {
         tab.press("escape")
-        tally.plan = if tally.is_running { [] } else { [tally.burn_now(0)] }
+        tally.plan = if tally.is_running { [] } else { [burn(tally.tick, 0)] }
       }
       :fast => {
         tab.press("f")

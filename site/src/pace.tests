@@ -1,5 +1,5 @@
 import test_tabs { BrowserTab, wait }
-import ./flight { Burn }
+import ./pilots { burn, coasted, launched }
 import ./player { begin, fuel, says, tap_as_advised, tap_key, text_of, wait_to_hear }
 
 fn says_to_brake(flight: Flight) -> Bool {
@@ -11,8 +11,7 @@ fn unhurried_ms(flight: Flight) -> F64 { flight.approach(0).speed() * 10.0 / 60.
 
 test "a fast crossing of a ring is shown at 60 m a second, except while it says to brake" {
   // Nineteen puffs down swing out to A, and reach it at 19 cm/s.
-  var flight = Flight(:seed_pearls)
-  expect flight.fire(Burn { up: -19 })
+  var flight = launched(0, up: -19)
   expect tick_ms(flight, false) == 25.0 and tick_ms(flight, true) == 6.25
 
   var inside_ms = 0.0, braking_ticks = 0
@@ -34,7 +33,7 @@ test "a fast crossing of a ring is shown at 60 m a second, except while it says 
 }
 
 test "a slow pass has 167 ticks of braking, and the rest are at the usual pace" {
-  var flight = Flight(:seed_pearls).after(Burn { ahead: -3 }), braking_ticks = 0
+  var flight = launched(-3), braking_ticks = 0
   for _ in 0..2400 {
     paces = (tick_ms(flight, false), tick_ms(flight, true))
     if says_to_brake(flight) {
@@ -53,10 +52,9 @@ test "a slow pass has 167 ticks of braking, and the rest are at the usual pace" 
 }
 
 test "the clock isn't slowed for a brake that's already planned" {
-  var flight = Flight(:seed_pearls).after(Burn { ahead: -11 })
-  for _ in 0..1430 { flight.coast() }
+  flight = coasted(launched(-11), 1430)
   expect tick_ms(flight, true) == 150.0
-  expect tick_ms(flight, true, waiting: [TimedBurn { tick: 1440, ahead: 7, up: 0 }]) == 25.0
+  expect tick_ms(flight, true, waiting: [burn(1440, 7)]) == 25.0
 }
 
 // Starts half a second late, and taps four times a second for as long as "Brake now" shows.

@@ -1,7 +1,30 @@
 // Ways for the tests to fly.
 import ./comets { Comet }
-import ./flight { Burn }
+import ./flight { Burn, Flight }
 import ./mission { Mission }
+import ./plan { TimedBurn }
+
+pub fn burn(tick: Int, ahead: Int, up: Int = 0) -> TimedBurn { TimedBurn { tick, ahead, up } }
+
+// The flight just after a first burn, which is fired at the launch.
+pub fn launched(ahead: Int, up: Int = 0, comet: Comet = :seed_pearls) -> Flight {
+  var flight = Flight(comet)
+  expect flight.fire(Burn { ahead, up })
+  flight
+}
+
+// The flight this many ticks later, with its engines off.
+pub fn coasted(take flight: Flight, ticks: Int) -> Flight {
+  for _ in 0..ticks { flight.coast() }
+  flight
+}
+
+// The flight at its next sample or its end, with its engines off.
+pub fn at_end_of_hop(take flight: Flight) -> Flight {
+  samples = flight.samples.size
+  while flight.samples.size == samples and flight.ending() is none { flight.coast() }
+  flight
+}
 
 // Fires each (tick, ahead, up) in turn, and then coasts until the next sample or the end.
 pub fn fly(comet: Comet, burns: [(Int, Int, Int)]) -> Mission {

@@ -1,4 +1,4 @@
-fn burn(tick: Int, ahead: Int, up: Int = 0) -> TimedBurn { TimedBurn { tick, ahead, up } }
+import ./pilots { burn }
 
 const two_burns = Plan { burns: [burn(100, -7), burn(200, 3, up: -1)], selected: 0 }
 

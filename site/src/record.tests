@@ -1,11 +1,9 @@
-import ./pilots { frugal_flight }
-
-fn burn(tick: Int, ahead: Int, up: Int) -> TimedBurn { TimedBurn { tick, ahead, up } }
+import ./pilots { burn, frugal_flight }
 
 // A has been sampled, and after a wait there the probe is on its way to B.
 const second_hop = Record {
   comet: :seed_pearls,
-  burns: [burn(0, -4, 0), burn(1400, -7, 0)],
+  burns: [burn(0, -4), burn(1400, -7)],
   tick: 1500,
   fuel: 109,
   samples: [0],
@@ -32,10 +30,10 @@ test "a record that no mission under way could have is refused" {
     Record { ..second_hop, tick: Int.max_value() },
     Record { ..second_hop, tick: Int.min_value() },
     Record { ..second_hop, burns: second_hop.burns.reversed() },
-    Record { ..second_hop, burns: second_hop.burns + [burn(1500, 0, 0)] },
-    Record { ..second_hop, burns: second_hop.burns + [burn(1500, 55, 55)], fuel: -1 },
-    Record { ..second_hop, burns: [burn(0, Int.min_value(), 0)] },
-    Record { ..second_hop, burns: [burn(0, 1, Int.max_value())] },
+    Record { ..second_hop, burns: second_hop.burns + [burn(1500, 0)] },
+    Record { ..second_hop, burns: second_hop.burns + [burn(1500, 55, up: 55)], fuel: -1 },
+    Record { ..second_hop, burns: [burn(0, Int.min_value())] },
+    Record { ..second_hop, burns: [burn(0, 1, up: Int.max_value())] },
   )
   expect spoiled.replay() is none
 }
@@ -45,22 +43,22 @@ fn planning(burns: List<TimedBurn>, selected: Int? = 0) -> Record {
 }
 
 test "a plan may take the whole tank, from now to three orbits ahead" {
-  record = planning([burn(1500, -9, 0), burn(1500, 0, 0), burn(1500 + 4320, 60, -40)], selected: 2)
+  record = planning([burn(1500, -9), burn(1500, 0), burn(1500 + 4320, 60, up: -40)], selected: 2)
   expect record.replay()?.plan == record.plan
 }
 
 test "a record whose plan breaks a rule is refused" {
   spoiled = each(
-    planning([burn(1499, 1, 0)]),
-    planning([burn(1500 + 4321, 1, 0)]),
-    planning([burn(Int.max_value(), 1, 0)]),
-    planning([burn(1700, 1, 0), burn(1600, 1, 0)]),
-    planning([burn(1600, 55, -55)]),
-    planning([burn(1600, 55, 0), burn(1700, -55, 0)]),
-    planning([burn(1600, 55, -55), burn(1700, 0, 0)]),
-    planning([burn(1600, Int.min_value(), 0)]),
-    planning([burn(1600, 1, Int.max_value())]),
-    planning([burn(1600, 1, 0)], selected: each(some(-1), some(1), none)),
+    planning([burn(1499, 1)]),
+    planning([burn(1500 + 4321, 1)]),
+    planning([burn(Int.max_value(), 1)]),
+    planning([burn(1700, 1), burn(1600, 1)]),
+    planning([burn(1600, 55, up: -55)]),
+    planning([burn(1600, 55), burn(1700, -55)]),
+    planning([burn(1600, 55, up: -55), burn(1700, 0)]),
+    planning([burn(1600, Int.min_value())]),
+    planning([burn(1600, 1, up: Int.max_value())]),
+    planning([burn(1600, 1)], selected: each(some(-1), some(1), none)),
     planning([]),
   )
   expect spoiled.replay() is none
@@ -74,7 +72,7 @@ test "each comet can be taken up a tick before it's complete, and no later" {
   whole = frugal_flight(each(Comet.seed_pearls, Comet.necklace, Comet.loose_strand))
   var record = Record {
     comet: whole.flight.comet,
-    burns: whole.firings.map(firing => burn(firing.tick, firing.burn.ahead, firing.burn.up)),
+    burns: whole.firings.map(firing => burn(firing.tick, firing.burn.ahead, up: firing.burn.up)),
     tick: whole.flight.tick,
     fuel: whole.flight.fuel,
     samples: whole.flight.samples.map(sample => sample.arrival.fragment),

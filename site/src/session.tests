@@ -1,6 +1,6 @@
 import json
 import ./forecast { Forecast }
-import ./pilots { fly }
+import ./pilots { burn, fly }
 import ./record { Record, record_of }
 
 type Puffs = Int where -12 <= it <= 12
@@ -328,14 +328,12 @@ test "one timed burn for each hop flies Loose Strand for gold" {
   expect session.mission.flight.ending() == :complete and session.mission.flight.fuel == 233
 }
 
-fn timed(tick: Int, ahead: Int, up: Int = 0) -> TimedBurn { TimedBurn { tick, ahead, up } }
-
 test "a retry keeps the order of burns at one tick, whether they were fired, tapped or planned" {
   session = after([
     :launch(:seed_pearls), :nudge(0, 2), :later(1), :add(pass_in: none), :nudge(3, 0), :later(-1),
     :resume, :wait(72), :nudge(-1, 0), :nudge(0, -1), :drag(-4, 0), :add(pass_in: none), :retry,
   ])
-  burns = [timed(72, 0, up: 2), timed(72, 3), timed(72, -1), timed(72, 0, up: -1), timed(72, -4)]
+  burns = [burn(72, 0, up: 2), burn(72, 3), burn(72, -1), burn(72, 0, up: -1), burn(72, -4)]
   expect session.plan == Plan { burns, selected: 0 }
 }
 
@@ -347,7 +345,7 @@ test "a retry of the last hop doesn't bring back a burn that the last docking dr
 
   expect session.mission.flight.ending() == :complete
   session.retry_hop()
-  expect session.plan.burns == [timed(2728, -5)]
+  expect session.plan.burns == [burn(2728, -5)]
 }
 
 test "a retry brings back a burn from three orbits into the hop, and none from later" {
@@ -357,7 +355,7 @@ test "a retry brings back a burn from three orbits into the hop, and none from l
     follow(edit session, step)
   }
 
-  expect session.plan == Plan { burns: [timed(1287 + 4320, 0, up: 1)], selected: 0 }
+  expect session.plan == Plan { burns: [burn(1287 + 4320, 0, up: 1)], selected: 0 }
   expect forecast_of(session).reaches(1287 + 4320) and record_of(session)?.replay() == session
 }
 
