@@ -1,5 +1,5 @@
-import test_tabs { css, open_blank_tab }
-import ./player { attribute_of, begin_coasting, fuel, text_of }
+import test_tabs { css }
+import ./player { Device, attribute_of, begin_coasting, begin_on, fuel, text_of }
 
 with test_tabs
 
@@ -30,10 +30,7 @@ test "firing in the middle of a drag doesn't plan the same puffs again" {
 }
 
 test "a touch that's interrupted spends nothing, and a tap on a thruster is one puff" {
-  tab = open_blank_tab()
-  tab.add_touch_screen()
-  tab.visit("/")
-  tab.click("Fly to Seed Pearls")
+  tab = begin_on(Device { has_touch: true })
   tab.finger_down(css(".aiming"), 200.0, 100.0)
   tab.finger_move(css(".aiming"), 200.0, 140.0)
   tab.cancel_touch()

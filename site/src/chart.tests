@@ -1,6 +1,6 @@
 import test_tabs
 import ./pilots { frugal_flight, launched }
-import ./player { attribute_of, begin, fly_hop, place_of, point, text_of }
+import ./player { attribute_of, begin, fly_hop, place_of, points_of, text_of }
 
 test "the drawing of a hop is the probe's real places, in the order that it had them"
     with test_tabs {
@@ -27,7 +27,7 @@ test "the drawing of a hop is the probe's real places, in the order that it had 
   scale = (origin.x - place_of(tab, ".landmark:nth-of-type(1)").x) / 3000.0
   expect text_of(tab, "#chart text").contains("heights ×4")
 
-  drawn = attribute_of(tab, ".leg:first-child", "points").split(' ').list().map(point)
+  drawn = points_of(tab, ".leg:first-child")
   expect drawn.size == places.size
   for i, place in places {
     expect (origin + Vector { x: place.x, y: -4.0 * place.y } * scale - drawn[i]).length() < 0.3

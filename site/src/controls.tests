@@ -1,5 +1,5 @@
-import test_tabs { BrowserTab, css, open_blank_tab, wait }
-import ./player { begin, begin_coasting, fuel, listed, place_of, text_of }
+import test_tabs { css, wait }
+import ./player { Device, begin, begin_coasting, begin_on, fuel, listed, place_of, text_of }
 
 with test_tabs
 
@@ -123,18 +123,9 @@ test "Later does nothing while the clock runs, and is let go when it stops" {
   expect listed(tab) == "No puffs now"
 }
 
-fn begin_by_touch() -> BrowserTab {
-  tab = open_blank_tab()
-  tab.add_touch_screen()
-  tab.set_frame_rate(4)
-  tab.visit("/")
-  tab.tap("Fly to Seed Pearls")
-  tab
-}
-
 test "a finger that slides off a thruster lets go of it, and presses nothing else" {
   set_time_limit(120s)
-  tab = begin_by_touch()
+  tab = begin_on(Device { has_touch: true })
   tab.tap("Coast")
   tab.finger_down("Back", 30.0, 30.0)
   tab.finger_move("Back", 30.0, -170.0)
@@ -159,7 +150,7 @@ test "a finger that slides off a thruster lets go of it, and presses nothing els
 
 test "a finger that slides off Later lets go of it" {
   set_time_limit(120s)
-  tab = begin_by_touch()
+  tab = begin_on(Device { has_touch: true })
   tab.tap("Back")
   tab.finger_down("Later", 30.0, 30.0)
   tab.finger_move("Later", 30.0, -170.0)
@@ -172,7 +163,7 @@ const held_buttons: List<Text> = ["Forward", "Back", "Up", "Down", "Earlier", "L
 
 test "a finger or a mouse holds any button right up to each edge, and lets go just beyond it" {
   set_time_limit(300s)
-  tab = begin_by_touch()
+  tab = begin_on(Device { has_touch: true })
   is_finger = each(true, false)
   for _ in 0..20 { tab.press(".") }
 
@@ -204,7 +195,7 @@ test "a finger or a mouse holds any button right up to each edge, and lets go ju
 
 test "a finger that has slid off doesn't disturb another finger or a key that holds on" {
   set_time_limit(120s)
-  tab = begin_by_touch()
+  tab = begin_on(Device { has_touch: true })
   tab.finger_down("Back", 30.0, 30.0)
   tab.finger_move("Back", 30.0, -170.0)
   if each(true, false) {

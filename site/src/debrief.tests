@@ -1,7 +1,7 @@
-import test_tabs { css, open_blank_tab, wait }
+import test_tabs { css, wait }
 import ./player {
-  attribute_of, battery, begin, fly_hop, fly_seed_pearls, fuel, place_of, point, tap_key, text_of,
-  waste_fuel,
+  Device, attribute_of, battery, begin, begin_on, fly_hop, fly_seed_pearls, fuel, place_of,
+  points_of, tap_key, text_of, waste_fuel,
 }
 
 with test_tabs
@@ -18,7 +18,7 @@ test "a player who follows the advice visits every pearl, and gets a score and a
 
   // Each leg of the drawing dips below the line, and ends on the fragment that it docked with.
   for number in 1..=3 {
-    leg = attribute_of(tab, ".leg:nth-child({number})", "points").split(' ').list().map(point)
+    leg = points_of(tab, ".leg:nth-child({number})")
     fragment = place_of(tab, ".landmark:nth-of-type({number})")
     expect leg.last() == fragment and leg.any(place => place.y > fragment.y + 30.0)
   }
@@ -26,7 +26,7 @@ test "a player who follows the advice visits every pearl, and gets a score and a
   // B is 3 km from A, and the first hop dips by 367 m.
   span = place_of(tab, ".landmark:nth-of-type(2)").x - place_of(tab, ".landmark:nth-of-type(1)").x
   expect attribute_of(tab, ".ruler", "d") == "M 22 298 h {(span / 3.0).to_fixed(1)}"
-  first_leg = attribute_of(tab, ".leg:first-child", "points").split(' ').list().map(point)
+  first_leg = points_of(tab, ".leg:first-child")
   dip = (first_leg.map(place => place.y).max() else 0.0) - first_leg[0].y
   expect tab.is_visible("heights ×2 · planet ↓") and dip.is_near(2.0 * span * 366.7 / 3000.0, 0.2)
 
@@ -107,12 +107,7 @@ test "a mission ends by itself when the probe is lost, or the battery runs out" 
 
 test "one tap too many on a phone's thruster doesn't throw away the score and the drawing" {
   set_time_limit(120s)
-  tab = open_blank_tab()
-  tab.add_touch_screen()
-  tab.resize(375, 553)
-  tab.set_frame_rate(4)
-  tab.visit("/")
-  tab.click("Fly to Seed Pearls")
+  tab = begin_on(Device { size: (375, 553), has_touch: true })
   thruster = tab.bounding_box("Up")
   tap_key(tab, "right", 60)
   tab.press("f")

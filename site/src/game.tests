@@ -2,8 +2,8 @@ import test_tabs { BrowserTab, css, role, wait }
 import ./pilots { burn }
 import ./plan { TimedBurn }
 import ./player {
-  attribute_of, battery, begin, begin_coasting, center_of, fly_hop, fuel, listed, place_of, tap_key,
-  text_of, waste_fuel,
+  attribute_of, battery, begin, begin_coasting, center_of, fly_hop, fuel, listed, place_of,
+  points_of, tap_key, text_of, waste_fuel,
 }
 
 with test_tabs
@@ -134,7 +134,7 @@ test "Space does just one thing while a thruster's button has the focus" {
 
 // What a retry has to put back.
 fn progress(tab: BrowserTab) -> List<Text> {
-  points = attribute_of(tab, ".trail:not(.earlier)", "points").split(' ').list().size
+  points = points_of(tab, ".trail:not(.earlier)").size
   [fuel(tab), battery(tab), text_of(tab, ".collected"), text_of(tab, ".reading"), "{points}"]
 }
 

@@ -1,5 +1,5 @@
 import test_tabs { css, wait }
-import ./player { attribute_of, battery, begin, begin_coasting, fuel, point, text_of }
+import ./player { battery, begin, begin_coasting, fuel, points_of, text_of }
 
 with test_tabs
 
@@ -12,7 +12,7 @@ test "each picture goes the way that its caption says" {
     ("up", -1.0, 1.0, true),
     ("down", 1.0, -1.0, true),
   )
-  path = attribute_of(tab, ".path-{name}", "points").split(' ').list().map(point)
+  path = points_of(tab, ".path-{name}")
   expect (path[0].y - path[18].y) * rise > 0.0 and (path[36].x - path[0].x) * lead > 0.0
   expect ((path[72] - path[0]).length() < 0.2) == comes_home
 }

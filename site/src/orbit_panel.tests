@@ -1,5 +1,5 @@
 import test_tabs
-import ./player { attribute_of, begin, point, tap_key, text_of }
+import ./player { begin, points_of, tap_key, text_of }
 
 test "a push forward is shown to raise the orbit and slow it, and a push back the reverse"
     with test_tabs {
@@ -10,7 +10,7 @@ test "a push forward is shown to raise the orbit and slow it, and a push back th
   tap_key(tab, "right", 10)
   expect text_of(tab, ".orbit dl > *")
     == "Planned orbit | 458 m higher | Slower: loses 4.32 km each orbit"
-  lap = attribute_of(tab, ".orbit polyline", "points").split(' ').list().map(point)
+  lap = points_of(tab, ".orbit polyline")
   expect lap[24].length().is_near(44.0 + 916.7 * 0.014, 0.1) and lap[24].y > 0.0
 
   tap_key(tab, "left", 11)

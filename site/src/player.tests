@@ -1,6 +1,26 @@
 // What the page tests do and read, as a player would.
-import test_tabs { BrowserTab, css, open_tab, wait }
+import test_tabs { BrowserTab, css, open_blank_tab, open_tab, wait }
 import ./vector { Vector }
+
+// A window or a phone to open the page on. Its size is the browser's usual one, unless it's given.
+pub data Device { size: (Int, Int)? = none, has_touch: Bool = false, wants_less_motion: Bool = false }
+
+// Opens the title screen. A real browser has to draw each frame, so it gets only a few.
+pub fn open_on(device: Device) -> BrowserTab {
+  tab = open_blank_tab()
+  if device.size is some((width, height)) { tab.resize(width, height) }
+  if device.has_touch { tab.add_touch_screen() }
+  if device.wants_less_motion { tab.set_reduced_motion(true) }
+  tab.set_frame_rate(4)
+  tab.visit("/")
+  tab
+}
+
+pub fn begin_on(device: Device, comet: Str = "Seed Pearls") -> BrowserTab {
+  tab = open_on(device)
+  if device.has_touch { tab.tap("Fly to {comet}") } else { tab.click("Fly to {comet}") }
+  tab
+}
 
 pub fn begin(comet: Str = "Seed Pearls") -> BrowserTab {
   tab = open_tab("/")
@@ -85,9 +105,14 @@ pub fn attribute_of(tab: BrowserTab, selector: Str, name: Str) -> Text {
 
 fn number(text: Str) -> F64 { text.to_float() else panic("{text} isn't a number") }
 
-pub fn point(coordinates: Str) -> Vector {
+fn point(coordinates: Str) -> Vector {
   (x, some(y)) = coordinates.cut(',') else panic("{coordinates} isn't a point")
   Vector { x: number(x), y: number(y) }
+}
+
+// The corners of a polyline.
+pub fn points_of(tab: BrowserTab, selector: Str) -> List<Vector> {
+  attribute_of(tab, selector, "points").split(' ').list().map(point)
 }
 
 // Where an element is drawn, in pixels from the middle of its picture.

@@ -1,5 +1,5 @@
 import test_tabs { open_tab, wait }
-import ./player { attribute_of, begin, fly_hop, place_of, point, tap_key, text_of }
+import ./player { attribute_of, begin, fly_hop, place_of, points_of, tap_key, text_of }
 
 with test_tabs
 
@@ -19,8 +19,8 @@ test "the trail runs from the latest fragment to the probe, and the earlier hop 
   tab.press("space")
   wait(2s)
 
-  earlier = attribute_of(tab, ".trail.earlier", "points").split(' ').list().map(point)
-  current = attribute_of(tab, ".trail:not(.earlier)", "points").split(' ').list().map(point)
+  earlier = points_of(tab, ".trail.earlier")
+  current = points_of(tab, ".trail:not(.earlier)")
   fragment = place_of(tab, "[data-fragment=A]")
   expect earlier.first() == launch and earlier.last() == fragment
   expect current.first() == fragment and current.last() == place_of(tab, ".probe")

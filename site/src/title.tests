@@ -1,6 +1,7 @@
-import test_tabs { BrowserTab, css, open_blank_tab, open_tab, wait }
+import test_tabs { BrowserTab, css, open_tab, wait }
 import ./player {
-  battery, begin, fly_hop, fly_seed_pearls, fuel, place_of, tap_key, text_of, waste_fuel,
+  Device, battery, begin, fly_hop, fly_seed_pearls, fuel, open_on, place_of, tap_key, text_of,
+  waste_fuel,
 }
 
 with test_tabs
@@ -20,10 +21,7 @@ test "each comet begins with its own fragments, fuel and battery" {
 
 test "the tour moves, unless the visitor has asked for less motion" {
   is_reduced = each(false, true)
-  tab = open_blank_tab()
-  tab.set_reduced_motion(is_reduced)
-  tab.set_frame_rate(4)
-  tab.visit("/")
+  tab = open_on(Device { wants_less_motion: is_reduced })
   before = place_of(tab, ".probe")
   wait(2s)
   expect (place_of(tab, ".probe") == before) == is_reduced
@@ -63,8 +61,7 @@ test "a best score outlasts a crash two seconds after the win" {
 }
 
 test "saved scores that can't be read are ignored" {
-  tab = open_blank_tab()
-  tab.visit("/")
+  tab = open_tab("/")
   tab.store(each(:local, :unsent), "string-of-pearls.bests", "\{oops")
   tab.reload()
   expect text_of(tab, "nav button:first-child .best") == "Visit 3 fragments →"

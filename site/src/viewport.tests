@@ -1,5 +1,8 @@
-import test_tabs { BoundingBox, BrowserTab, css, open_blank_tab, wait }
-import ./player { begin, center_of, fly_hop, fuel, listed, place_of, says, tap_key, text_of }
+import test_tabs { BoundingBox, BrowserTab, css, wait }
+import ./player {
+  Device, begin, begin_on, center_of, fly_hop, fuel, listed, open_on, place_of, says, tap_key,
+  text_of,
+}
 
 with test_tabs
 
@@ -28,11 +31,7 @@ test "a first push forward is seen to fall behind, and the radio says why" {
 
 test "a page begins with the close-up on just if it's opened under 760 wide" {
   (width, is_on) = each((759, "true"), (760, "false"))
-  tab = open_blank_tab()
-  tab.resize(width, 800)
-  tab.set_frame_rate(4)
-  tab.visit("/")
-  tab.click("Fly to Seed Pearls")
+  tab = begin_on(Device { size: (width, 800) })
   expect tab.attribute("Close-up", "aria-pressed") == is_on
 }
 
@@ -51,10 +50,7 @@ test "the orbit's panel needs a window that's over 1140 wide, and the top bar's 
 test "every screen fits the window, and no control needs scrolling to" {
   set_time_limit(120s)
   (width, height) = each((360, 640), (844, 390), (820, 1100), (1280, 720))
-  tab = open_blank_tab()
-  tab.resize(width, height)
-  tab.set_frame_rate(4)
-  tab.visit("/")
+  tab = open_on(Device { size: (width, height) })
   expect not tab.overflows_horizontally(css("main"))
 
   tab.click("Fly to Loose Strand")
@@ -69,12 +65,7 @@ test "every screen fits the window, and no control needs scrolling to" {
 
 test "a hop with a planned brake is flown by touch on a phone, with all of it in view" {
   set_time_limit(300s)
-  tab = open_blank_tab()
-  tab.resize(390, 800)
-  tab.add_touch_screen()
-  tab.set_frame_rate(4)
-  tab.visit("/")
-  tab.tap("Fly to Seed Pearls")
+  tab = begin_on(Device { size: (390, 800), has_touch: true })
   for (label, times) in [("Fast ×4", 1), ("Back", 4), ("Fire 4 puffs", 1)] {
     for _ in 0..times { tab.tap(label) }
   }
@@ -105,11 +96,7 @@ test "a hop with a planned brake is flown by touch on a phone, with all of it in
 test "a long plan scrolls to its selected burn, and the caption is clear of the bar above it" {
   set_time_limit(120s)
   (width, height) = each((360, 640), (844, 390))
-  tab = open_blank_tab()
-  tab.resize(width, height)
-  tab.set_frame_rate(4)
-  tab.visit("/")
-  tab.click("Fly to Seed Pearls")
+  tab = begin_on(Device { size: (width, height) })
   tap_key(tab, "left", 4)
   tap_key(tab, "n", 12)
   wait(2s)
@@ -124,13 +111,7 @@ test "a long plan scrolls to its selected burn, and the caption is clear of the 
 const small_phones: List<(Int, Int)> = [(667, 375), (740, 360), (640, 360), (375, 553), (320, 568)]
 
 fn fly_to_loose_strand(width: Int, height: Int) -> BrowserTab {
-  tab = open_blank_tab()
-  tab.resize(width, height)
-  tab.add_touch_screen()
-  tab.set_frame_rate(4)
-  tab.visit("/")
-  tab.click("Fly to Loose Strand")
-  tab
+  begin_on(Device { size: (width, height), has_touch: true }, comet: "Loose Strand")
 }
 
 fn is_within(inner: BoundingBox, outer: BoundingBox) -> Bool {
