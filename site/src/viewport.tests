@@ -47,22 +47,6 @@ test "the orbit's panel needs a window that's over 1140 wide, and the top bar's 
   }
 }
 
-test "every screen fits the window, and no control needs scrolling to" {
-  set_time_limit(120s)
-  (width, height) = each((360, 640), (844, 390), (820, 1100), (1280, 720))
-  tab = open_on(Device { size: (width, height) })
-  expect not tab.overflows_horizontally(css("main"))
-
-  tab.click("Fly to Loose Strand")
-  tap_key(tab, "left", 12)
-  for box in tab.bounding_boxes(css("button, .reading, .radio")) {
-    expect box.x >= 0.0 and box.x + box.width <= F64(width) and box.y + box.height <= F64(height)
-  }
-
-  tab.click("End mission")
-  expect not tab.overflows_horizontally(css("main"))
-}
-
 test "a hop with a planned brake is flown by touch on a phone, with all of it in view" {
   set_time_limit(300s)
   tab = begin_on(Device { size: (390, 800), has_touch: true })
@@ -93,27 +77,6 @@ test "a hop with a planned brake is flown by touch on a phone, with all of it in
   expect text_of(tab, ".collected") == "A | B" and fuel(tab) == "106 puffs"
 }
 
-test "a long plan scrolls to its selected burn, and the caption is clear of the bar above it" {
-  set_time_limit(120s)
-  (width, height) = each((360, 640), (844, 390))
-  tab = begin_on(Device { size: (width, height) })
-  tap_key(tab, "left", 4)
-  tap_key(tab, "n", 12)
-  wait(2s)
-
-  (list, burn) = (tab.bounding_box(css("ol")), tab.bounding_box(css(".burn[aria-pressed=true]")))
-  expect burn.x >= list.x - 1.0 and burn.x + burn.width <= list.x + list.width + 1.0
-  remove = tab.bounding_box("Remove")
-  expect remove.x + remove.width <= F64(width) and not tab.overflows_horizontally(css("html"))
-  expect not tab.bounding_box(css(".verdict")).overlaps(tab.bounding_box(css("header dl")))
-}
-
-const small_phones: List<(Int, Int)> = [(667, 375), (740, 360), (640, 360), (375, 553), (320, 568)]
-
-fn fly_to_loose_strand(width: Int, height: Int) -> BrowserTab {
-  begin_on(Device { size: (width, height), has_touch: true }, comet: "Loose Strand")
-}
-
 fn is_within(inner: BoundingBox, outer: BoundingBox) -> Bool {
   outer.x <= inner.x
     and outer.y <= inner.y
@@ -121,52 +84,72 @@ fn is_within(inner: BoundingBox, outer: BoundingBox) -> Bool {
     and inner.y + inner.height <= outer.y + outer.height
 }
 
+// Only the burns that aren't selected may be out of view, since a long plan scrolls.
 fn expect_all_in_view(tab: BrowserTab, width: Int, height: Int) {
   window = BoundingBox { x: 0.0, y: 0.0, width: F64(width), height: F64(height) }
+  controls = "button:not(.burn[aria-pressed=false])"
   expect not tab.overflows_horizontally(css("html"))
-  for box in tab.bounding_boxes(css("html, button, .gauge, .scope, .radio, .supply, .stage")) {
+  for box in tab.bounding_boxes(
+    css("html, {controls}, .gauge, .reading, .scope, .radio, .supply, .stage")
+  ) {
     expect is_within(box, window)
   }
+
+  (list, burn) = (tab.bounding_box(css("ol")), tab.bounding_box(css(".burn[aria-pressed=true]")))
+  expect burn.x >= list.x - 1.0 and burn.x + burn.width <= list.x + list.width + 1.0
 }
 
-fn expect_caption_clear(tab: BrowserTab) {
-  for line in tab.bounding_boxes(css(".pass text")) {
-    expect not tab.bounding_boxes(css(".supply, .stopped")).any(box => box.overlaps(line))
-  }
-}
-
-test "the cockpit fits a small phone, with its caption clear of the supplies" {
-  set_time_limit(120s)
-  (width, height) = each(small_phones)
-  tab = fly_to_loose_strand(width, height)
-  tap_key(tab, "left", 12)
-  wait(2s)
-  expect text_of(tab, ".verdict") == "Misses by 561 m"
-  expect_all_in_view(tab, width, height)
-  expect_caption_clear(tab)
-}
-
-// No button's words spill out of it, the sky is worth steering by, and the caption is within it.
+// No button's words spill out of it, and the sky is worth steering by. The caption is within the
+// sky, and clear of what's above it.
 fn expect_cockpit_fits(tab: BrowserTab, width: Int, height: Int) {
   expect_all_in_view(tab, width, height)
   expect not tab.overflows_horizontally(css(".clock button, .approach, .supply"))
   sky = tab.bounding_box(css(".stage"))
   expect sky.height >= 130.0
   if tab.count(css(".pass")) == 0 { return }
-  expect_caption_clear(tab)
-  expect tab.bounding_boxes(css(".pass text")).all(line => is_within(line, sky))
+
+  above = tab.bounding_boxes(css("header dl, .supply, .stopped"))
+  for line in tab.bounding_boxes(css(".pass text")) {
+    expect is_within(line, sky) and not above.any(box => box.overlaps(line))
+  }
 }
 
-// These have the least room of each layout.
-const window_sizes: List<(Int, Int)> = small_phones + [
-  (760, 360), (761, 360), (844, 390), (901, 360), (1141, 360), (1241, 360), (640, 520), (640, 521),
-  (652, 521), (1141, 521), (640, 621), (554, 553), (320, 553), (360, 620), (359, 621), (360, 621),
-  (360, 640), (320, 701), (1280, 720),
+const small_phones: List<(Int, Int)> = [(667, 375), (740, 360), (640, 360), (375, 553), (320, 568)]
+const other_screens: List<(Int, Int)> = [(360, 640), (844, 390), (820, 1100), (1280, 720)]
+
+// With those, these have the least room of each layout.
+const tightest_windows: List<(Int, Int)> = [
+  (760, 360), (761, 360), (901, 360), (1141, 360), (1241, 360), (640, 520), (640, 521), (652, 521),
+  (1141, 521), (640, 621), (554, 553), (320, 553), (360, 620), (359, 621), (360, 621), (320, 701),
 ]
+
+test "every screen fits the window that it's opened in, and a long plan scrolls to its selected burn" {
+  set_time_limit(120s)
+  (width, height) = each(small_phones + other_screens)
+  tab = open_on(Device { size: (width, height), has_touch: small_phones.has((width, height)) })
+  expect not tab.overflows_horizontally(css("main"))
+
+  tab.click("Fly to Loose Strand")
+  tap_key(tab, "left", 12)
+  wait(2s)
+  expect text_of(tab, ".verdict") == "Misses by 561 m"
+  expect_cockpit_fits(tab, width, height)
+
+  tab.click("End mission")
+  expect not tab.overflows_horizontally(css("main"))
+
+  tab.click("All comets")
+  tab.click("Fly to Seed Pearls")
+  tap_key(tab, "left", 4)
+  tap_key(tab, "n", 12)
+  wait(2s)
+  expect text_of(tab, ".verdict") == "Will dock"
+  expect_cockpit_fits(tab, width, height)
+}
 
 test "from the smallest sizes up, the cockpit fits whatever it says and wherever its caption is" {
   set_time_limit(300s)
-  tab = fly_to_loose_strand(1280, 720)
+  tab = begin_on(Device { size: (1280, 720), has_touch: true }, comet: "Loose Strand")
 
   // These give the longest advice, the widest labels, and a fragment at the top of the close-up.
   match each("sample", "receding", "far below") {
@@ -191,7 +174,7 @@ test "from the smallest sizes up, the cockpit fits whatever it says and wherever
     }
   }
 
-  for (width, height) in window_sizes {
+  for (width, height) in small_phones + other_screens + tightest_windows {
     tab.resize(width, height)
     wait(2s)
     expect_cockpit_fits(tab, width, height)
