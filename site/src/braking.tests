@@ -1,8 +1,75 @@
-// Brakes in one fragment's ring that happen to aim the dots at a docking with another.
+// Braking on the page: the time that a player gets, and what's said and shown if a brake in one
+// fragment's ring happens to aim the dots at a docking with another.
 import test_tabs { BrowserTab, becomes_true, css, wait }
 import ./player { begin, fuel, listed, says, tap_as_advised, tap_key, text_of, wait_to_hear }
 
 with test_tabs
+
+// Starts half a second late, and taps four times a second for as long as "Brake now" shows.
+fn brake_as_a_person_would(tab: BrowserTab) {
+  wait_to_hear(tab, "Brake now")
+  wait(500ms)
+  while says(tab, "Brake now") {
+    tap_as_advised(tab)
+    wait(250ms)
+  }
+}
+
+test "a player who brakes when told to has time to dock on the first hop" {
+  set_time_limit(300s)
+  tab = begin()
+  tap_key(tab, "left", 3)
+  tap_key(tab, "up", each(0, 3))
+  if each(false, true) { tab.press("f") }
+  tab.press("space")
+  brake_as_a_person_would(tab)
+  wait(2s)
+  expect text_of(tab, ".collected") == "A"
+}
+
+test "so does one who has been told to hold on first" {
+  set_time_limit(300s)
+  tab = begin(comet: "Loose Strand")
+  tap_key(tab, "left", 10)
+  if each(false, true) { tab.press("f") }
+  tab.press("space")
+  wait_to_hear(tab, "Hold on")
+  brake_as_a_person_would(tab)
+  wait(2s)
+  expect text_of(tab, ".collected") == "B"
+}
+
+test "a player who never brakes is told to for 25 seconds, and gets no sample" {
+  set_time_limit(300s)
+  tab = begin()
+  tap_key(tab, "left", 3)
+  if each(false, true) { tab.press("f") }
+  tab.press("space")
+  wait_to_hear(tab, "Brake now")
+
+  // That's 167 ticks, or 25.05 seconds, and a frame takes a tenth of a second.
+  wait(24_900ms)
+  expect says(tab, "Brake now")
+  wait(200ms)
+  expect not says(tab, "Brake now")
+  expect text_of(tab, ".collected") == "" and fuel(tab) == "117 puffs"
+}
+
+test "a brake that happens to aim at another fragment is advised until the taps stop" {
+  set_time_limit(300s)
+  tab = begin()
+  tap_key(tab, "left", 3)
+  tab.press("f")
+  tab.press("space")
+  wait_to_hear(tab, "Brake now")
+  tab.press("left")
+  wait(2800ms)
+  expect text_of(tab, ".radio") == "Brake now, or you'll pass A and dock with B: tap Back ←"
+  expect text_of(tab, ".advised") == "Back" and text_of(tab, ".verdict") == "Will dock"
+
+  wait(600ms)
+  expect text_of(tab, ".radio") == "Hands off. The probe will coast in and dock with B."
+}
 
 // Stops the clock in A's ring, and plans the one puff that aims the dots at B.
 fn plan_first_puff_of_brake() -> BrowserTab {

@@ -1,6 +1,4 @@
-import test_tabs { BrowserTab, wait }
 import ./pilots { burn, coasted, launched }
-import ./player { begin, fuel, says, tap_as_advised, tap_key, text_of, wait_to_hear }
 
 fn says_to_brake(flight: Flight) -> Bool {
   advise(flight, Forecast(flight)) is some(said) and said.words(false).starts_with("Brake now")
@@ -55,71 +53,4 @@ test "the clock isn't slowed for a brake that's already planned" {
   flight = coasted(launched(-11), 1430)
   expect tick_ms(flight, true) == 150.0
   expect tick_ms(flight, true, waiting: [burn(1440, 7)]) == 25.0
-}
-
-// Starts half a second late, and taps four times a second for as long as "Brake now" shows.
-fn brake_as_a_person_would(tab: BrowserTab) {
-  wait_to_hear(tab, "Brake now")
-  wait(500ms)
-  while says(tab, "Brake now") {
-    tap_as_advised(tab)
-    wait(250ms)
-  }
-}
-
-test "a player who brakes when told to has time to dock on the first hop" with test_tabs {
-  set_time_limit(300s)
-  tab = begin()
-  tap_key(tab, "left", 3)
-  tap_key(tab, "up", each(0, 3))
-  if each(false, true) { tab.press("f") }
-  tab.press("space")
-  brake_as_a_person_would(tab)
-  wait(2s)
-  expect text_of(tab, ".collected") == "A"
-}
-
-test "so does one who has been told to hold on first" with test_tabs {
-  set_time_limit(300s)
-  tab = begin(comet: "Loose Strand")
-  tap_key(tab, "left", 10)
-  if each(false, true) { tab.press("f") }
-  tab.press("space")
-  wait_to_hear(tab, "Hold on")
-  brake_as_a_person_would(tab)
-  wait(2s)
-  expect text_of(tab, ".collected") == "B"
-}
-
-test "a player who never brakes is told to for 25 seconds, and gets no sample" with test_tabs {
-  set_time_limit(300s)
-  tab = begin()
-  tap_key(tab, "left", 3)
-  if each(false, true) { tab.press("f") }
-  tab.press("space")
-  wait_to_hear(tab, "Brake now")
-
-  // That's 167 ticks, or 25.05 seconds, and a frame takes a tenth of a second.
-  wait(24_900ms)
-  expect says(tab, "Brake now")
-  wait(200ms)
-  expect not says(tab, "Brake now")
-  expect text_of(tab, ".collected") == "" and fuel(tab) == "117 puffs"
-}
-
-test "a brake that happens to aim at another fragment is advised until the taps stop"
-    with test_tabs {
-  set_time_limit(300s)
-  tab = begin()
-  tap_key(tab, "left", 3)
-  tab.press("f")
-  tab.press("space")
-  wait_to_hear(tab, "Brake now")
-  tab.press("left")
-  wait(2800ms)
-  expect text_of(tab, ".radio") == "Brake now, or you'll pass A and dock with B: tap Back ←"
-  expect text_of(tab, ".advised") == "Back" and text_of(tab, ".verdict") == "Will dock"
-
-  wait(600ms)
-  expect text_of(tab, ".radio") == "Hands off. The probe will coast in and dock with B."
 }
