@@ -1,9 +1,8 @@
-// What mission control says, going by the forecast.
-import ./comets { letter }
+// What mission control advises, going by the forecast. wording.stet puts it into words.
 import ./flight { Approach, Burn, Flight, is_near_enough, one_tick_later }
-import ./forecast { Forecast, followed, horizon }
+import ./forecast { Forecast, horizon }
 import ./orbit
-import ./plan { Plan, TimedBurn, after_due, puffs_in }
+import ./plan { Plan }
 import ./thruster { Thruster }
 
 // It's only worth waiting to brake if the probe will lose at least this much speed by itself, and
@@ -134,71 +133,6 @@ pub fn advise(flight: Flight, forecast: Forecast, tap: Tap = :first) -> Advice? 
   if tap == :for_later { :too_fast(pass.fragment) } else { :brake(best_brake(now)) }
 }
 
-// The player is only told to give up on a hop if going on would end the mission with no other
-// sample, and if there's a burn for a retry to take back.
-pub proof fn gives_up_only_on_a_lost_hop(flight: Flight, waiting: List<TimedBurn>, tap: Tap) {
-  spec ahead = Forecast(flight, waiting: waiting)
-  spec last = followed(flight, waiting, ahead.path.size - 1)
-  spec is_stranded = advise(flight, ahead, tap: tap) == :stranded
-  claim if is_stranded {
-    last.ending() is not none and last.samples.size <= flight.samples.size
-  }
-
-  // With a burn waiting, it only says what the plan would do.
-  claim if is_stranded and waiting.is_empty() { flight.docked_at() is none }
-}
-
-// A player who's planning a brake in a ring is never just told to fire, if that would dock
-// somewhere else. `flight` is as it will be once the burns for now are fired.
-pub proof fn warns_before_a_plan_gives_up_a_ring(flight: Flight, plan: Plan, tapped_at: Int?) {
-  require plan.selected is some(at) and 0 <= at < plan.burns.size
-  require every timed in plan.burns { timed.tick >= flight.tick }
-
-  spec waiting = plan.waiting(flight.tick)
-  spec ahead = Forecast(flight, waiting: waiting)
-  spec tap = next_tap(plan, flight.tick, tapped_at)
-  spec can_brake_on = plan.selected_burn() is some(selected)
-    and selected.tick == flight.tick
-    and puffs_in(selected) > 0
-    and waiting.sum(puffs_in) < flight.fuel
-  spec docks_elsewhere = ahead.will_dock
-    and ahead.pass is some(docking)
-    and not flight.approach(docking.fragment).is_near()
-  spec is_in_a_ring = any i in 0..flight.fragments.size { is_in_reach(flight, i) }
-  claim if advise(flight, ahead, tap: tap) returns given {
-    if is_in_a_ring and can_brake_on and docks_elsewhere { given is some(:brake_or_pass(_, _, _)) }
-  }
-
-  // With the clock stopped, that's the only time for the warning.
-  claim if advise(flight, ahead, tap: tap) is some(:brake_or_pass(_, passing, target)) {
-    can_brake_on and is_in_reach(flight, passing) and passing != target
-  }
-}
-
-// What the gauges show. `flight` is the real one, with none of its plan fired.
-pub fn gauged(flight: Flight, forecast: Forecast, advice: Advice?) -> Approach? {
-  if advice is some(:brake_or_pass(_, passing, _)) { return flight.approach(passing) }
-  flight.approach((try forecast.pass).fragment)
-}
-
-// While the player is told to brake, the gauges show the real probe and the fragment whose ring
-// it's in.
-pub proof fn gauges_follow_a_brake(flight: Flight, plan: Plan, tap: Tap) {
-  spec planned = after_due(flight, plan.burns)
-  spec ahead = Forecast(planned, waiting: plan.waiting(flight.tick))
-  spec said = advise(planned, ahead, tap: tap)
-  claim if said is some(:brake(_) | :brake_or_pass(_, _, _)) {
-    gauged(flight, ahead, said) is some(shown)
-      and is_in_reach(flight, shown.fragment)
-      and identical(shown, flight.approach(shown.fragment))
-  }
-}
-
-// Whether the probe is in the ring of this fragment, and hasn't sampled it.
-spec fn is_in_reach(flight: Flight, fragment: Int) -> Bool {
-  flight.approach(fragment).is_near() and not flight.has_sampled(fragment)
-}
-
 // Whether the probe is ever outside this fragment's ring, from now until the forecast ends.
 fn leaves_ring(now: Approach, forecast: Forecast) -> Bool {
   var rock = now.rock
@@ -238,38 +172,4 @@ fn pays_to_wait(now: Approach, slowest: Approach) -> Bool {
 fn best_brake(now: Approach) -> Thruster {
   Thruster.all.min_by(thruster => thruster.puff().push().dot(now.relative_velocity()))
     else panic("no thrusters")
-}
-
-pub fn Advice.words(self, has_plan: Bool, is_running: Bool = false) -> Text {
-  match self {
-    :set_out(target, true) =>
-      "{letter(target)} lies ahead. To get ahead, slow down: tap Back ← and watch the dots."
-    :set_out(target, false) =>
-      "{letter(target)} lies behind. To fall behind, speed up: tap Forward → and watch the dots."
-    :missing(target) => "The dots miss {letter(target)}. Nudge them into its ring."
-    :receding(target, true) => "This orbit is higher and slower, so you'd fall away from {letter(target)}. Try Back ← instead."
-    :receding(target, false) => "This orbit is lower and faster, so you'd run away from {letter(target)}. Try Forward → instead."
-    :on_course(target) =>
-      "On course for {letter(target)}, but too fast to dock. Brake once you're in its ring."
-    :hold_on => "Hold on. The probe will slow down by itself, and that's free."
-    :hold_for_burn => "Hold on. The probe will be slower after its next burn, but still too fast."
-    :too_fast(target) =>
-      "That's too fast to dock with {letter(target)}. Plan more braking in its ring."
-    :brake(thruster) => "Brake now: tap {thruster.label} {thruster.arrow}"
-    :brake_or_pass(thruster, passing, target) => "Brake now, or you'll pass {letter(passing)} and dock with {letter(target)}: tap {thruster.label} {thruster.arrow}"
-    :docking(target) if has_plan and is_running =>
-      "Hands off. The probe will fly its plan and dock with {letter(target)}."
-    :docking(target) if has_plan => "That will dock with {letter(target)}. Press Space or Fire."
-    :docking(target) => "Hands off. The probe will coast in and dock with {letter(target)}."
-    :docking_later(thruster) =>
-      "It will dock next time round. To dock now, tap {thruster.label} {thruster.arrow}"
-    :fuel_set_aside => "The last of the fuel is set aside for a burn that won't fire."
-    :adrift | :stranded if has_plan and is_running =>
-      "The plan will empty the tank, with no docking in sight."
-    :adrift if has_plan => "That would empty the tank, with no docking in sight."
-    :adrift => "The tank is empty, with no docking in sight. Coast on in hope, or retry the hop."
-    :stranded if has_plan => "That would empty the tank without docking."
-    :stranded => "The tank is empty. Retry the hop, or end the mission."
-    :marooned => "The tank is empty, so there's no leaving. End the mission."
-  }
 }

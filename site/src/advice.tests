@@ -1,6 +1,8 @@
 import ./comets { Comet }
 import ./flight { Burn }
 import ./pilots { at_end_of_hop, burn, coasted, fly, launched }
+import ./plan { TimedBurn, after_due }
+import ./wording { PlanState }
 import ./words
 
 fn advice_for(flight: Flight) -> Advice? { advise(flight, Forecast(flight)) }
@@ -33,7 +35,7 @@ test "a probe that will speed up before it slows isn't said to be slowing" {
   flight = coasted(launched(-5, up: 16), 1564)
   expect advice_for(flight) == :hold_on
   expect one_tick_later(flight).approach(0).speed() > flight.approach(0).speed()
-  expect radio(flight, false) == "Hold on. The probe will slow down by itself, and that's free."
+  expect radio(flight, :empty) == "Hold on. The probe will slow down by itself, and that's free."
 }
 
 test "it points back to a fragment that was skipped" {
@@ -124,12 +126,6 @@ test "a probe that will dock next time round isn't talked out of it, with its la
   expect at_end_of_hop(flight).has_sampled(1)
 }
 
-expect Advice.docking_later(:back).words(false)
-  == "It will dock next time round. To dock now, tap Back ←"
-
-expect Advice.receding(target: 1, is_ahead: false).words(false)
-  == "This orbit is lower and faster, so you'd run away from B. Try Forward → instead."
-
 // Wastes all of the tank but this burn, in two that cancel out, and then fires it.
 fn emptied_by(burn: Burn) -> Flight {
   flight = Flight(:seed_pearls)
@@ -137,8 +133,8 @@ fn emptied_by(burn: Burn) -> Flight {
   flight.after(Burn { up: half }).after(Burn { up: -half }).after(burn)
 }
 
-fn radio(flight: Flight, has_plan: Bool) -> Text {
-  (advice_for(flight) else panic("no advice")).words(has_plan)
+fn radio(flight: Flight, state: PlanState) -> Text {
+  wording.words(advice_for(flight) else panic("no advice"), state)
 }
 
 test "an empty tank isn't called the end, when the probe will dock beyond the last dot" {
@@ -146,7 +142,7 @@ test "an empty tank isn't called the end, when the probe will dock beyond the la
   end = at_end_of_hop(flight)
   expect end.fuel == 0 and end.docked_at() == 0 and end.tick == 5214
 
-  (planned, fired) = (radio(flight, true), radio(flight, false))
+  (planned, fired) = (radio(flight, :drafted), radio(flight, :empty))
   expect planned == "That would empty the tank, with no docking in sight."
   expect fired == "The tank is empty, with no docking in sight. Coast on in hope, or retry the hop."
 }

@@ -18,6 +18,7 @@ import ./sky { Sky }
 import ./sound
 import ./top_bar { Tool, TopBar }
 import ./viewport
+import ./wording { PlanState }
 
 pub view Cockpit() {
   <Scenery tick={game.flight.tick}/>
@@ -66,7 +67,7 @@ pub view Cockpit() {
         />
       </div>
       <div class="panel approach">
-        if game.target is some(approach) { <ApproachPanel approach={approach}/> }
+        if game.gauged is some(approach) { <ApproachPanel approach={approach}/> }
       </div>
       <div class="panel thrusters"><Pad/></div>
       <div class="panel time"><ClockPanel/></div>
@@ -75,22 +76,18 @@ pub view Cockpit() {
   if commands.is_help_open { <Help on.close={commands.close_help()}/> }
 }
 
+fn plan_state() -> PlanState {
+  if not game.has_plan { return :empty }
+  if game.is_paused { :drafted } else { :under_way }
+}
+
 view Radio() {
-  <p
-    class="radio"
-    role="status"
-    class.gentle={game.advice is some(:docking(_) | :docking_later(_))}
-    class.urgent={
-      game.advice is some(
-        :brake(_) | :brake_or_pass(_, _, _) | :fuel_set_aside | :adrift | :stranded | :marooned
-      )
-    }
-  >
+  live tone = game.advice.map(wording.tone)
+
+  <p class="radio" role="status" class.gentle={@tone == :gentle} class.urgent={@tone == :urgent}>
     if not game.has_plan and game.flight.docked_at() is some(fragment) {
       <b>"Sample {letter(fragment)} is aboard. "</b>
     }
-    if game.advice is some(advice) {
-      {advice.words(game.has_plan, is_running: not game.is_paused)}
-    }
+    if game.advice is some(advice) { {wording.words(advice, plan_state())} }
   </p>
 }

@@ -1,11 +1,12 @@
 // The session that's being played, with what its rules leave out: real time, sound and what's
 // saved.
 import storage
-import ./advice { advise, gauged, next_tap }
+import ./advice { advise, next_tap }
 import ./bests { Bests }
 import ./comets { Comet }
 import ./flight { Burn }
 import ./forecast { Forecast }
+import ./gauges
 import ./keeping
 import ./mission { Mission }
 import ./pace
@@ -51,7 +52,7 @@ live waiting = @session.waiting()
 
 pub live forecast = Forecast(@planned_flight, waiting: @waiting)
 pub live advice = advise(@planned_flight, @forecast, tap: @tap)
-pub live target = gauged(@flight, @forecast, @advice)
+pub live gauged = gauges.gauged(@flight, @forecast, @advice)
 live tick_ms = pace.tick_ms(@flight, @is_fast, waiting: @waiting, tap: @tap)
 live tap = next_tap(@plan, @flight.tick, @tapped_at)
 

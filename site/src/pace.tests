@@ -1,7 +1,9 @@
 import ./pilots { burn, coasted, launched }
+import ./wording
 
 fn says_to_brake(flight: Flight) -> Bool {
-  advise(flight, Forecast(flight)) is some(said) and said.words(false).starts_with("Brake now")
+  advise(flight, Forecast(flight)) is some(said)
+    and wording.words(said, :empty).starts_with("Brake now")
 }
 
 // The length of a tick at which the probe passes A at 60 m in each real second.
