@@ -2,7 +2,7 @@
 import ./flight { Approach, Burn, Flight, is_near_enough, one_tick_later }
 import ./forecast { Forecast, horizon }
 import ./orbit
-import ./plan { Plan }
+import ./plan { Plan, TimedBurn }
 import ./thruster { Thruster }
 
 // It's only worth waiting to brake if the probe will lose at least this much speed by itself, and
@@ -41,18 +41,25 @@ pub fn Advice.brake_with(self) -> Thruster? {
   if self is :brake(thruster) | :brake_or_pass(thruster, _, _) { thruster } else { none }
 }
 
-// What a tap would be if the player made one: a first puff for now, the next of several that are
-// being fired or planned for now, or a change to a later burn that's selected.
-pub type Tap = first | repeated | for_later
+// What a tap would be, if the player made one.
+pub type Tap =
+  // The first puff for now, whether it's fired or planned.
+  | first
+  // A puff by hand that comes soon after another, while the clock runs.
+  | another_by_hand
+  // One more puff in the selected burn, which is for now.
+  | another_planned
+  // A change to the selected burn, which is for later.
+  | for_later
 
 // `tapped_at` is the tick of the latest puff by hand.
 pub fn next_tap(plan: Plan, now: Int, tapped_at: Int?) -> Tap {
-  if plan.selected_burn() is some(selected) {
-    if selected.tick > now { return :for_later }
-    return if selected.burn() == Burn {} { :first } else { :repeated }
+  match plan.selected_burn() {
+    some(selected) if selected.tick > now => :for_later
+    some(selected) if selected.burn() != Burn {} => :another_planned
+    none if tapped_at is some(tick) and now - tick <= ticks_between_taps => :another_by_hand
+    else => :first
   }
-
-  if tapped_at is some(tick) and now - tick <= ticks_between_taps { :repeated } else { :first }
 }
 
 // `flight` is the one that the forecast starts from.
@@ -88,49 +95,55 @@ pub fn advise(flight: Flight, forecast: Forecast, tap: Tap = :first) -> Advice? 
 
   pass = try forecast.pass
   now = flight.approach(pass.fragment)
-  has_spare_fuel = flight.fuel > plan.cost(forecast.waiting)
-  if forecast.will_dock {
-    // Partway through a brake, the dots can happen to end on another fragment. "Hands off" or
-    // "Press Space" would then cost the player the one that they're braking for.
-    if tap == :repeated
-        and has_spare_fuel
-        and flight.nearest_unsampled() is some(here)
-        and here.is_near()
-        and here.fragment != pass.fragment {
-      return :brake_or_pass(
-        thruster: best_brake(here),
-        passing: here.fragment,
-        target: pass.fragment,
-      )
-    }
-
-    brake = best_brake(now)
-    can_hurry = now.is_near()
-      and has_spare_fuel
-      and tap != :for_later
-      and pass.tick - now.tick > long_wait
-      and one_tick_later(flight.after(brake.puff())).samples.size > flight.samples.size
-      and leaves_ring(now, forecast)
-    return if can_hurry { :docking_later(brake) } else { :docking(pass.fragment) }
-  }
-
-  if not has_spare_fuel { return advise_on_empty_tank(forecast) }
   planned = forecast.after_burns
-  if planned.fuel_used() == 0 or planned.docked_at() is not none {
-    return :set_out(target: pass.fragment, is_ahead: now.offset().x < 0.0)
+  has_spare_fuel = flight.fuel > plan.cost(forecast.waiting)
+  has_left = planned.fuel_used() > 0 and planned.docked_at() is none
+
+  if forecast.will_dock and not has_spare_fuel { return :docking(pass.fragment) }
+  if forecast.will_dock { return advise_on_docking(flight, forecast, pass, tap) }
+  if not has_spare_fuel { return advise_on_empty_tank(forecast) }
+  if not has_left {
+    return :set_out(target: pass.fragment, is_ahead: lies_ahead(now))
   }
 
   if not pass.is_near() { return advise_on_miss(planned.approach(pass.fragment)) }
   if not now.is_near() { return :on_course(pass.fragment) }
-  if pays_to_wait(now, pass) {
-    return if forecast.waiting.any(timed => timed.tick <= pass.tick) {
-      :hold_for_burn
-    } else {
-      :hold_on
-    }
+  advise_in_ring(now, pass, forecast.waiting, tap)
+}
+
+// The dots end in a docking, and there's fuel for another tap.
+fn advise_on_docking(flight: Flight, forecast: Forecast, docking: Approach, tap: Tap) -> Advice {
+  // Partway through a brake, the dots can happen to end on another fragment. "Hands off" or "Press
+  // Space" would then cost the player the one that they're braking for.
+  if tap is :another_by_hand | :another_planned and other_ring(flight, docking) is some(here) {
+    return :brake_or_pass(
+      thruster: best_brake(here),
+      passing: here.fragment,
+      target: docking.fragment,
+    )
   }
 
-  if tap == :for_later { :too_fast(pass.fragment) } else { :brake(best_brake(now)) }
+  if tap != :for_later and shortcut(flight, forecast, docking) is some(thruster) {
+    return :docking_later(thruster)
+  }
+
+  :docking(docking.fragment)
+}
+
+// The unsampled fragment whose ring the probe is in, unless it's the one that it will dock with.
+fn other_ring(flight: Flight, docking: Approach) -> Approach? {
+  here = try flight.nearest_unsampled()
+  if here.is_near() and here.fragment != docking.fragment { here } else { none }
+}
+
+// The thruster whose one puff would dock at once, and so save a long trip out of the ring and back.
+fn shortcut(flight: Flight, forecast: Forecast, docking: Approach) -> Thruster? {
+  now = flight.approach(docking.fragment)
+  if not now.is_near() or docking.tick - now.tick <= long_wait { return none }
+
+  brake = best_brake(now)
+  docks_at_once = one_tick_later(flight.after(brake.puff())).samples.size > flight.samples.size
+  if docks_at_once and leaves_ring(now, forecast) { brake } else { none }
 }
 
 // Whether the probe is ever outside this fragment's ring, from now until the forecast ends.
@@ -153,13 +166,25 @@ fn advise_on_empty_tank(forecast: Forecast) -> Advice {
 }
 
 fn advise_on_miss(now: Approach) -> Advice {
-  is_ahead = now.offset().x < 0.0
+  is_ahead = lies_ahead(now)
   progress = if is_ahead { now.probe.gain_per_orbit() } else { -now.probe.gain_per_orbit() }
   if progress < -noticeable_drift {
     :receding(target: now.fragment, is_ahead)
   } else {
     :missing(now.fragment)
   }
+}
+
+// Whether the fragment is ahead of the probe.
+fn lies_ahead(now: Approach) -> Bool { now.offset().x < 0.0 }
+
+// The probe is in the ring of the marked pass, and even at its slowest it will be too fast.
+fn advise_in_ring(now: Approach, slowest: Approach, waiting: [TimedBurn], tap: Tap) -> Advice {
+  if pays_to_wait(now, slowest) {
+    return if waiting.any(timed => timed.tick <= slowest.tick) { :hold_for_burn } else { :hold_on }
+  }
+
+  if tap == :for_later { :too_fast(now.fragment) } else { :brake(best_brake(now)) }
 }
 
 fn pays_to_wait(now: Approach, slowest: Approach) -> Bool {

@@ -1,7 +1,7 @@
 import ./comets { Comet }
 import ./flight { Burn }
 import ./pilots { at_end_of_hop, burn, coasted, fly, launched }
-import ./plan { TimedBurn, after_due }
+import ./plan { after_due }
 import ./wording { PlanState }
 import ./words
 
