@@ -27,17 +27,14 @@ pub fn Bests.best_with(self, other: Bests, comet: Comet) -> Int? {
   min(mine, other.of(comet) else mine)
 }
 
-pub fn beats(flight: Flight, best: Int?) -> Bool {
-  flight.ending() == :complete and not (best is some(puffs) and puffs <= flight.fuel_used())
-}
-
 // Returns whether the flight was a new best. It has to beat the `older` bests too, which are kept
 // elsewhere.
 pub fn Bests.enter(edit self, flight: Flight, older: Bests = Bests {}) -> Bool {
   spec used = flight.comet.fuel - flight.fuel
-  spec is_beaten = (old self).of(flight.comet) is some(best) and best <= used
-  spec was_beaten = older.of(flight.comet) is some(best) and best <= used
-  claim result == (flight.ending() == :complete and not is_beaten and not was_beaten)
+  spec has_as_good_here = (old self).of(flight.comet) is some(best) and best <= used
+  spec has_as_good_in_older = older.of(flight.comet) is some(best) and best <= used
+  claim result
+    == (flight.ending() == :complete and not has_as_good_here and not has_as_good_in_older)
   claim if result { @of(flight.comet) == used } else { identical(self, old self) }
 
   // No best is ever lost or made worse, and nothing that's saved under another name is touched.
@@ -49,7 +46,8 @@ pub fn Bests.enter(edit self, flight: Flight, older: Bests = Bests {}) -> Bool {
     name == flight.comet.name or @puffs.get(name) == old @puffs.get(name)
   }
 
-  if not beats(flight, @best_with(older, flight.comet)) { return false }
+  if flight.ending() != :complete { return false }
+  if @best_with(older, flight.comet) is some(best) and best <= flight.fuel_used() { return false }
   @puffs[flight.comet.name] = flight.fuel_used()
   true
 }

@@ -2,7 +2,6 @@
 // saved.
 import storage
 import ./advice { advise, next_tap }
-import ./bests { Bests }
 import ./comets { Comet }
 import ./flight { Burn }
 import ./forecast { Forecast }
@@ -26,14 +25,7 @@ pub var is_new_best = false
 // The tick of the latest puff by hand, since the clock last started.
 var tapped_at: Int? = none
 
-const bests_key = "string-of-pearls.bests"
-live saved_bests = storage.slot(bests_key, Bests {}, area: keeping.area)
-
-// Earlier pages saved their bests in `:local`. Those are only read, since copying them as the page
-// opens could overwrite a better one that a crash has yet to give back.
-live older_bests = storage.slot(bests_key, Bests {}, area: :local)
-
-live recovery = storage.watch(keeping.key, on.outside_change: recover())
+live recovery = storage.watch(keeping.mission_key, on.outside_change: recover())
 
 pub live phase = @session.phase
 pub live mission = @session.mission
@@ -143,16 +135,7 @@ pub fn choose_comet() {
   keep()
 }
 
-pub fn best(comet: Comet) -> Int? { @saved_bests.value.best_with(@older_bests.value, comet) }
-
-fn enter_score() {
-  (finished, older) = (@flight, @older_bests.value)
-
-  // A slot saves even a change that changes nothing, and warns if it can't. So it only gets one if
-  // there's a new best, or one that it has yet to save.
-  must_save = bests.beats(finished, best(finished.comet)) or @saved_bests.has_failed
-  @is_new_best = must_save and @saved_bests.change(it => it.enter(finished, older: older))
-}
+fn enter_score() { @is_new_best = keeping.enter_score(@flight) }
 
 fn step() {
   (samples, fuel) = (@flight.samples.size, @flight.fuel)

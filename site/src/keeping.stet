@@ -1,13 +1,19 @@
-// The one mission that the browser keeps, which all of its tabs share.
+// What the browser keeps of the game, which all of its tabs share: one mission, and the best
+// scores.
 import json { Json }
 import page
+import storage
+import ./bests { Bests }
+import ./comets { Comet }
+import ./flight { Flight }
 import ./record { Record }
 
-pub const key = "string-of-pearls.mission"
+pub const mission_key = "string-of-pearls.mission"
+const bests_key = "string-of-pearls.bests"
 
 // A crash can take a minute of saves from `:local`. This area puts them back, a moment after the
 // next page opens.
-pub const area = page.StorageArea.unsent
+const area = page.StorageArea.unsent
 
 // When a mission ends, this is written with none, so that the ending has a time too.
 data Kept { at: Moment, mission: Record? }
@@ -19,12 +25,12 @@ var has_played = false
 // The record that this tab last kept or took up.
 var own_record: Record? = read()
 
-fn read_kept() -> Kept? { json.try_decode<Kept>(try Storage.get(area, key)) }
+fn read_kept() -> Kept? { json.try_decode<Kept>(try Storage.get(area, mission_key)) }
 
 pub fn read() -> Record? { read_kept()?.mission }
 
 fn write(mission: Record?) -> Bool {
-  Storage.set(area, key, json.encode(Kept { at: Clock.now(), mission }))
+  Storage.set(area, mission_key, json.encode(Kept { at: Clock.now(), mission }))
 }
 
 // Keeps this tab's mission, or forgets it if that's none. A tab with nothing new to keep writes
@@ -34,7 +40,7 @@ pub fn keep(mission: Record?) {
   @has_played = true
   if mission is none {
     // Storage that's too full to take a write can still be emptied.
-    if read() == @own_record and not write(none) { _ = Storage.set(area, key, none) }
+    if read() == @own_record and not write(none) { _ = Storage.set(area, mission_key, none) }
     @own_record = none
   } else if write(mission) {
     @own_record = mission
@@ -48,4 +54,30 @@ pub fn accept_recovery() -> Bool {
   if @has_played or kept.at >= @opened_at { return false }
   @own_record = kept.mission
   true
+}
+
+live saved_bests = storage.slot(bests_key, Bests {}, area: area)
+
+// Earlier pages saved their bests in `:local`. Those are only read, since copying them as the page
+// opens could overwrite a better one that a crash has yet to give back.
+live older_bests = storage.slot(bests_key, Bests {}, area: :local)
+
+// The fewest puffs that a complete mission to this comet has used.
+pub fn best(comet: Comet) -> Int? { @saved_bests.value.best_with(@older_bests.value, comet) }
+
+data NothingToSave {}
+
+// Saves the flight's score if it's a new best, and returns whether it is. A best that couldn't be
+// saved before is tried again either way.
+pub fn enter_score(flight: Flight) -> Bool {
+  (older, has_unsaved_best) = (@older_bests.value, @saved_bests.has_failed)
+  @saved_bests.change(bests => {
+    is_new_best = bests.enter(flight, older: older)
+
+    // Unless this fails, the slot saves even what hasn't changed, and warns if it can't.
+    if not is_new_best and not has_unsaved_best { fail NothingToSave {} }
+    is_new_best
+  }) catch NothingToSave(_) {
+    false
+  }
 }

@@ -145,7 +145,7 @@ const kept_text = `{"at":"2027-01-09T12:00:00Z",` + second_hop + "}"
 fn open_with(text: Str) -> BrowserTab {
   tab = open_tab("/")
   tab.store(:local, "string-of-pearls.bests", `{"puffs":{"seed_pearls":19}}`)
-  tab.store(:unsent, key, text, is_heard: false)
+  tab.store(:unsent, mission_key, text, is_heard: false)
   tab.reload()
   tab
 }
@@ -154,7 +154,7 @@ test "a mission that was kept before there were plans still opens, and isn't wri
   tab = open_with(kept_text)
   expect fuel(tab) == "109 puffs" and battery(tab) == "6.96 orbits" and tab.is_visible("Coast")
   tab.hide()
-  expect tab.stored(:unsent, key) == kept_text
+  expect tab.stored(:unsent, mission_key) == kept_text
 }
 
 const planned_text = kept_text.replace(
@@ -171,7 +171,7 @@ test "what a crash took is taken up when it comes back, unless the player has go
   tab = open_tab("/")
   has_gone_on = each(false, true)
   if has_gone_on { tab.click("Fly to The Necklace") }
-  tab.store(:unsent, key, kept_text)
+  tab.store(:unsent, mission_key, kept_text)
   expect fuel(tab) == if has_gone_on { "200 puffs" } else { "109 puffs" }
 }
 
@@ -206,7 +206,7 @@ test "at no moment of a visit is anything but the choice of sound kept where a c
 
 test "a mission that ended just before a crash doesn't stay open" {
   tab = open_with(kept_text)
-  tab.store(:unsent, key, `{"at":"2027-01-09T12:00:01Z"}`)
+  tab.store(:unsent, mission_key, `{"at":"2027-01-09T12:00:01Z"}`)
   expect is_choosing(tab)
 }
 
@@ -381,6 +381,16 @@ test "a best that comes back after a crash shows at once, unless an older one is
   tab.store(:unsent, "string-of-pearls.bests", `{"puffs":{"seed_pearls":19}}`)
   expect tab.texts(css(".best"))
     == ["Gold pearl · best score {score}", "Silver pearl · best score 159", "Visit 7 fragments →"]
+}
+
+test "a mission has to beat a best that another tab has just saved, even if it hasn't heard of it" {
+  set_time_limit(120s)
+  tab = begin()
+  tab.store(:unsent, "string-of-pearls.bests", `{"puffs":{"seed_pearls":16}}`, is_heard: false)
+  fly_seed_pearls(tab)
+  expect text_of(tab, ".points") == "101" and not tab.is_visible("New best")
+  tab.reload()
+  expect text_of(tab, "nav button:first-child .best") == "Gold pearl · best score 104"
 }
 
 test "only a best that can't be saved gets a warning, and it's saved at an ending once there's room" {

@@ -3,7 +3,11 @@ import test_tabs { BrowserTab, css, open_blank_tab, open_tab, wait }
 import ./vector { Vector }
 
 // A window or a phone to open the page on. Its size is the browser's usual one, unless it's given.
-pub data Device { size: (Int, Int)? = none, has_touch: Bool = false, wants_less_motion: Bool = false }
+pub data Device {
+  size: (Int, Int)? = none,
+  has_touch: Bool = false,
+  wants_less_motion: Bool = false,
+}
 
 // Opens the title screen. A real browser has to draw each frame, so it gets only a few.
 pub fn open_on(device: Device) -> BrowserTab {

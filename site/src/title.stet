@@ -4,6 +4,7 @@ import ./comets { Comet }
 import ./dots { Dots }
 import ./forecast { Forecast }
 import ./game
+import ./keeping
 import ./scenery { Scenery }
 import ./score
 import ./sky { Sky }
@@ -72,7 +73,7 @@ view CometCard(comet: Comet) {
     <strong>{comet.title}</strong>
     <span>{invitation(comet)}</span>
     <span class="best">
-      if game.best(comet) is some(puffs) {
+      if keeping.best(comet) is some(puffs) {
         medal = score.medal_for(puffs, comet.par)
         <span class="medal medal-{medal.name}"></span>
         "{medal.title} · best score {comet.fuel - puffs}"
