@@ -97,12 +97,12 @@ pub fn advise(flight: Flight, forecast: Forecast, tap: Tap = :first) -> Advice? 
   now = flight.approach(pass.fragment)
   planned = forecast.after_burns
   has_spare_fuel = flight.fuel > plan.cost(forecast.waiting)
-  has_left = planned.fuel_used() > 0 and planned.docked_at() is none
+  has_set_out = planned.fuel_used() > 0 and planned.docked_at() is none
 
   if forecast.will_dock and not has_spare_fuel { return :docking(pass.fragment) }
   if forecast.will_dock { return advise_on_docking(flight, forecast, pass, tap) }
   if not has_spare_fuel { return advise_on_empty_tank(forecast) }
-  if not has_left {
+  if not has_set_out {
     return :set_out(target: pass.fragment, is_ahead: lies_ahead(now))
   }
 

@@ -3,6 +3,7 @@ import ./commands
 import ./controls
 import ./debrief { Debrief }
 import ./game
+import ./keeping
 import ./record { Record }
 import ./session { Session }
 import ./title { Title }
@@ -15,7 +16,7 @@ claim never uses Session.resume except [game.toggle_pause, Record.replay]
 claim never uses Session.tick except [game.step, Record.replay]
 
 // A replay flies a new session of its own, and is only for taking up the kept mission.
-claim never uses Record.replay except [game.kept_session]
+claim never uses Record.replay except [keeping.kept_session]
 
 fn key_down(event: KeyEvent) {
   if game.phase != :flying { return }

@@ -1,14 +1,16 @@
-// What the browser keeps of the game, which all of its tabs share: one mission, and the best
-// scores.
+// The session that's being played, and what the browser keeps of the game: one mission and the best
+// scores, which all of its tabs share. The session is here so that no other file can change it
+// without its being kept.
 import json { Json }
 import page
 import storage
 import ./bests { Bests }
 import ./comets { Comet }
 import ./flight { Flight }
-import ./record { Record }
+import ./record { Record, record_of }
+import ./session { Session }
 
-pub const mission_key = "string-of-pearls.mission"
+const mission_key = "string-of-pearls.mission"
 const bests_key = "string-of-pearls.bests"
 
 // A crash can take a minute of saves from `:local`. This area puts them back, a moment after the
@@ -25,17 +27,39 @@ var has_played = false
 // The record that this tab last kept or took up.
 var own_record: Record? = read()
 
+pub var session = kept_session()
+
+live recovery = storage.watch(mission_key, on.outside_change: recover())
+
+// Changes the session, keeps it, and returns the closure's result.
+pub fn change<R: Owned>(make_change: fn(edit Session) -> R) -> R {
+  outcome = make_change(edit @session)
+  keep()
+  outcome
+}
+
+// Passes a tick. That happens too often to keep each one, so it's only kept if it fires a burn or
+// stops the clock, and a crash loses just the coasting.
+pub fn tick() {
+  fuel = @session.mission.flight.fuel
+  _ = @session.tick()
+  if @session.is_paused or @session.mission.flight.fuel < fuel { keep() }
+}
+
 fn read_kept() -> Kept? { json.try_decode<Kept>(try Storage.get(area, mission_key)) }
 
-pub fn read() -> Record? { read_kept()?.mission }
+fn read() -> Record? { read_kept()?.mission }
+
+fn kept_session() -> Session { read()?.replay() else Session() }
 
 fn write(mission: Record?) -> Bool {
   Storage.set(area, mission_key, json.encode(Kept { at: Clock.now(), mission }))
 }
 
-// Keeps this tab's mission, or forgets it if that's none. A tab with nothing new to keep writes
-// nothing, and one whose mission has ended leaves any other tab's alone.
-pub fn keep(mission: Record?) {
+// Keeps this tab's mission, or forgets it if none is under way. A tab with nothing new to keep
+// writes nothing, and one whose mission has ended leaves any other tab's alone.
+fn keep() {
+  mission = record_of(@session)
   if mission == @own_record { return }
   @has_played = true
   if mission is none {
@@ -47,13 +71,14 @@ pub fn keep(mission: Record?) {
   }
 }
 
-// Returns whether this tab should take up what has come into storage since it opened. If that was
-// written before then, it's been put back after a crash. Otherwise it's another tab's play.
-pub fn accept_recovery() -> Bool {
-  kept = read_kept() else return false
-  if @has_played or kept.at >= @opened_at { return false }
+// Takes up what has come into storage since this tab opened, if it was written before then, and so
+// has been put back after a crash. Anything later is another tab's play.
+fn recover() {
+  if @has_played or not @session.is_paused { return }
+  kept = read_kept() else return
+  if kept.at >= @opened_at { return }
   @own_record = kept.mission
-  true
+  @session = kept_session()
 }
 
 live saved_bests = storage.slot(bests_key, Bests {}, area: area)
