@@ -1,8 +1,8 @@
 // What mission control advises, going by the forecast. wording.stet puts it into words.
-import ./flight { Approach, Burn, Flight, is_near_enough, one_tick_later }
+import ./flight { Approach, Burn, Flight, TimedBurn, is_near_enough, one_tick_later }
 import ./forecast { Forecast, horizon }
 import ./orbit
-import ./plan { Plan, TimedBurn }
+import ./plan { Plan }
 import ./thruster { Thruster }
 
 // It's only worth waiting to brake if the probe will lose at least this much speed by itself, and

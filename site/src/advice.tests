@@ -39,7 +39,7 @@ test "a probe that will speed up before it slows isn't said to be slowing" {
 }
 
 test "it points back to a fragment that was skipped" {
-  at_b = fly(:seed_pearls, [(0, -11, 0), (1440, 11, 0)]).flight
+  at_b = fly(:seed_pearls, [burn(0, -11), burn(1440, 11)]).flight
   near_c = coasted(at_b.after(Burn { ahead: -5 }), 1303)
   at_c = one_tick_later(near_c.after(Burn { up: -2 }))
   expect at_c.docked_at() == 2 and advice_for(at_c) == :set_out(target: 0, is_ahead: false)
@@ -152,7 +152,7 @@ fn advice_with(flight: Flight, waiting: List<TimedBurn>, tap: Tap = :first) -> A
 }
 
 test "a probe that's waiting on a fragment is advised by the burns that it will make" {
-  at_a = fly(:seed_pearls, [(0, -4, 0)]).flight
+  at_a = fly(:seed_pearls, [burn(0, -4)]).flight
   expect advice_with(at_a, [burn(1431, -1)]) == :missing(1)
   expect advice_with(at_a, [burn(1431, 1)]) == :receding(target: 1, is_ahead: true)
   expect advice_with(at_a, [burn(1431, -7)]) == :on_course(1)

@@ -1,10 +1,10 @@
 // The proofs about the advice that also take in the forecast, the plan or the gauges. The page runs
 // none of this.
 import ./advice { Tap, advise, next_tap }
-import ./flight { Flight }
+import ./flight { Flight, TimedBurn, puffs_in }
 import ./forecast { Forecast, followed }
 import ./gauges { gauged }
-import ./plan { Plan, TimedBurn, after_due, puffs_in }
+import ./plan { Plan, after_due }
 
 // The player is only told to give up on a hop if going on would end the mission with no other
 // sample, and if there's a burn for a retry to take back.

@@ -4,7 +4,7 @@ import test_tabs { css, wait }
 import ./flight { Burn }
 import ./forecast { Forecast }
 import ./logbook { Hop }
-import ./pilots { coasted, fly }
+import ./pilots { burn, coasted, fly }
 import ./player { battery, begin, fly_hop, fuel, tap_key, text_of }
 import ./words
 
@@ -28,7 +28,7 @@ test "five puffs back dock at the Necklace's first fragment, with no call to bra
 }
 
 test "the same hop docks after a wait of two orbits" {
-  flight = fly(:necklace, [(2 * 1440, -5, 0)]).flight
+  flight = fly(:necklace, [burn(2 * 1440, -5)]).flight
   expect flight.docked_at() == 0 and flight.fuel == 195
   expect words.orbits(flight.comet.last_tick() - flight.tick) == "6.00 orbits"
 }
@@ -48,7 +48,7 @@ test "five puffs back go from B to C in Seed Pearls" with test_tabs {
 }
 
 test "five puffs forward go from C to B in Seed Pearls" {
-  flight = fly(:seed_pearls, [(0, -16, 0), (1440, 16, 0), (1441, 5, 0)]).flight
+  flight = fly(:seed_pearls, [burn(0, -16), burn(1440, 16), burn(1441, 5)]).flight
   [Hop { to: some(2), .. }, hop] = logbook.hops(flight) else panic("it didn't hop from C")
   expect hop.to == 1 and hop.puffs == 5 and words.orbits(hop.ticks) == "1.00 orbits"
 }
@@ -59,11 +59,11 @@ test "one more puff, upward, is too fast by a tenth of a centimeter a second" wi
   tap_key(tab, "left", 5)
   tap_key(tab, "up", 1)
   expect text_of(tab, ".pass text") == "Too fast: 5.1 cm/s | in 1.00 orbits"
-  expect not fly(:necklace, [(0, -5, 1)]).flight.has_sampled(0)
+  expect not fly(:necklace, [burn(0, -5, up: 1)]).flight.has_sampled(0)
 }
 
 test "seven puffs back cross B's ring too fast" {
-  flight = fly(:seed_pearls, [(0, -4, 0)]).flight.after(Burn { ahead: -7 })
+  flight = fly(:seed_pearls, [burn(0, -4)]).flight.after(Burn { ahead: -7 })
   forecast = Forecast(flight)
   pass = forecast.pass else panic("no pass")
   expect not forecast.will_dock and pass.fragment == 1 and pass.is_near()

@@ -91,13 +91,13 @@ view Landmark(fragment: Int, place: Vector, is_sampled: Bool) {
 
 // A burn is drawn as its exhaust, which points away from the push and is longer for more fuel.
 view Exhaust(firing: Firing, camera: Camera) {
-  live length = 2.0 + 4.0 * F64(firing.burn.cost()).sqrt()
+  live length = 2.0 + 4.0 * F64(firing.timed.burn().cost()).sqrt()
 
   <path
     class="exhaust"
     d="M 0 -1.3 L {-@length} 0 L 0 1.3 Z"
     fill="#ffc861"
-    transform="{moved_to(camera.place(firing.position))} {turned_to(firing.burn.push())}"
+    transform="{moved_to(camera.place(firing.position))} {turned_to(firing.timed.burn().push())}"
   />
 }
 

@@ -16,12 +16,12 @@ pub view Craft(mission: Mission, camera: Camera) {
       <circle class="ripple" r={docking_distance * camera.scale}/>
       <g class="reeled-in" style.--from-x="{from.x}px" style.--from-y="{from.y}px"><Probe/></g>
     } else {
-      if mission.firings.last() is some(firing) and @flight.tick - firing.tick < flame_ticks {
+      if mission.firings.last() is some(firing) and @flight.tick - firing.timed.tick < flame_ticks {
         <path
           class="flame"
           d="M -6 -3.5 Q -14 -4 -30 0 Q -14 4 -6 3.5 Z"
-          opacity={1.0 - F64(@flight.tick - firing.tick) / F64(flame_ticks)}
-          transform={turned_to(firing.burn.push())}
+          opacity={1.0 - F64(@flight.tick - firing.timed.tick) / F64(flame_ticks)}
+          transform={turned_to(firing.timed.burn().push())}
         />
       }
       <Probe/>

@@ -33,6 +33,15 @@ pub fn Burn.plus(self, other: Burn) -> Burn {
 
 pub fn Burn.push(self) -> Vector { Vector { x: F64(@ahead), y: F64(@up) } * puff_speed }
 
+// A burn at a tick, whether it's planned, fired or kept. It has to stay flat, and not hold a Burn,
+// since the missions in players' browsers are stored with just these fields.
+pub data TimedBurn { tick: Int, ahead: Int, up: Int }
+
+pub fn Burn.at(self, tick: Int) -> TimedBurn { TimedBurn { tick, ahead: @ahead, up: @up } }
+pub fn TimedBurn.burn(self) -> Burn { Burn { ahead: @ahead, up: @up } }
+
+pub spec fn puffs_in(timed: TimedBurn) -> Int { timed.ahead.abs() + timed.up.abs() }
+
 // How the probe stands toward one fragment at one moment.
 pub data Approach { tick: Int, fragment: Int, probe: Body, rock: Body }
 

@@ -1,8 +1,8 @@
 // What will happen if the player does nothing more. The forecast has no physics of its own: it
 // flies a copy of the real flight.
-import ./flight { Approach, Flight, one_tick_later }
+import ./flight { Approach, Flight, TimedBurn, one_tick_later }
 import ./orbit
-import ./plan { TimedBurn, after_due, with_due_fired }
+import ./plan { after_due, with_due_fired }
 import ./vector { Vector }
 
 pub const horizon: Int = orbit.ticks_per_orbit * 3

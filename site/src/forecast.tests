@@ -75,7 +75,7 @@ test "the forecast stops where the battery does" {
 }
 
 test "the path follows each waiting burn, and the pass is judged just after one" {
-  flight = fly(:seed_pearls, [(0, -4, 0)]).flight.after(Burn { ahead: -7 })
+  flight = fly(:seed_pearls, [burn(0, -4)]).flight.after(Burn { ahead: -7 })
   weak = Forecast(flight, waiting: [burn(2727, 1)]).pass else panic("no pass")
   expect weak.tick == 2727 and words.speed(weak.speed()) == "6.0 cm/s"
 

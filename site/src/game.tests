@@ -1,6 +1,6 @@
 import test_tabs { BrowserTab, css, role, wait }
+import ./flight { TimedBurn }
 import ./pilots { burn }
-import ./plan { TimedBurn }
 import ./player {
   attribute_of, battery, begin, begin_coasting, center_of, fly_hop, fuel, listed, place_of,
   points_of, tap_key, text_of, waste_fuel,

@@ -1,8 +1,8 @@
 // The proof that a plan which is left alone is flown just as the dots showed. The page runs none of
 // this.
-import ./flight { Burn, Flight, one_tick_later }
+import ./flight { Burn, Flight, TimedBurn, one_tick_later, puffs_in }
 import ./forecast { Forecast, followed }
-import ./plan { TimedBurn, is_in_order, puffs_in, with_due_fired }
+import ./plan { is_in_order, with_due_fired }
 import ./record { burns_of }
 import ./session { Session, due, stopped }
 

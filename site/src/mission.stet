@@ -1,6 +1,6 @@
 // A flight, with a record of where it has been.
 import ./comets { Comet }
-import ./flight { Burn, Flight, Sample }
+import ./flight { Burn, Flight, Sample, TimedBurn }
 import ./vector { Vector }
 
 // The route keeps one position in this many, which is enough for a smooth line.
@@ -8,7 +8,7 @@ pub const ticks_per_waypoint = 8
 
 // `leg` is the number of samples that were aboard at the time.
 pub data Waypoint { position: Vector, leg: Int, tick: Int }
-pub data Firing { position: Vector, leg: Int, tick: Int, burn: Burn }
+pub data Firing { position: Vector, leg: Int, timed: TimedBurn }
 
 pub type Mission {
   pub readonly flight: Flight,
@@ -16,12 +16,12 @@ pub type Mission {
   pub readonly firings: List<Firing>,
 }
   // Every puff that has left the tank is on record as a firing.
-  claim @flight.fuel + @firings.sum(firing => firing.burn.ahead.abs() + firing.burn.up.abs())
+  claim @flight.fuel + @firings.sum(firing => firing.timed.ahead.abs() + firing.timed.up.abs())
     == @flight.comet.fuel
   // No burn is on record before its time, or out of order.
-  claim every firing in @firings { firing.tick <= @flight.tick }
+  claim every firing in @firings { firing.timed.tick <= @flight.tick }
   claim every later in 0..@firings.size {
-    every earlier in 0..later { @firings[earlier].tick <= @firings[later].tick }
+    every earlier in 0..later { @firings[earlier].timed.tick <= @firings[later].timed.tick }
   }
   // The route is in order, skips no leg, and never goes more than eight ticks without a waypoint.
   claim every i in 1..@route.size {
@@ -68,13 +68,14 @@ pub fn Mission.fire(edit self, burn: Burn) -> Bool {
 
   // The burn goes on record with the place and the time at which it was fired.
   claim if result {
-    (position, leg, tick) = (@flight.probe.position, @flight.samples.size, @flight.tick)
-    identical(@firings, old @firings + [Firing { position, leg, tick, burn }])
+    (position, leg) = (@flight.probe.position, @flight.samples.size)
+    timed = TimedBurn { tick: @flight.tick, ahead: burn.ahead, up: burn.up }
+    identical(@firings, old @firings + [Firing { position, leg, timed }])
   }
 
   here = waypoint(@flight)
   if burn.cost() == 0 or not @flight.fire(burn) { return false }
-  @firings.push(Firing { position: here.position, leg: here.leg, tick: here.tick, burn })
+  @firings.push(Firing { position: here.position, leg: here.leg, timed: burn.at(here.tick) })
   @route.push(here)
   true
 }

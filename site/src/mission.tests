@@ -1,4 +1,4 @@
-import ./pilots { fly, frugal_flight }
+import ./pilots { burn, fly, frugal_flight }
 
 test "each leg runs from one fragment to the next" {
   mission = frugal_flight(:seed_pearls)
@@ -11,7 +11,7 @@ test "each leg runs from one fragment to the next" {
 test "the route follows the probe down and up again" {
   // Four puffs backward dip by 4v/n, which is 367 m.
   lowest =
-    fly(:seed_pearls, [(0, -4, 0)]).path_of(0).min_by(point => point.y) else panic("no route")
+    fly(:seed_pearls, [burn(0, -4)]).path_of(0).min_by(point => point.y) else panic("no route")
   expect lowest.y.is_near(-366.7, 0.1) and lowest.x.is_near(-4750.0 + 864.0, 0.1)
 }
 

@@ -1,9 +1,8 @@
 // How fast the game's clock runs. This changes how long a flight takes to watch, and nothing else.
 import ./advice { Tap, advise }
-import ./flight { Flight, docking_distance }
+import ./flight { Flight, TimedBurn, docking_distance }
 import ./forecast { Forecast }
 import ./orbit
-import ./plan { TimedBurn }
 
 const usual_tick_ms = 25.0
 const slowest_tick_ms = 150.0

@@ -1,8 +1,7 @@
 // Ways for the tests to fly.
 import ./comets { Comet }
-import ./flight { Burn, Flight }
+import ./flight { Burn, Flight, TimedBurn }
 import ./mission { Mission }
-import ./plan { TimedBurn }
 
 pub fn burn(tick: Int, ahead: Int, up: Int = 0) -> TimedBurn { TimedBurn { tick, ahead, up } }
 
@@ -26,12 +25,12 @@ pub fn at_end_of_hop(take flight: Flight) -> Flight {
   flight
 }
 
-// Fires each (tick, ahead, up) in turn, and then coasts until the next sample or the end.
-pub fn fly(comet: Comet, burns: [(Int, Int, Int)]) -> Mission {
+// Fires each burn at its tick, and then coasts until the next sample or the end.
+pub fn fly(comet: Comet, burns: [TimedBurn]) -> Mission {
   var mission = Mission(comet)
-  for (tick, ahead, up) in burns {
-    while mission.flight.tick < tick { mission.coast() }
-    expect mission.fire(Burn { ahead, up })
+  for timed in burns {
+    while mission.flight.tick < timed.tick { mission.coast() }
+    expect mission.fire(timed.burn())
   }
 
   samples = mission.flight.samples.size
@@ -44,15 +43,32 @@ pub fn fly(comet: Comet, burns: [(Int, Int, Int)]) -> Mission {
 
 // The most frugal flights that a search found.
 pub fn frugal_flight(comet: Comet) -> Mission {
-  burns: List<(Int, Int, Int)> = match comet {
-    :seed_pearls => [(0, -2, 0), (2600, -3, -4), (5128, 0, -1), (5129, -5, 0), (6431, 0, -1)]
+  burns: List<TimedBurn> = match comet {
+    :seed_pearls => [
+      burn(0, -2),
+      burn(2600, -3, up: -4),
+      burn(5128, 0, up: -1),
+      burn(5129, -5),
+      burn(6431, 0, up: -1),
+    ]
     :necklace => [
-      (0, -5, 0), (1302, 0, -1), (1303, -4, 0), (4030, -5, 0), (5332, 0, -1), (5333, -4, -1),
-      (8034, -2, 0),
+      burn(0, -5),
+      burn(1302, 0, up: -1),
+      burn(1303, -4),
+      burn(4030, -5),
+      burn(5332, 0, up: -1),
+      burn(5333, -4, up: -1),
+      burn(8034, -2),
     ]
     :loose_strand => [
-      (480, -2, 0), (3960, -7, 0), (6360, -8, 0), (7440, -2, 0), (10_612, 0, -1), (11_760, -4, 0),
-      (13_800, -8, -2), (14_749, -7, -1),
+      burn(480, -2),
+      burn(3960, -7),
+      burn(6360, -8),
+      burn(7440, -2),
+      burn(10_612, 0, up: -1),
+      burn(11_760, -4),
+      burn(13_800, -8, up: -2),
+      burn(14_749, -7, up: -1),
     ]
   }
 

@@ -1,13 +1,9 @@
 // A flight plan, and the ways to change it. Nothing here spends fuel.
-import ./flight { Burn, Flight }
+import ./flight { Burn, Flight, TimedBurn, puffs_in }
 import ./forecast { horizon }
 
 // Earlier and Later move a burn by this many ticks.
 pub const step = 72
-
-pub data TimedBurn { tick: Int, ahead: Int, up: Int }
-
-pub fn TimedBurn.burn(self) -> Burn { Burn { ahead: @ahead, up: @up } }
 
 // The burns are in time order. One is selected while the clock is stopped, and none while it runs.
 pub data Plan { burns: List<TimedBurn> = [], selected: Int? = none }
@@ -33,9 +29,7 @@ pub fn handed_back(burns: [TimedBurn], now: Int) -> Plan {
   if kept.is_empty() { blank(now) } else { Plan { burns: kept, selected: 0 } }
 }
 
-fn empty_burn(tick: Int) -> TimedBurn { TimedBurn { tick, ahead: 0, up: 0 } }
-
-pub spec fn puffs_in(timed: TimedBurn) -> Int { timed.ahead.abs() + timed.up.abs() }
+fn empty_burn(tick: Int) -> TimedBurn { Burn {}.at(tick) }
 
 pub spec fn is_in_order(burns: [TimedBurn]) -> Bool {
   every later in 0..burns.size {
@@ -121,7 +115,7 @@ pub fn Plan.add_puffs(edit self, puffs: Burn, fuel: Int) {
   before = @burns[at].burn()
   after = before.plus(puffs)
   if cost(@burns) - before.cost() + after.cost() > fuel { return }
-  @burns[at] = TimedBurn { tick: @burns[at].tick, ahead: after.ahead, up: after.up }
+  @burns[at] = after.at(@burns[at].tick)
 }
 
 // Moves the selected burn, which stops at now and at the horizon.

@@ -2,9 +2,9 @@
 // no record, however it's been edited, gives a mission that couldn't have been flown.
 import json { Json }
 import ./comets { Comet }
-import ./flight { Burn }
+import ./flight { Burn, TimedBurn, puffs_in }
 import ./mission { Mission }
-import ./plan { Plan, TimedBurn, blank, puffs_in }
+import ./plan { Plan, blank }
 import ./session { Session, stopped }
 
 // The comet, the burns and the tick settle the flight. The fuel and the sampled fragments are there
@@ -25,11 +25,7 @@ pub Record is Json
 pub fn burns_of(mission: Mission) -> List<TimedBurn> {
   claim result.sum(puffs_in) == mission.flight.comet.fuel - mission.flight.fuel
 
-  mission.firings.map(firing => TimedBurn {
-    tick: firing.tick,
-    ahead: firing.burn.ahead,
-    up: firing.burn.up,
-  })
+  mission.firings.map(firing => firing.timed)
 }
 
 // The mission that these burns give by this tick, and the place that its retry goes back to.
@@ -83,12 +79,12 @@ pub fn Record.replay(self) -> Session? {
 
   var session = Session()
   session.launch(@comet)
-  for TimedBurn { tick, ahead, up } in @burns {
+  for timed in @burns {
     // Puffs that are far beyond the tank couldn't even be added up.
     tank: Int = @comet.fuel
-    if not (-tank <= ahead <= tank and -tank <= up <= tank) { return none }
-    if not coast_to(edit session, tick) { return none }
-    session.add_to_plan(Burn { ahead, up })
+    if not (-tank <= timed.ahead <= tank and -tank <= timed.up <= tank) { return none }
+    if not coast_to(edit session, timed.tick) { return none }
+    session.add_to_plan(timed.burn())
     if not session.resume() { return none }
   }
 

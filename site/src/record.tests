@@ -72,7 +72,7 @@ test "each comet can be taken up a tick before it's complete, and no later" {
   whole = frugal_flight(each(Comet.seed_pearls, Comet.necklace, Comet.loose_strand))
   var record = Record {
     comet: whole.flight.comet,
-    burns: whole.firings.map(firing => burn(firing.tick, firing.burn.ahead, up: firing.burn.up)),
+    burns: burns_of(whole),
     tick: whole.flight.tick,
     fuel: whole.flight.fuel,
     samples: whole.flight.samples.map(sample => sample.arrival.fragment),

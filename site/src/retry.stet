@@ -1,8 +1,8 @@
 // The proof that a retry neither doubles a burn nor loses one, whenever it comes. The page runs
 // none of this.
-import ./flight { Burn }
+import ./flight { Burn, TimedBurn, puffs_in }
 import ./left_alone { started }
-import ./plan { TimedBurn, coming_back, is_in_order, puffs_in }
+import ./plan { coming_back, is_in_order }
 import ./record { burns_of, record_of }
 import ./session { Session, due, stopped }
 

@@ -1,5 +1,5 @@
 import ./comets { Comet }
-import ./pilots { fly, frugal_flight }
+import ./pilots { burn, fly, frugal_flight }
 
 test "every comet can be finished in time, for a gold pearl" {
   (comet, score) =
@@ -10,7 +10,7 @@ test "every comet can be finished in time, for a gold pearl" {
 }
 
 test "one sample of three earns a third of the fuel that's left, and no medal" {
-  flight = fly(:seed_pearls, [(0, -4, 0)]).flight
+  flight = fly(:seed_pearls, [burn(0, -4)]).flight
   expect fuel_score(flight) == 38 and medal(flight) is none
 }
 

@@ -1,13 +1,10 @@
 // A player's visit: the mission, its clock, the plan and the place that a retry goes back to. The
 // page keeps one of these, so the claims here hold whichever control is used, and whenever.
 import ./comets { Comet }
-import ./flight { Burn, Flight, one_tick_later }
+import ./flight { Burn, Flight, TimedBurn, one_tick_later, puffs_in }
 import ./forecast { followed }
 import ./mission { Mission }
-import ./plan {
-  Plan, TimedBurn, after_due, blank, coming_back, handed_back, is_in_order, puffs_in,
-  with_due_fired,
-}
+import ./plan { Plan, after_due, blank, coming_back, handed_back, is_in_order, with_due_fired }
 import ./record { burns_of, flown }
 
 pub type Phase = choosing | flying | ended

@@ -290,7 +290,7 @@ test "a later burn's fuel goes at its tick, and the mission is the one that firi
   expect run_to(edit session, 503).fuel == 280
   expect not session.tick() and session.mission.flight.fuel == 276 and not session.is_paused
   expect run_to(edit session, 3000).tick == 2082
-  expect session.mission == fly(:loose_strand, [(504, -4, 0)])
+  expect session.mission == fly(:loose_strand, [burn(504, -4)])
 }
 
 test "a docking drops a burn for that very tick, and one that's a step earlier fires" {

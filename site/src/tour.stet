@@ -1,21 +1,25 @@
 // A recorded flight, which plays behind the title. It loops for show, and isn't frugal.
-import ./flight { Burn }
+import ./flight { TimedBurn }
 import ./mission { Mission }
 
-// Each is a tick, and the puffs to fire then: forward, and up.
-const burns: List<(Int, Int, Int)> = [
-  (0, -5, 13), (1392, 0, -10),
-  (1393, -6, -14), (2401, 0, -11),
-  (2402, -5, 14), (3795, 0, -11),
-  (3796, -7, -14), (4822, 0, -12),
-  (4823, -4, 12), (6211, 0, -9),
+const burns: List<TimedBurn> = [
+  TimedBurn { tick: 0, ahead: -5, up: 13 },
+  TimedBurn { tick: 1392, ahead: 0, up: -10 },
+  TimedBurn { tick: 1393, ahead: -6, up: -14 },
+  TimedBurn { tick: 2401, ahead: 0, up: -11 },
+  TimedBurn { tick: 2402, ahead: -5, up: 14 },
+  TimedBurn { tick: 3795, ahead: 0, up: -11 },
+  TimedBurn { tick: 3796, ahead: -7, up: -14 },
+  TimedBurn { tick: 4822, ahead: 0, up: -12 },
+  TimedBurn { tick: 4823, ahead: -4, up: 12 },
+  TimedBurn { tick: 6211, ahead: 0, up: -9 },
 ]
 
 pub fn start() -> Mission { Mission(:necklace) }
 
 pub fn advance(edit mission: Mission) {
-  for (tick, ahead, up) in burns {
-    if tick == mission.flight.tick { _ = mission.fire(Burn { ahead, up }) }
+  for timed in burns {
+    if timed.tick == mission.flight.tick { _ = mission.fire(timed.burn()) }
   }
 
   mission.coast()
