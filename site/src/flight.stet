@@ -289,7 +289,7 @@ pub fn Flight.coast(edit self) {
   @probe = arrival.rock
 }
 
-// This is for claims, which can't call a method that edits.
+// The flight as it would be after a tick with its engines off.
 pub fn one_tick_later(flight: Flight) -> Flight {
   var later = copy flight
   later.coast()

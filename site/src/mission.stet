@@ -1,6 +1,6 @@
 // A flight, with a record of where it has been.
 import ./comets { Comet }
-import ./flight { Burn, Flight, Sample, TimedBurn }
+import ./flight { Burn, Flight, Sample, TimedBurn, puffs_in }
 import ./vector { Vector }
 
 // The route keeps one position in this many, which is enough for a smooth line.
@@ -127,4 +127,38 @@ pub fn Mission.path_of(self, leg: Int) -> List<Vector> {
   var path = @route.filter(point => point.leg == leg).map(point => point.position)
   if leg == @flight.samples.size { path.push(@flight.probe.position) }
   path
+}
+
+// Every burn that has been fired, in order.
+pub fn burns_of(mission: Mission) -> List<TimedBurn> {
+  claim result.sum(puffs_in) == mission.flight.comet.fuel - mission.flight.fuel
+
+  mission.firings.map(firing => firing.timed)
+}
+
+// The mission that these burns give by this tick, and the place that its retry goes back to.
+pub spec fn flown(comet: Comet, burns: [TimedBurn], tick: Int) -> (Mission, Mission) {
+  decreases burns.size + max(tick, 0)
+
+  if burns.last() is some(last) and last.tick >= tick {
+    (before, checkpoint) = flown(comet, burns[..burns.size - 1], tick)
+    return (fired(before, Burn { ahead: last.ahead, up: last.up }), checkpoint)
+  }
+
+  if tick <= 0 { return (Mission(comet), Mission(comet)) }
+  (before, checkpoint) = flown(comet, burns, tick - 1)
+  after = coasted(before)
+  has_docked = after.flight.samples.size > before.flight.samples.size
+  (after, if has_docked and after.flight.ending() is none { after } else { checkpoint })
+}
+
+// These two are for claims, which can't call a method that edits.
+fn fired(take mission: Mission, burn: Burn) -> Mission {
+  _ = mission.fire(burn)
+  mission
+}
+
+fn coasted(take mission: Mission) -> Mission {
+  mission.coast()
+  mission
 }

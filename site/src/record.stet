@@ -2,8 +2,8 @@
 // no record, however it's been edited, gives a mission that couldn't have been flown.
 import json { Json }
 import ./comets { Comet }
-import ./flight { Burn, TimedBurn, puffs_in }
-import ./mission { Mission }
+import ./flight { TimedBurn }
+import ./mission { burns_of }
 import ./plan { Plan, blank }
 import ./session { Session, stopped }
 
@@ -21,39 +21,6 @@ pub data Record {
 }
 
 pub Record is Json
-
-pub fn burns_of(mission: Mission) -> List<TimedBurn> {
-  claim result.sum(puffs_in) == mission.flight.comet.fuel - mission.flight.fuel
-
-  mission.firings.map(firing => firing.timed)
-}
-
-// The mission that these burns give by this tick, and the place that its retry goes back to.
-pub spec fn flown(comet: Comet, burns: [TimedBurn], tick: Int) -> (Mission, Mission) {
-  decreases burns.size + max(tick, 0)
-
-  if burns.last() is some(last) and last.tick >= tick {
-    (before, checkpoint) = flown(comet, burns[..burns.size - 1], tick)
-    return (fired(before, Burn { ahead: last.ahead, up: last.up }), checkpoint)
-  }
-
-  if tick <= 0 { return (Mission(comet), Mission(comet)) }
-  (before, checkpoint) = flown(comet, burns, tick - 1)
-  after = ticked(before)
-  has_docked = after.flight.samples.size > before.flight.samples.size
-  (after, if has_docked and after.flight.ending() is none { after } else { checkpoint })
-}
-
-// These two are for claims, which can't call a method that edits.
-fn fired(take mission: Mission, burn: Burn) -> Mission {
-  _ = mission.fire(burn)
-  mission
-}
-
-fn ticked(take mission: Mission) -> Mission {
-  mission.coast()
-  mission
-}
 
 pub fn record_of(session: Session) -> Record? {
   claim (result is none) == (session.phase != :flying)

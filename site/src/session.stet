@@ -3,9 +3,8 @@
 import ./comets { Comet }
 import ./flight { Burn, Flight, TimedBurn, one_tick_later, puffs_in }
 import ./forecast { followed }
-import ./mission { Mission }
+import ./mission { Mission, burns_of, flown }
 import ./plan { Plan, after_due, blank, coming_back, handed_back, is_in_order, with_due_fired }
-import ./record { burns_of, flown }
 
 pub type Phase = choosing | flying | ended
 
@@ -263,11 +262,6 @@ pub fn Session.pause(edit self) {
   @plan.select_now(@mission.flight.tick)
 }
 
-pub fn stopped(take session: Session) -> Session {
-  session.pause()
-  session
-}
-
 // Fires the burns for now, drops the empty ones and starts the clock. Returns whether any fired.
 pub fn Session.resume(edit self) -> Bool {
   claim result == (@mission.flight.fuel < old @mission.flight.fuel)
@@ -371,4 +365,25 @@ spec fn is_flown_on(before: Mission, after: Mission) -> Bool {
   } else {
     true
   }
+}
+
+// These four are for claims, which can't call a method that edits.
+pub fn stopped(take session: Session) -> Session {
+  session.pause()
+  session
+}
+
+pub fn started(take session: Session) -> Session {
+  _ = session.resume()
+  session
+}
+
+pub fn retried(take session: Session) -> Session {
+  session.retry_hop()
+  session
+}
+
+pub fn ticked(take session: Session) -> Session {
+  _ = session.tick()
+  session
 }

@@ -2,14 +2,9 @@
 // this.
 import ./flight { Burn, Flight, TimedBurn, one_tick_later, puffs_in }
 import ./forecast { Forecast, followed }
+import ./mission { burns_of }
 import ./plan { is_in_order, with_due_fired }
-import ./record { burns_of }
-import ./session { Session, due, stopped }
-
-pub fn started(take session: Session) -> Session {
-  _ = session.resume()
-  session
-}
+import ./session { Session, due, started, stopped }
 
 // The dots are drawn from these two, so they're the same once the clock has started.
 pub proof fn starting_the_clock_changes_no_dot(session: Session) {

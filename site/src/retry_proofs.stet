@@ -1,20 +1,10 @@
 // The proof that a retry neither doubles a burn nor loses one, whenever it comes. The page runs
 // none of this.
 import ./flight { Burn, TimedBurn, puffs_in }
-import ./left_alone { started }
+import ./mission { burns_of }
 import ./plan { coming_back, is_in_order }
-import ./record { burns_of, record_of }
-import ./session { Session, due, stopped }
-
-fn retried(take session: Session) -> Session {
-  session.retry_hop()
-  session
-}
-
-fn ticked(take session: Session) -> Session {
-  _ = session.tick()
-  session
-}
+import ./record { record_of }
+import ./session { Session, due, retried, started, stopped, ticked }
 
 pub proof fn a_second_retry_changes_nothing(session: Session) {
   claim identical(retried(retried(session)), retried(session))
