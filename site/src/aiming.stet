@@ -1,6 +1,5 @@
 // Planning a burn by dragging across the sky, the way that the probe should be pushed.
 import extra/gestures
-import ./camera { moved_to, turned_to }
 import ./flight { Burn }
 import ./game
 import ./vector { Vector }
@@ -31,14 +30,4 @@ pub view AimingArea() {
     on.pointerup={@pointers.lift(event)}
     on.pointercancel={@pointers.cancel(event)}
   ></div>
-}
-
-pub view PlanArrow(plan: Burn, from: Vector) {
-  live tip = 20.0 + 90.0 * plan.push().length().sqrt()
-
-  <path
-    class="plan-arrow"
-    d="M 16 0 H {@tip} m -6 -5 l 6 5 l -6 5"
-    transform="{moved_to(from)} {turned_to(plan.push())}"
-  />
 }
