@@ -30,11 +30,13 @@ dt, .limit { color: var(--faint); font-size: 12px; font-weight: 400; }
 .reading :global(svg) { width: 18px; height: 18px; }
 .met .reading { color: var(--gentle); }
 
+/* Layout: upright or short */
 @media (max-width: 760px) and (max-aspect-ratio: 5/4), (max-height: 520px) {
   .approach { gap: 12px; }
   dl { flex: 1; grid-template-columns: 1fr 1fr; }
 }
 
+/* Layout: narrow or short */
 @media (max-width: 760px), (max-height: 520px) {
   dl { gap: 2px; }
   dt, .limit { font-size: 11px; }

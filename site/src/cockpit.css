@@ -32,9 +32,6 @@
 .radio.urgent { border-color: currentColor; color: var(--too-fast); font-weight: 600; }
 .radio b { color: var(--gentle); }
 
-/* The caption of the marked pass stays this far below the top of the sky, to be clear of .stopped. */
-.stage { --headroom: 42px; }
-
 .stopped {
   position: absolute;
   inset: 8px 0 auto;
@@ -46,6 +43,7 @@
   text-transform: uppercase;
 }
 
+/* Layout: three panels */
 @media (max-width: 1140px) {
   .console {
     grid-template: "burns burns burns" auto "approach thrusters time" 148px / minmax(0, 300px) 1fr 1fr;
@@ -54,7 +52,7 @@
   .orbit { display: none; }
 }
 
-/* A window that's narrow, and upright or nearly square, has no room for three columns. */
+/* Layout: upright */
 @media (max-width: 760px) and (max-aspect-ratio: 5/4) {
   .console {
     --dial: 76px;
@@ -77,14 +75,14 @@
   }
 }
 
-/* The sky is short here, and the caption needs more of it above the comet than the dots do below. */
+/* Layout: low */
 @media (max-height: 700px) {
-  .stage { --headroom: 20px; }
+  /* There's more to show above the comet than below it, so the picture moves down. */
   .stage :global(.sky) { top: 9px; }
   .stopped { top: 0; font-size: 10px; }
 }
 
-/* A small phone, or any phone on its side. */
+/* Layout: small */
 @media (max-width: 359px), (max-width: 760px) and (max-height: 620px), (max-height: 520px) {
   .console { --dial: 52px; gap: 4px; padding: 0 6px 6px; }
   .panel { padding: 4px; }
@@ -92,11 +90,12 @@
   .radio { margin: 0 6px 4px; padding: 3px 10px; font-size: 13px; }
 }
 
+/* Layout: upright and lower */
 @media (max-width: 760px) and (max-height: 620px) and (max-aspect-ratio: 5/4) {
   .radio { min-height: 47px; }
 }
 
-/* The plan goes beside the thrusters and not above them, which leaves more of the sky. */
+/* Layout: sideways */
 @media (max-height: 520px) and (orientation: landscape) {
   .console {
     grid-template: "burns thrusters time" auto "approach thrusters time" auto / 2fr 1fr 1fr;
@@ -105,6 +104,7 @@
   .stopped { inset: 0 10px auto; text-align: left; }
 }
 
+/* Layout: wide sideways */
 @media (max-height: 520px) and (min-width: 1141px) {
   .console {
     grid-template:

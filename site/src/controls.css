@@ -46,6 +46,7 @@ button.advised { box-shadow: 0 0 0 2px var(--too-fast), 0 0 16px var(--too-fast)
 
 button.held { background: var(--plan); color: var(--space); }
 
+/* Layout: thin buttons */
 @media (max-width: 359px), (max-width: 760px) and (max-height: 520px) {
   .pad { gap: 4px; }
   button { font-size: 11px; }

@@ -43,6 +43,7 @@ strong { display: flex; align-items: center; gap: 8px; color: var(--ink); font-s
 
 @keyframes appear { from { opacity: 0; } }
 
+/* Layout: narrow */
 @media (max-width: 760px) {
   .debrief { padding: 16px 10px; }
   .results { grid-template-columns: minmax(0, 1fr); }

@@ -10,9 +10,14 @@ line { stroke: currentColor; opacity: 0.3; }
 
 text { stroke: var(--space); stroke-width: 3; paint-order: stroke; text-anchor: middle; }
 
-/* The caption slides down rather than leave the sky. Its --y is from the middle, and 50% is half the
-   sky's height, which only the styles know. */
-text { translate: 0 max(0px, var(--headroom) - 50% - var(--y)); }
-
 .verdict { fill: currentColor; font-size: 14px; font-weight: 600; }
 .when { fill: var(--faint); font-size: 12px; }
+
+/* The caption slides down rather than leave the sky, and its --headroom keeps it clear of "Clock
+   stopped". Its --y is from the middle, and 50% is half the sky's height, which only the styles know. */
+text { --headroom: 42px; translate: 0 max(0px, var(--headroom) - 50% - var(--y)); }
+
+/* Layout: low */
+@media (max-height: 700px) {
+  text { --headroom: 20px; }
+}

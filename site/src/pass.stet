@@ -16,7 +16,8 @@ fn verdict(pass: Approach, will_dock: Bool) -> Text {
   }
 }
 
-// The caption goes over the fragment's letter, and slides along rather than leave the screen.
+// The caption goes over the fragment's letter, and slides along rather than leave the sky at either
+// side. The sky's height isn't known here, so pass.css keeps it from leaving at the top.
 fn caption_place(fragment: Vector, ring: F64) -> Vector {
   limit = max(viewport.room.x / 2.0 - caption_half_width, 0.0)
   Vector { x: fragment.x.clamp(-limit, limit), y: fragment.y - max(ring, 10.0) - 50.0 }

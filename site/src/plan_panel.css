@@ -28,6 +28,7 @@ small, dt { color: var(--faint); font-size: 11px; font-weight: 400; }
 dl { display: block; flex: none; margin: 0 6px; text-align: right; }
 dt, dd { margin: 0; line-height: 1.25; white-space: nowrap; }
 
+/* Layout: upright or short */
 @media (max-width: 760px) and (max-aspect-ratio: 5/4), (max-height: 520px) {
   .plan, ol { gap: 4px; }
   .burn { padding: 0 7px; }
@@ -35,6 +36,7 @@ dt, dd { margin: 0; line-height: 1.25; white-space: nowrap; }
   dl { margin: 0 2px; }
 }
 
+/* Layout: short */
 @media (max-height: 520px) {
   button { height: 32px; }
   .burn { line-height: 1.1; }

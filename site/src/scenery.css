@@ -17,14 +17,17 @@ svg { position: absolute; width: 100%; max-width: none; }
 
 .streaks { fill: none; stroke-linecap: round; opacity: 0.55; }
 
+/* Layout: narrow */
 @media (max-width: 760px) {
   .planet { height: 390px; }
 }
 
+/* Layout: narrow and lower */
 @media (max-width: 760px) and (max-height: 620px) {
   .planet { height: 300px; }
 }
 
+/* Layout: short */
 @media (max-height: 520px) {
   .planet { height: 140px; }
 }

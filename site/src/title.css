@@ -45,6 +45,7 @@ strong { color: var(--ink); font: 500 24px var(--font-heading); }
 
 .best { display: flex; align-items: center; gap: 8px; margin-top: 8px; color: var(--forecast); font-weight: 600; }
 
+/* Layout: narrow */
 @media (max-width: 760px) {
   hgroup { padding-top: 28px; }
   hgroup p { font-size: 15px; }

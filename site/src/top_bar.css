@@ -48,10 +48,12 @@ dd {
 .tools { display: flex; gap: 2px; }
 .tools [aria-pressed] { background: none; }
 
+/* Layout: icon bar */
 @media (max-width: 1240px) {
   .tools span { display: none; }
 }
 
+/* Layout: slim bar */
 @media (max-width: 900px), (max-height: 520px) {
   header { gap: 4px 14px; padding: 6px 10px; }
   h1 { font-size: 18px; }
@@ -61,7 +63,7 @@ dd {
   .supply { width: 80px; }
 }
 
-/* The bar has two rows, except on a phone that's on its side. */
+/* Layout: wrapped bar */
 @media (max-width: 760px) and (min-height: 521px), (max-width: 619px) {
   header { flex-wrap: wrap; justify-content: space-between; column-gap: 6px; }
   h1 { flex: 1 0 40%; }
@@ -69,6 +71,7 @@ dd {
   dl { order: 2; }
 }
 
+/* Layout: small */
 @media (max-width: 359px), (max-width: 760px) and (max-height: 620px), (max-height: 520px) {
   header { gap: 0 6px; padding: 2px 8px; }
   .samples { gap: 2px; }
